@@ -61,6 +61,12 @@ pub fn Pile.plus(self, other: Pile) -> Pile {
   }
 }
 
+pub fn total(piles: [Pile]) -> Pile {
+  var all = Pile {}
+  for pile in piles { all = all.plus(pile) }
+  all
+}
+
 // Removes and returns the best of the pile that fits in `room`.
 pub fn Pile.remove_best(edit self, room: Count, coins_only: Bool = false) -> Pile {
   claim result.weight() <= room

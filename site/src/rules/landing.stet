@@ -1,0 +1,42 @@
+// A landing, and the hoist that lifts from it to the one above.
+import json { Json }
+import ./gear { Camp, Winch }
+import ./places { steps_in_flight }
+import ./treasure { Count, Pile }
+
+// One ration gives a mule the strength to lift a weight of 10 through a whole flight.
+pub const strength_in_ration = 10 * steps_in_flight
+
+const fastest_rise = 6
+const fall_speed = 13
+
+pub type Height = Int where 0 <= it <= steps_in_flight
+
+pub data Hoist {
+  winch: Winch = :unbuilt,
+  basket: Pile = Pile {},
+  height: Height = 0,
+  strength: Count = 0,
+}
+
+pub data Landing {
+  // Anyone may take from the larder.
+  larder: Count = 0,
+  // These rations are kept for the porters based here or below, one each, for their way home.
+  put_by: Count = 0,
+  pile: Pile = Pile {},
+  camp: Camp = :bare,
+  hoist: Hoist = Hoist {},
+}
+
+pub Hoist is Json
+pub Landing is Json
+
+pub fn Hoist.is_built(self) -> Bool { @winch != :unbuilt }
+
+// Returns the height that the basket would have after another tick.
+pub fn Hoist.next_height(self) -> Height {
+  if @basket.is_empty() { return max(@height - fall_speed, 0) }
+  rise = (@winch.power / @basket.weight()).clamp(1, fastest_rise)
+  min(@height + rise, steps_in_flight)
+}

@@ -1,0 +1,243 @@
+// The stair and all that's on it. Only this file can move a porter, a ration or a coin, and each
+// move is proved to keep the claims below. So whatever the crews are told to do, the rules hold.
+import json { Json }
+import ./gear { Camp, Pack, Winch }
+import ./landing { Landing, strength_in_ration }
+import ./ledger { Ledger }
+import ./places { Depth, daylight, first_pile, hoard, steps_in_flight }
+import ./porter { Job, Porter }
+import ./treasure { Count, Pile, Treasure }
+
+const first_landings = List.filled_by(hoard + 1, depth => Landing { pile: first_pile(depth) })
+
+pub const all_treasure = treasure.total(first_landings.map(landing => landing.pile))
+
+spec fn weight_of(pile: Pile) -> Int {
+  pile.statues * 500 + pile.thrones * 10 + pile.gold + pile.silver + pile.copper
+}
+
+spec fn worth_of(pile: Pile) -> Int {
+  pile.statues * 100_000 + pile.thrones * 750 + pile.gold * 40 + pile.silver * 14 + pile.copper * 4
+}
+
+pub type Stair {
+  pub readonly landings: List<Landing>,
+  pub readonly porters: List<Porter> = [],
+  pub readonly pack: Pack = :sacks,
+  pub readonly ledger: Ledger = Ledger(),
+  pub readonly baked: Count = 0,
+  pub readonly eaten: Count = 0,
+}
+  claim @landings.size == hoard + 1
+  claim every porter in @porters {
+    porter.base <= porter.at and porter.base <= porter.to and (porter.to - porter.at).abs() <= 1
+  }
+  // A porter always has the food to finish her flight and climb back to her base.
+  claim every porter in @porters {
+    porter.rations >= (porter.to - porter.at).abs() + (porter.to - porter.base)
+  }
+  // Her base is daylight or has a ration put by for her, and so has each landing above it.
+  claim every depth in 1..=hoard {
+    @landings[depth].put_by == @porters.count(porter => porter.base >= depth)
+  }
+  // Every ration is stored, carried or eaten.
+  claim @baked
+    == @landings.sum(landing => landing.larder + landing.put_by)
+      + @porters.sum(porter => porter.rations)
+      + @eaten
+  // The company has earned just what lies in daylight.
+  claim @ledger.earned == worth_of(@landings[daylight].pile)
+  // No treasure is ever lost or made.
+  claim every kind in Treasure.all {
+    all_treasure.count(kind)
+      == @porters.sum(porter => porter.haul.count(kind))
+        + @landings.sum(landing => landing.pile.count(kind) + landing.hoist.basket.count(kind))
+  }
+  // Nobody exceeds their carrying limit.
+  claim every porter in @porters { porter.rations + weight_of(porter.haul) <= @pack.limit }
+  claim every landing in @landings { weight_of(landing.hoist.basket) <= landing.hoist.winch.limit }
+
+pub Stair is Json
+
+pub fn Stair.new() -> Stair { Stair { landings: first_landings } }
+
+pub fn Stair.rations_stored(self) -> Int {
+  @landings.sum(landing => landing.larder + landing.put_by)
+}
+
+pub fn Stair.rations_carried(self) -> Int { @porters.sum(porter => porter.rations) }
+
+// Returns false if the purse doesn't hold that much.
+pub fn Stair.spend(edit self, crowns: Count) -> Bool { @ledger.spend(crowns) }
+
+pub fn Stair.bake(edit self, rations: Count, price_each: Count) {
+  @landings[daylight].larder += rations
+  @baked += rations
+  @ledger.charge_for_food(rations * price_each)
+}
+
+pub fn Stair.hire(edit self, job: Job) { @porters.push(Porter { job }) }
+
+pub fn Stair.improve_packs(edit self, pack: Pack) {
+  if pack.limit > @pack.limit { @pack = pack }
+}
+
+pub fn Stair.improve_hoist(edit self, depth: Depth, winch: Winch) {
+  edit hoist = @landings[depth].hoist
+  if winch.limit > hoist.winch.limit { hoist.winch = winch }
+}
+
+pub fn Stair.set_camp(edit self, depth: Depth, camp: Camp) { @landings[depth].camp = camp }
+
+// From here on, `who` is a porter's position in `porters`.
+pub fn Stair.set_job(edit self, who: Size, job: Job) { @porters[who].job = job }
+
+pub fn Stair.keep_busy(edit self, who: Size, ticks: Count) {
+  @porters[who].ticks = ticks
+  @porters[who].ticks_left = ticks
+}
+
+pub fn Stair.pass_tick(edit self, who: Size) {
+  if @porters[who].ticks_left > 0 { @porters[who].ticks_left -= 1 }
+}
+
+// Starts her on a flight. Returns false, and leaves her standing, if she lacks the food to walk it
+// and then get back to her base.
+pub fn Stair.set_out(edit self, who: Size, to: Depth) -> Bool {
+  // Nobody is ever refused the way back.
+  spec before = old @porters[who]
+  claim if not before.is_walking() and before.base <= to and to == before.at - 1 { result }
+  claim if result { @porters[who].to == to } else { identical(self, old self) }
+
+  porter = @porters[who]
+  if porter.is_walking() or (to - porter.at).abs() != 1 or to < porter.base { return false }
+  if porter.surplus_at(to) < 0 { return false }
+  @porters[who].to = to
+  true
+}
+
+// Ends her flight, on which she has eaten a ration.
+pub fn Stair.arrive(edit self, who: Size) {
+  porter = @porters[who]
+  if not porter.is_walking() { return }
+  @porters[who] = Porter { ..porter, at: porter.to, rations: porter.rations - 1 }
+  @eaten += 1
+}
+
+// Tops up her rations to `wanted`, as far as the larder and her pack allow.
+pub fn Stair.pack_rations(edit self, who: Size, wanted: Int) {
+  porter = @porters[who]
+  room = @pack.limit - porter.weight()
+  taken = min(min(wanted - porter.rations, room), @landings[porter.at].larder)
+  if porter.is_walking() or taken <= 0 { return }
+  @landings[porter.at].larder -= taken
+  @porters[who].rations += taken
+}
+
+// Leaves in the larder all that she won't need to get back to her base.
+pub fn Stair.leave_rations(edit self, who: Size) {
+  porter = @porters[who]
+  if porter.is_walking() { return }
+  surplus = porter.surplus_at(porter.at)
+  @landings[porter.at].larder += surplus
+  @porters[who].rations -= surplus
+}
+
+// Adds treasure to her pack until that weighs `load` or is full. What lies in daylight has been
+// counted, and stays there.
+pub fn Stair.pick_up(edit self, who: Size, load: Int, coins_only: Bool = false) {
+  porter = @porters[who]
+  room = min(load, @pack.limit) - porter.weight()
+  if porter.is_walking() or porter.at == daylight or room <= 0 { return }
+  taken = @landings[porter.at].pile.remove_best(room, coins_only: coins_only)
+  @porters[who].haul = porter.haul.plus(taken)
+}
+
+pub fn Stair.put_down(edit self, who: Size) {
+  spec before = old @porters[who]
+  spec is_in_daylight = before.at == daylight and before.to == daylight
+  claim @ledger.earned - old @ledger.earned == if is_in_daylight { before.haul.worth() } else { 0 }
+
+  porter = @porters[who]
+  if porter.is_walking() { return }
+  if porter.at == daylight { @ledger.earn(porter.haul.worth()) }
+  @landings[porter.at].pile = @landings[porter.at].pile.plus(porter.haul)
+  @porters[who].haul = Pile {}
+}
+
+// Moves her base down to where she stands. The ration that would have taken her back is put by.
+pub fn Stair.lower_base(edit self, who: Size) {
+  porter = @porters[who]
+  if porter.is_walking() or porter.at != porter.base + 1 { return }
+  @landings[porter.at].put_by += 1
+  @porters[who] = Porter { ..porter, base: porter.at, rations: porter.rations - 1 }
+}
+
+// Moves her base up a flight, and gives her the ration that was put by for the climb.
+pub fn Stair.raise_base(edit self, who: Size) {
+  // Nobody is ever stranded at her base, however bare its larder is.
+  spec before = old @porters[who]
+  spec is_at_base = before.at == before.base and not before.is_walking()
+  claim if is_at_base and before.base > daylight and before.weight() < @pack.limit {
+    @porters[who].base == before.base - 1
+  }
+
+  porter = @porters[who]
+  if porter.is_walking() or porter.at != porter.base or porter.at == daylight { return }
+  if porter.weight() == @pack.limit { return }
+  @landings[porter.at].put_by -= 1
+  @porters[who] = Porter { ..porter, base: porter.base - 1, rations: porter.rations + 1 }
+}
+
+// Works the hoist that lifts from `depth` for one tick.
+pub fn Stair.work_hoist(edit self, depth: Depth) {
+  require depth > daylight
+  spec is_in_daylight = depth == 1 and old @landings[depth].hoist.height == steps_in_flight
+  claim is_in_daylight or @ledger.earned == old @ledger.earned
+
+  hoist = @landings[depth].hoist
+  if hoist.basket.is_empty() {
+    if hoist.height == 0 {
+      @fill_basket(depth)
+    } else {
+      @landings[depth].hoist.height = hoist.next_height()
+    }
+  } else if hoist.height == steps_in_flight {
+    @empty_basket(depth)
+  } else {
+    @wind_up(depth)
+  }
+}
+
+fn Stair.fill_basket(edit self, depth: Depth) {
+  proved require depth > daylight and @landings[depth].hoist.basket.is_empty()
+
+  edit landing = @landings[depth]
+  landing.hoist.basket = landing.pile.remove_best(landing.hoist.winch.limit)
+}
+
+// The mule eats from the landing above. If that larder is bare, the ratchet holds the basket.
+fn Stair.wind_up(edit self, depth: Depth) {
+  proved require depth > daylight
+
+  hoist = @landings[depth].hoist
+  height = hoist.next_height()
+  effort = (height - hoist.height) * hoist.basket.weight()
+  if hoist.strength < effort {
+    if @landings[depth - 1].larder == 0 { return }
+    @landings[depth - 1].larder -= 1
+    @eaten += 1
+    @landings[depth].hoist.strength += strength_in_ration
+  }
+
+  @landings[depth].hoist.strength -= effort
+  @landings[depth].hoist.height = height
+}
+
+fn Stair.empty_basket(edit self, depth: Depth) {
+  proved require depth > daylight
+
+  load = replace(edit @landings[depth].hoist.basket, Pile {})
+  if depth - 1 == daylight { @ledger.earn(load.worth()) }
+  @landings[depth - 1].pile = @landings[depth - 1].pile.plus(load)
+}
