@@ -1,0 +1,98 @@
+// What a porter does next. This only proposes moves, and the stair refuses any that break a rule.
+import ../rules/gear
+import ../rules/places { Depth, daylight }
+import ../rules/porter { Job }
+import ./game { Game }
+
+pub fn move_porter(edit game: Game, who: Size) {
+  game.stair.pass_tick(who)
+  if game.stair.porters[who].ticks_left > 0 { return }
+  if game.stair.porters[who].is_walking() { finish_flight(edit game, who) }
+  if game.stair.porters[who].ticks_left == 0 { carry_on(edit game, who) }
+}
+
+pub fn walk(edit game: Game, who: Size, to: Depth) {
+  if not game.stair.set_out(who, to) { return }
+  weight = game.stair.porters[who].weight()
+  game.stair.keep_busy(who, gear.flight_ticks(weight, game.stair.pack, game.boots))
+}
+
+// Returns the landing that she ought to be working from. Spare porters wait in daylight.
+fn post(game: Game, who: Size) -> Depth {
+  game.crew(game.stair.porters[who].job.team)?.top else daylight
+}
+
+fn finish_flight(edit game: Game, who: Size) {
+  game.stair.arrive(who)
+  porter = game.stair.porters[who]
+  game.deepest = max(game.deepest, porter.at)
+
+  if porter.job.errand == porter.at {
+    game.stair.set_job(who, Job { team: porter.job.team })
+    game.stair.leave_rations(who)
+    pick_up(edit game, who)
+    rest(edit game, who)
+  } else if porter.at == porter.base {
+    rest(edit game, who)
+    unpack(edit game, who)
+  }
+}
+
+fn carry_on(edit game: Game, who: Size) {
+  porter = game.stair.porters[who]
+  if porter.job.errand is some(errand) and errand > porter.at {
+    return walk(edit game, who, porter.at + 1)
+  }
+
+  her_post = post(game, who)
+  if porter.at == porter.base + 1 and porter.at <= her_post {
+    game.stair.lower_base(who)
+    unpack(edit game, who)
+  } else if porter.at > porter.base {
+    pick_up(edit game, who)
+    return walk(edit game, who, porter.at - 1)
+  }
+
+  if her_post > porter.at { move_down(edit game, who, her_post) }
+  if her_post < porter.at { move_up(edit game, who) }
+}
+
+// She goes down to her post one larder at a time, and waits at each for the food to reach the next.
+fn move_down(edit game: Game, who: Size, her_post: Depth) {
+  at = game.stair.porters[who].at
+  var next_larder = at + 1
+  while next_larder < her_post and not game.keeps_food(next_larder) { next_larder += 1 }
+
+  // For each flight, she eats one ration and puts one by.
+  needed = 2 * (next_larder - at)
+  if needed <= min(game.stair.landings[at].larder, game.stair.pack.limit) {
+    game.stair.pack_rations(who, needed)
+    walk(edit game, who, at + 1)
+  } else if not game.keeps_food(at) {
+    move_up(edit game, who)
+  }
+}
+
+fn move_up(edit game: Game, who: Size) {
+  game.stair.raise_base(who)
+  walk(edit game, who, game.stair.porters[who].base)
+}
+
+fn pick_up(edit game: Game, who: Size) {
+  crew = game.crew(game.stair.porters[who].job.team) else return
+  if crew.cargo != :nothing {
+    game.stair.pick_up(who, crew.load, coins_only: crew.cargo == :coins)
+  }
+}
+
+fn unpack(edit game: Game, who: Size) {
+  game.stair.put_down(who)
+  game.stair.leave_rations(who)
+}
+
+// Daylight is as restful as a camp.
+fn rest(edit game: Game, who: Size) {
+  at = game.stair.porters[who].at
+  camp = if at == daylight { gear.Camp.tent } else { game.stair.landings[at].camp }
+  game.stair.keep_busy(who, camp.rest_ticks)
+}
