@@ -1,0 +1,127 @@
+// Everything that the player can do, and what it costs.
+import ../rules/gear { Pack }
+import ../rules/places { Depth, daylight, hoard }
+import ../rules/porter { Job, Team }
+import ../rules/treasure { Count }
+import ./crew { Crew }
+import ./game { Game, first_porters }
+
+pub const most_porters = 60
+
+pub type Order =
+  | add_porter(Team)
+  | release_porter(Team)
+  | transfer_porter(from: Team, to: Team)
+  | form_crew(Crew)
+  | change_crew(Crew)
+  | disband_crew(Team)
+  | build_camp(Depth)
+  | build_hoist(Depth)
+  | buy_packs
+  | buy_boots
+  | buy_kitchen
+
+// Returns none if the order can't be carried out at any price.
+pub fn price(game: Game, order: Order) -> Count? {
+  match order {
+    :add_porter(team) => if game.crew(team) is none { none } else { porter_price(game) }
+    :release_porter(team) => free_if(game.headcount(team) > 0)
+    :transfer_porter(from, to) => free_if(game.headcount(from) > 0 and game.crew(to) is not none)
+    :form_crew(crew) => free_if(game.crew(crew.team) is none and fits_pack(game, crew))
+    :change_crew(crew) => free_if(game.crew(crew.team) is not none and fits_pack(game, crew))
+    :disband_crew(team) => free_if(game.crew(team) is not none)
+    :build_camp(depth) => {
+      // The timber has to be carried down too.
+      camp = try game.stair.landings[depth].camp.next()
+      if can_build_at(game, depth) { camp.price * (depth + 1) / 2 } else { none }
+    }
+    :build_hoist(depth) => {
+      winch = try game.stair.landings[depth].hoist.winch.next()
+      if can_build_at(game, depth) { winch.price } else { none }
+    }
+    :buy_packs => game.stair.pack.next()?.price
+    :buy_boots => game.boots.next()?.price
+    :buy_kitchen => game.kitchen.next()?.price
+  }
+}
+
+pub fn can_afford(game: Game, order: Order) -> Bool {
+  price(game, order) is some(crowns) and crowns <= game.stair.ledger.purse
+}
+
+// Returns false, and changes nothing, if the order is impossible or costs too much.
+pub fn give(edit game: Game, order: Order) -> Bool {
+  claim result or identical(game, old game)
+
+  crowns = price(game, order) else return false
+  if not game.stair.spend(crowns) { return false }
+  carry_out(edit game, order)
+  true
+}
+
+// Returns a crew for the flight below `top`, or none if every team is at work.
+pub fn new_crew(game: Game, top: Depth) -> Crew? {
+  team = try Team.all.first_where(team => game.crew(team) is none)
+  bottom = min(top + 1, hoard)
+  Crew { team, top: bottom - 1, bottom, load: game.stair.pack.limit }
+}
+
+fn free_if(is_possible: Bool) -> Count? {
+  if is_possible { 0 } else { none }
+}
+
+fn fits_pack(game: Game, crew: Crew) -> Bool { crew.load <= game.stair.pack.limit }
+
+fn can_build_at(game: Game, depth: Depth) -> Bool { daylight < depth <= game.deepest }
+
+// A spare porter costs nothing. Each new one costs a tenth more than the last.
+fn porter_price(game: Game) -> Count? {
+  if game.headcount(none) > 0 { return 0 }
+  if game.stair.porters.size >= most_porters { return none }
+  var crowns = 20
+  for _ in first_porters..game.stair.porters.size { crowns += crowns / 10 }
+  crowns
+}
+
+fn carry_out(edit game: Game, order: Order) {
+  match order {
+    :add_porter(team) => if not reassign_one(edit game, none, team) {
+      game.stair.hire(Job { team })
+    }
+    :release_porter(team) => _ = reassign_one(edit game, team, none)
+    :transfer_porter(from, to) => _ = reassign_one(edit game, from, to)
+    :form_crew(crew) => game.crews.push(crew)
+    :change_crew(changed) => for edit crew in game.crews {
+      if crew.team == changed.team { crew = changed }
+    }
+    :disband_crew(team) => {
+      while reassign_one(edit game, team, none) {}
+      game.crews.retain(crew => crew.team != team)
+    }
+    :build_camp(depth) => if game.stair.landings[depth].camp.next() is some(camp) {
+      game.stair.set_camp(depth, camp)
+    }
+    :build_hoist(depth) => if game.stair.landings[depth].hoist.winch.next() is some(winch) {
+      game.stair.improve_hoist(depth, winch)
+    }
+    :buy_packs => if game.stair.pack.next() is some(pack) { hand_out(edit game, pack) }
+    :buy_boots => if game.boots.next() is some(boots) { game.boots = boots }
+    :buy_kitchen => if game.kitchen.next() is some(kitchen) { game.kitchen = kitchen }
+  }
+}
+
+// She finishes the trip that she's on first. Returns false if there's nobody to move.
+fn reassign_one(edit game: Game, from: Team?, to: Team?) -> Bool {
+  who = game.stair.porters.find_last_where(porter => porter.job.team == from) else return false
+  game.stair.set_job(who, Job { ..game.stair.porters[who].job, team: to })
+  true
+}
+
+// A crew that filled its old packs fills the new ones.
+fn hand_out(edit game: Game, pack: Pack) {
+  for edit crew in game.crews {
+    if crew.load == game.stair.pack.limit { crew.load = pack.limit }
+  }
+
+  game.stair.improve_packs(pack)
+}

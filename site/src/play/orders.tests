@@ -1,0 +1,81 @@
+import json
+import ../rules/stair { all_treasure }
+import ./crew { Cargo }
+import ./game { ticks_a_minute }
+
+test "each porter costs more than the last, and a spare one is free" {
+  var game = Game()
+  expect give(edit game, :add_porter(:foxes))
+  expect (game.stair.ledger.purse, price(game, :add_porter(:foxes))) == (20, some(22))
+  expect not give(edit game, :add_porter(:foxes))
+  expect give(edit game, :release_porter(:foxes)) and give(edit game, :add_porter(:foxes))
+  expect (game.stair.ledger.purse, game.headcount(:foxes), game.stair.porters.size) == (20, 4, 4)
+}
+
+test "nothing can be built on a landing until someone has been there" {
+  var game = Game()
+  expect price(game, :build_camp(1)) is none and price(game, :build_hoist(1)) is none
+  game.run(ticks_a_minute)
+  expect price(game, :build_camp(1)) == 60 and price(game, :build_hoist(1)) == 300
+  expect price(game, :build_camp(2)) is none and price(game, :build_hoist(0)) is none
+}
+
+test "a team can't be formed twice, or overloaded" {
+  var game = Game()
+  herons = new_crew(game, 1) else panic("a team is free")
+  expect give(edit game, :form_crew(herons)) and not give(edit game, :form_crew(herons))
+  expect not give(edit game, :change_crew(Crew { ..herons, load: 7 }))
+}
+
+test "new packs are filled only by crews that filled the old ones" {
+  var game = Game()
+  expect give(edit game, :form_crew(Crew { team: :newts, top: 0, bottom: 1, load: 4 }))
+  game.run(5 * ticks_a_minute)
+  expect give(edit game, :buy_packs)
+  expect game.crews.map(crew => crew.load) == [8, 4]
+}
+
+type SmallLoad = Int where 3 <= it <= 8
+type Shallow = Int where 0 <= it <= 3
+
+data Whim {
+  team: Team,
+  top: Shallow,
+  flights: Shallow,
+  load: SmallLoad,
+  cargo: Cargo,
+  order: Order,
+  ticks: u8,
+}
+
+fn indulge(edit game: Game, whim: Whim) {
+  Whim { team, top, flights, load, cargo, order, ticks } = whim
+  crew = Crew {
+    team,
+    top,
+    bottom: top + 1 + flights,
+    load: min(load, game.stair.pack.limit),
+    cargo,
+  }
+
+  _ = give(edit game, :form_crew(crew)) or give(edit game, :change_crew(crew))
+  _ = give(edit game, :add_porter(team))
+  _ = give(edit game, order)
+  game.run(ticks)
+}
+
+test "after any orders, everyone can be called back to daylight with empty hands" (
+  whims: List<Whim>,
+) {
+  var game = Game()
+  game.run(ticks_a_minute)
+  for whim in whims[..min(whims.size, 30)] { indulge(edit game, whim) }
+  expect json.try_decode<Game>(json.encode(game)) == game
+
+  for team in Team.all { _ = give(edit game, :disband_crew(team)) }
+  game.run(2 * ticks_a_minute)
+  expect game.stair.porters.all(
+    porter => porter.at == 0 and porter.to == 0 and porter.weight() == 0
+  )
+  expect game.stair.landings.all(landing => landing.put_by == 0)
+}
