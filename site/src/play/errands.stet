@@ -17,12 +17,22 @@ pub fn holdup(game: Game, crew: Crew) -> Holdup {
 
 pub fn send_next(edit game: Game, crew: Crew) {
   who = ready_porter(game, crew) else return
+  if has_just_sent(game, crew) { return }
   errand = next_errand(game, crew) else return
   if game.stair.landings[crew.top].larder < errand.rations { return }
 
   game.stair.pack_rations(who, errand.rations)
   game.stair.set_job(who, Job { team: crew.team, errand: errand.depth })
   relay.walk(edit game, who, crew.top + 1)
+}
+
+// Porters leave a little apart, so that they don't tread on each other's heels.
+fn has_just_sent(game: Game, crew: Crew) -> Bool {
+  gap = min(12 / game.headcount(crew.team), 3)
+  game.stair.porters.any(porter => {
+    is_leaving = porter.job.team == crew.team and porter.at == crew.top and porter.to > crew.top
+    is_leaving and porter.ticks - porter.ticks_left < gap
+  })
 }
 
 fn ready_porter(game: Game, crew: Crew) -> Size? {

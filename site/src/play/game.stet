@@ -30,6 +30,9 @@ pub Game is Json
 pub fn Game.new() -> Game {
   var stair = Stair()
   for _ in 0..first_porters { stair.hire(Job { team: :foxes }) }
+
+  // The first batch is ready, so that the game opens with everyone on the move.
+  stair.bake(2 * first_porters, Kitchen.oven.ration_price)
   foxes = Crew { team: :foxes, top: daylight, bottom: 1, load: stair.pack.limit }
   Game { stair, crews: [foxes] }
 }
