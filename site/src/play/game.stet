@@ -1,7 +1,7 @@
 // The whole game, and how time passes in it. Nothing here is random, so the same game always plays
 // out the same way. Forecasts and time away both rely on that.
 import json { Json }
-import ../rules/gear { Boots, Kitchen }
+import ../rules/gear { Boots, Camp, Kitchen }
 import ../rules/places { Depth, daylight, hoard }
 import ../rules/porter { Job, Team }
 import ../rules/stair { Stair }
@@ -51,6 +51,11 @@ pub fn Game.keeps_food(self, depth: Depth) -> Bool {
     or has_mule
     or @stair.landings[depth].camp != :bare
     or @crews.any(crew => crew.top == depth)
+}
+
+// Daylight is as restful as a camp.
+pub fn Game.rest_ticks(self, depth: Depth) -> Count {
+  if depth == daylight { Camp.tent.rest_ticks } else { @stair.landings[depth].camp.rest_ticks }
 }
 
 pub fn Game.tick(edit self) {

@@ -1,13 +1,5 @@
 import ../rules/treasure { Pile }
-
-fn with_crews(crews: List<Crew>) -> Game {
-  var game = Game { stair: Stair(), crews }
-  for crew in crews {
-    for _ in 0..3 { game.stair.hire(Job { team: crew.team }) }
-  }
-
-  game
-}
+import ./helpers { with_crews }
 
 fn Game.run_minutes(edit self, minutes: Int) { @run(minutes * ticks_a_minute) }
 

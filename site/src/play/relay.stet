@@ -31,9 +31,9 @@ fn finish_flight(edit game: Game, who: Size) {
     game.stair.set_job(who, Job { team: porter.job.team })
     game.stair.leave_rations(who)
     pick_up(edit game, who)
-    rest(edit game, who)
+    game.stair.keep_busy(who, game.rest_ticks(porter.at))
   } else if porter.at == porter.base {
-    rest(edit game, who)
+    game.stair.keep_busy(who, game.rest_ticks(porter.at))
     unpack(edit game, who)
   }
 }
@@ -88,11 +88,4 @@ fn pick_up(edit game: Game, who: Size) {
 fn unpack(edit game: Game, who: Size) {
   game.stair.put_down(who)
   game.stair.leave_rations(who)
-}
-
-// Daylight is as restful as a camp.
-fn rest(edit game: Game, who: Size) {
-  at = game.stair.porters[who].at
-  camp = if at == daylight { gear.Camp.tent } else { game.stair.landings[at].camp }
-  game.stair.keep_busy(who, camp.rest_ticks)
 }

@@ -40,3 +40,8 @@ pub fn Hoist.next_height(self) -> Height {
   rise = (@winch.power / @basket.weight()).clamp(1, fastest_rise)
   min(@height + rise, steps_in_flight)
 }
+
+// Returns the strength that another tick of winding would use.
+pub fn Hoist.effort(self) -> Count { (@next_height() - @height) * @basket.weight() }
+
+pub fn Hoist.needs_feeding(self) -> Bool { @strength < @effort() }

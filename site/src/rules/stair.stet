@@ -221,17 +221,15 @@ fn Stair.wind_up(edit self, depth: Depth) {
   proved require depth > daylight
 
   hoist = @landings[depth].hoist
-  height = hoist.next_height()
-  effort = (height - hoist.height) * hoist.basket.weight()
-  if hoist.strength < effort {
+  if hoist.needs_feeding() {
     if @landings[depth - 1].larder == 0 { return }
     @landings[depth - 1].larder -= 1
     @eaten += 1
     @landings[depth].hoist.strength += strength_in_ration
   }
 
-  @landings[depth].hoist.strength -= effort
-  @landings[depth].hoist.height = height
+  @landings[depth].hoist.strength -= hoist.effort()
+  @landings[depth].hoist.height = hoist.next_height()
 }
 
 fn Stair.empty_basket(edit self, depth: Depth) {
