@@ -4,7 +4,7 @@ import json { Json }
 import ../rules/gear { Boots, Camp, Kitchen }
 import ../rules/places { Depth, daylight, hoard }
 import ../rules/porter { Job, Team }
-import ../rules/stair { Stair }
+import ../rules/stair { Stair, all_treasure }
 import ../rules/treasure { Count }
 import ./crew { Crew }
 import ./errands
@@ -57,6 +57,8 @@ pub fn Game.keeps_food(self, depth: Depth) -> Bool {
 pub fn Game.rest_ticks(self, depth: Depth) -> Count {
   if depth == daylight { Camp.tent.rest_ticks } else { @stair.landings[depth].camp.rest_ticks }
 }
+
+pub fn Game.is_cleared(self) -> Bool { @stair.landings[daylight].pile == all_treasure }
 
 pub fn Game.tick(edit self) {
   @bake()

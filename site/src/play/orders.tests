@@ -1,5 +1,4 @@
 import json
-import ../rules/stair { all_treasure }
 import ./crew { Cargo }
 import ./game { ticks_a_minute }
 

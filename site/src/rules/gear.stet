@@ -8,7 +8,7 @@ pub table Pack | title: Str          | limit: Count | price: Count {
   baskets      | "Wicker baskets"    | 8            | 180
   frames       | "Ash frames"        | 10           | 900
   yokes        | "Padded yokes"      | 12           | 3_500
-  harnesses    | "Dwarven harnesses" | 16           | 12_000
+  harnesses    | "Dwarven harnesses" | 16           | 7_500
 }
 
 // `time_percent` is how long a flight takes, compared with bare feet.
@@ -16,7 +16,7 @@ pub table Boots | title: Str         | time_percent: Count | price: Count {
   bare          | "Bare feet"        | 100                 | 0
   clogs         | "Clogs"            | 85                  | 120
   hobnails      | "Hobnail boots"    | 70                  | 1_200
-  one_league    | "One-league boots" | 55                  | 7_000
+  one_league    | "One-league boots" | 55                  | 5_000
 }
 
 // A larger kitchen fetches its flour from further away, and so charges more for every ration.
@@ -24,8 +24,8 @@ pub table Kitchen | title: Str      | rations_a_minute: Count | ration_price: Co
   oven            | "Cottage oven"  | 60                      | 4                   | 0
   bakehouse       | "Bakehouse"     | 120                     | 5                   | 150
   windmill        | "Windmill"      | 240                     | 6                   | 600
-  granary         | "Granary"       | 480                     | 8                   | 2_400
-  guild           | "Bakers' guild" | 1_200                   | 11                  | 8_000
+  granary         | "Granary"       | 480                     | 9                   | 2_400
+  guild           | "Bakers' guild" | 1_200                   | 14                  | 6_000
 }
 
 // Porters bring food to a landing until it holds `larder` rations, and rest there between trips.
@@ -40,7 +40,7 @@ pub table Winch | title: Str    | limit: Count | power: Count | price: Count {
   unbuilt       | "No hoist"    | 0            | 0            | 0
   windlass      | "Windlass"    | 12           | 48           | 300
   treadwheel    | "Treadwheel"  | 50           | 200          | 1_500
-  crane         | "Great crane" | 500          | 500          | 5_000
+  crane         | "Great crane" | 500          | 500          | 8_000
 }
 
 pub Pack is Json

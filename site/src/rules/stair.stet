@@ -17,7 +17,7 @@ spec fn weight_of(pile: Pile) -> Int {
 }
 
 spec fn worth_of(pile: Pile) -> Int {
-  pile.statues * 100_000 + pile.thrones * 750 + pile.gold * 40 + pile.silver * 14 + pile.copper * 4
+  pile.statues * 50_000 + pile.thrones * 750 + pile.gold * 40 + pile.silver * 14 + pile.copper * 4
 }
 
 pub type Stair {

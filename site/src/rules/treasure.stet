@@ -5,7 +5,7 @@ pub type Count = Int where it >= 0
 
 // The most valuable for its weight comes first, which is the order that things are picked up in.
 pub table Treasure | weight: Int | worth: Int | one: Str | many: Str {
-  statue           | 500         | 100_000    | "statue" | "statues"
+  statue           | 500         | 50_000     | "statue" | "statues"
   throne           | 10          | 750        | "throne" | "thrones"
   gold             | 1           | 40         | "gold"   | "gold"
   silver           | 1           | 14         | "silver" | "silver"

@@ -1,7 +1,7 @@
 const mixed = Pile { statues: 1, thrones: 2, gold: 3, silver: 4, copper: 5 }
 
 expect mixed.weight() == 532
-expect mixed.worth() == 100_000 + 1500 + 120 + 56 + 20
+expect mixed.worth() == 50_000 + 1500 + 120 + 56 + 20
 
 test "the best that fits is taken first" {
   var pile = mixed

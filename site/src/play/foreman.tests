@@ -1,0 +1,62 @@
+import ../rules/porter { Job }
+import ../rules/stair { all_treasure }
+import ./game { ticks_a_minute }
+import ./helpers { follow_foreman, with_crews }
+
+const foxes = Crew { team: :foxes, top: 0, bottom: 2, load: 6 }
+
+fn advice_for(game: Game) -> Advice { advise(game, Forecast(game)) }
+
+test "the first bottleneck is hands, and the cheapest remedy is a porter" {
+  advice = advice_for(Game())
+  expect advice.bottleneck is :short_handed(_)
+  expect advice.remedies == [:add_porter(:foxes), :buy_boots, :buy_packs]
+}
+
+test "with many more hands, it's the kitchen" {
+  var game = with_crews([foxes])
+  for _ in 0..12 { game.stair.hire(Job { team: :foxes }) }
+  expect advice_for(game).bottleneck == :slow_kitchen
+}
+
+test "when a landing is bare, the crew is sent a flight deeper" {
+  var game = Game()
+  game.run(3 * ticks_a_minute)
+  advice = advice_for(game)
+  expect advice.bottleneck == :out_of_reach(2) and advice.remedies[0] == :change_crew(foxes)
+}
+
+test "a gap in the relay is filled from its top" {
+  newts = Crew { team: :newts, top: 4, bottom: 5, load: 6 }
+  advice = advice_for(with_crews([foxes, newts]))
+  expect advice.bottleneck == :cut_off(newts)
+  expect advice.remedies[0] == :form_crew(Crew { team: :herons, top: 2, bottom: 3, load: 6 })
+}
+
+test "a company with no crews is told to form one" {
+  expect advice_for(with_crews([])).remedies == [:form_crew(Crew { ..foxes, bottom: 1 })]
+}
+
+test "taking the foreman's advice clears the hoard in an hour, and food eats most of the profit" {
+  set_time_limit(2m)
+  var game = Game()
+  for _ in 0..60 { follow_foreman(edit game) }
+  expect game.is_cleared() and game.statue_raised_at is not none
+  expect game.stair.ledger.food_bill * 2 > game.stair.ledger.earned
+  expect advice_for(game) == Advice { bottleneck: :nothing_left, remedies: [] }
+}
+
+test "the quarter that the baker leaves buys everything, so the statue can't be priced out" {
+  set_time_limit(2m)
+  var game = Game()
+  while not game.is_cleared() { follow_foreman(edit game) }
+
+  var wishes: List<Order> = [:add_porter(:foxes), :buy_packs, :buy_boots, :buy_kitchen]
+  for depth in 1..=hoard { wishes.extend([:build_camp(depth), :build_hoist(depth)]) }
+  for wish in wishes {
+    while orders.give(edit game, wish) {}
+    expect orders.price(game, wish) is none
+  }
+
+  expect game.stair.ledger.spent * 4 <= Pile { ..all_treasure, statues: 0 }.worth()
+}
