@@ -9,3 +9,19 @@ test "three porters go down with bread, and come up with copper" {
   wait(6s)
   expect tab.count(css(".porter.walking .sack")) == 3
 }
+
+test "the porters work on while the page is closed" {
+  first = open_tab("/")
+  wait(6s)
+  first.close()
+  wait(3h)
+  tab = open_tab("/")
+  wait(1s)
+  expect tab.is_visible("You were gone for 3 hours.")
+
+  // That's 90 sacks at 4 crowns, less 36 rations eaten and 12 on the shelf at 4 crowns. Three of
+  // the rations were eaten before the page was closed.
+  expect tab.texts(css("dialog dd")) == ["360", "33", "168"]
+  tab.click("Back to work")
+  expect tab.count(css("dialog")) == 0
+}

@@ -1,11 +1,56 @@
-// The game that's being played, and its clock.
+// The game that's being played, its clock and its save.
+import storage
 import ./play/game { Game, tick_time }
+import ./play/timeline { Timeline }
 
-pub var game = Game()
+// A hidden tab may be woken only once a minute, which doesn't count as being away.
+const shortest_absence = 2m
+
+pub data Absence { length: Duration, earned: Int, eaten: Int, kept: Int }
+
+live saved = storage.slot<Timeline?>("all-those-stairs", none, on.outside_change: load())
+
+var current = @saved.value else Timeline { game: Game(), as_of: Clock.now() }
+pub var absence: Absence? = none
+
+pub live game = @current.game
+
+pub fn dismiss_absence() { @absence = none }
+
+fn save() { @saved.set(@current) }
+
+// Every tab plays the same game, so each takes up what another has saved.
+fn load() {
+  if @saved.value is some(theirs) { @current = theirs }
+}
 
 task keep_time {
   loop {
-    await sleep(tick_time)
-    @game.tick()
+    if Clock.now() - @current.as_of >= shortest_absence { await catch_up() }
+    @current.advance(Clock.now())
+    await sleep(@current.as_of + tick_time - Clock.now())
+  }
+}
+
+task keep_saving {
+  loop {
+    await sleep(5s)
+    save()
+  }
+}
+
+fn catch_up() {
+  before = copy @current
+  while @current.ticks_due(Clock.now()) > 1 {
+    @current.advance(Clock.now())
+    await sleep(1ms)
+  }
+
+  (was, now) = (before.game.stair, @current.game.stair)
+  @absence = Absence {
+    length: @current.as_of - before.as_of,
+    earned: now.ledger.earned - was.ledger.earned,
+    eaten: now.eaten - was.eaten,
+    kept: now.ledger.purse + now.ledger.spent - was.ledger.purse - was.ledger.spent,
   }
 }
