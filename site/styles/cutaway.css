@@ -9,13 +9,24 @@
 .loaf { fill: #ecc07e; stroke: #8d5a26 }
 
 /* The game moves four times a second, and the browser fills in the frames between. */
-.porter { transition: transform 260ms linear }
+.porter, .basket, .hanging { transition: transform 260ms linear }
 .tunic { fill: var(--team, #b9b0a4); stroke: #0007; stroke-width: 0.8 }
 .leg { stroke: #231a1c; stroke-width: 3.5; stroke-linecap: round; transform-origin: 0 -12px; rotate: 9deg }
 .leg.other { rotate: -9deg }
 .walking .leg { animation: stride 280ms ease-in-out infinite alternate }
 .walking .leg.other { animation-direction: alternate-reverse }
 
+.timber { fill: none; stroke: #8a6236; stroke-width: 6; stroke-linejoin: round }
+.rope { fill: none; stroke: #cdb68a; stroke-width: 1.6 }
+.wheel { fill: none; stroke: #c9a66b; stroke-width: 3.5; animation: turn 3s linear infinite paused }
+.wheel[data-winch=crane] { stroke: #b9c4d0 }
+.winding .wheel { animation-play-state: running }
+.sails { animation: turn 14s linear infinite }
+.steam { fill: none; stroke: #fff; stroke-width: 2.5; stroke-linecap: round; animation: fade 2s infinite alternate }
+.glint { fill: #fff; stroke: none; animation: fade 1.3s infinite alternate }
+
+@keyframes turn { to { rotate: 1turn } }
+@keyframes fade { from { opacity: 0.85 } to { opacity: 0.15 } }
 @keyframes stride { from { rotate: 28deg } to { rotate: -28deg } }
 
 @media (prefers-reduced-motion: reduce) {

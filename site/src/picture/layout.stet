@@ -12,7 +12,7 @@ pub const shaft_middle = 84
 pub const winch_x = 190
 pub const pile_x = 305
 pub const camp_x = 420
-pub const larder_x = 495
+pub const larder_x = 486
 pub const stair_left = 600
 pub const stair_run = 150
 

@@ -1,6 +1,7 @@
 // The porters, with what they carry on their backs.
 import ../rules/porter { Porter }
 import ./layout { Spot }
+import ./treasures { Throne }
 
 pub view Porters(porters: List<Porter>) {
   for who, spot in layout.porter_spots(porters) key who {
@@ -33,8 +34,10 @@ view Figure(porter: Porter, spot: Spot, who: Size) {
 view Burden(porter: Porter) {
   haul = porter.haul
 
-  if haul.sacks() > 0 {
-    metal = if haul.gold > 0 { "gold" } else if haul.silver > 0 { "silver" } else { "copper" }
+  if haul.thrones > 0 {
+    <g transform="translate(-13 -13) scale(0.85)"><Throne/></g>
+  } else if haul.sacks() > 0 {
+    metal = treasures.best_metal(haul)
     <g class="sack" transform="translate(-4 -15) scale({0.7 + 0.05 * F64(haul.sacks())})">
       <circle data-metal={metal} cx="-8" cy="-17" r="7"/>
       <path d="M-16-17c-6 10-4 19 8 19s12-9 8-19z" fill="#b59468" stroke="#4b3722"/>

@@ -1,0 +1,19 @@
+import json
+import test_tabs { BrowserTab, open_blank_tab }
+import ./play/game { Game }
+import ./play/helpers as playing
+import ./play/timeline { Timeline }
+
+// Opens the page with `game` as its save.
+pub fn open_game(game: Game) -> BrowserTab {
+  tab = open_blank_tab()
+  tab.store(:local, "all-those-stairs", json.encode(Timeline { game, as_of: Clock.now() }))
+  tab.visit("/")
+  tab
+}
+
+pub fn played_for(minutes: Int) -> Game {
+  var game = Game()
+  for _ in 0..minutes { playing.follow_foreman(edit game) }
+  game
+}

@@ -1,0 +1,36 @@
+import test_tabs { css, open_tab, wait }
+import ../helpers { open_game }
+import ../play/game { Game }
+
+with test_tabs
+
+test "treasure is drawn on the landing where it lies" {
+  tab = open_tab("/")
+  expect tab.count(css("[data-depth='9'] .statue")) == 1
+  expect tab.count(css("[data-depth='8'] .throne")) == 2
+  expect tab.attribute(css("[data-depth='1'] .heap"), "data-metal") == "copper"
+  expect tab.count(css("[data-depth='0'] .heap")) == 0
+  wait(100s)
+  expect tab.attribute(css("[data-depth='0'] .heap"), "data-metal") == "copper"
+  expect tab.count(css("[data-depth='1'] .heap")) == 0
+}
+
+test "a camp's larder shows a loaf for every four rations" {
+  var game = Game()
+  game.stair.set_camp(1, :tent)
+  game.run(1000)
+  tab = open_game(game)
+  expect tab.count(css("[data-depth='1'] .camp")) == 1 and tab.count(css(".camp")) == 1
+  expect tab.count(css("[data-depth='1'] .loaf")) == 12
+}
+
+test "a hoist's basket rises with its load" {
+  var game = Game()
+  game.stair.improve_hoist(1, :windlass)
+  game.run(6)
+  tab = open_game(game)
+
+  // One tick fills it, and five lift it 20 steps of the 100 that are drawn 220 high.
+  expect tab.attribute(css(".basket"), "style") == "transform: translate(84px, 176px);"
+  expect tab.count(css(".winding .basket .heap")) == 1
+}
