@@ -1,6 +1,7 @@
 // The parts of the cutaway that never change: sky, rock, rooms and stairs.
 import ../rules/places { Depth, hoard }
 import ./layout { floor_y, ground, level_height, scatter }
+import ./scenery { Scenery }
 
 const rock_colors: List<Literal> = [
   "#5a4130", "#4d3a2f", "#453832", "#383a38", "#2f3742", "#322f47", "#3a2c3a", "#39242a", "#2c191d",
@@ -110,6 +111,7 @@ view Room(depth: Depth) {
   <g transform="translate(0 {floor_y(depth)})">
     <path d={outline} fill={room_colors[depth - 1]}/>
     <path d={outline} fill="url(#gloom)"/>
+    <Scenery depth={depth}/>
     <rect x="138" width="470" height="10" rx="2" fill="#a2937f"/>
     <rect x="138" y="7" width="470" height="4" fill="#6d6156"/>
   </g>
