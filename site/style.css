@@ -1,6 +1,7 @@
 @import "stet/look";
 @import "./styles/frame.css";
 @import "./styles/cutaway.css";
+@import "./styles/office.css";
 
 @palette { color: #f0b840; gray: warm }
 

@@ -1,6 +1,8 @@
 // The game that's being played, its clock and its save.
 import storage
+import ./play/forecast { Forecast }
 import ./play/game { Game, tick_time }
+import ./play/orders { Order }
 import ./play/timeline { Timeline }
 
 // A hidden tab may be woken only once a minute, which doesn't count as being away.
@@ -11,17 +13,27 @@ pub data Absence { length: Duration, earned: Int, eaten: Int, kept: Int }
 live saved = storage.slot<Timeline?>("all-those-stairs", none, on.outside_change: load())
 
 var current = @saved.value else Timeline { game: Game(), as_of: Clock.now() }
+pub var forecast = Forecast(@current.game)
 pub var absence: Absence? = none
 
 pub live game = @current.game
 
+pub fn give(order: Order) {
+  if not orders.give(edit @current.game, order) { return }
+  look_ahead()
+  save()
+}
+
 pub fn dismiss_absence() { @absence = none }
+
+fn look_ahead() { @forecast = Forecast(@current.game) }
 
 fn save() { @saved.set(@current) }
 
 // Every tab plays the same game, so each takes up what another has saved.
 fn load() {
   if @saved.value is some(theirs) { @current = theirs }
+  look_ahead()
 }
 
 task keep_time {
@@ -29,6 +41,13 @@ task keep_time {
     if Clock.now() - @current.as_of >= shortest_absence { await catch_up() }
     @current.advance(Clock.now())
     await sleep(@current.as_of + tick_time - Clock.now())
+  }
+}
+
+task keep_looking_ahead {
+  loop {
+    await sleep(3s)
+    look_ahead()
   }
 }
 
@@ -46,6 +65,7 @@ fn catch_up() {
     await sleep(1ms)
   }
 
+  look_ahead()
   (was, now) = (before.game.stair, @current.game.stair)
   @absence = Absence {
     length: @current.as_of - before.as_of,

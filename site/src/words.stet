@@ -1,4 +1,10 @@
 // How the page words its figures.
+import ./rules/places { Depth, daylight }
+
+// Names a landing in the middle of a sentence.
+pub fn place(depth: Depth) -> Text {
+  if depth == daylight { "daylight" } else { "the {places.name(depth)}" }
+}
 
 pub fn length_of_time(length: Duration) -> Text {
   minutes = length.ms() / 60_000

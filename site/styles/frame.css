@@ -1,9 +1,41 @@
-/* The window is filled by a bar along the top, and the depths, which scroll beneath it. */
+/* The game fills the window. Under the bar, the depths and the office each scroll by themselves. */
 .game {
   display: grid;
-  grid-template: "bar" auto "depths" minmax(0, 1fr) / minmax(0, 1fr);
+  grid-template: "bar bar" auto "depths office" minmax(0, 1fr) / minmax(0, 1fr) 25rem;
   height: 100dvh;
+  font-variant-numeric: tabular-nums;
 }
 
-.bar { grid-area: bar; padding: 0.5rem 1rem; background: var(--ink) }
+.game :is(h1, h2, h3, p, dl, dd) { margin: 0 }
 .depths { grid-area: depths; overflow: hidden auto; background: #2c191d }
+.office { grid-area: office; overflow: hidden auto; padding: 0.75rem; background: var(--ink); border-left: 1px solid var(--border) }
+
+.bar {
+  grid-area: bar;
+  display: flex;
+  align-items: center;
+  gap: 0.25rem 2.5rem;
+  padding: 0.5rem 1rem;
+  background: var(--ink);
+  border-bottom: 1px solid var(--border);
+}
+
+.bar h1 { font-size: 1.6rem; letter-spacing: 0; white-space: nowrap }
+.bar dl { display: flex; flex: 1; gap: 2rem }
+.bar dt { font-size: 0.75rem; color: var(--muted-foreground); white-space: nowrap }
+.bar dd { display: flex; align-items: center; gap: 0.3rem; height: 1.6rem; font-size: 1.3rem; font-weight: 650 }
+.bar .purse dd { color: var(--gold) }
+.bar .food dd { color: var(--bread) }
+.bar .raised { flex: 1; min-width: 0 }
+.bar progress { width: 100% }
+
+/* On a narrow screen, the office goes under the depths. */
+@media (max-width: 56rem) {
+  .game { grid-template: "bar" auto "depths" minmax(0, 1fr) "office" minmax(0, 1fr) / minmax(0, 1fr) }
+  .office { border-left: 0; border-top: 1px solid var(--border) }
+  .bar { flex-wrap: wrap; justify-content: space-between; padding: 0.4rem 0.75rem }
+  .bar h1 { font-size: 1.2rem }
+  .bar dl { order: 1; flex-basis: 100%; gap: 0.8rem }
+  .bar dt { font-size: 0.65rem }
+  .bar dd { height: 1.3rem; font-size: 1rem }
+}

@@ -1,0 +1,159 @@
+// A card for each crew, where its porters, stretch and load are set.
+import icons { Icon }
+import widgets/range_slider { Range }
+import ../play/crew { Cargo, Crew, Load, lightest_load }
+import ../play/errands { Holdup }
+import ../play/game { ticks_a_minute }
+import ../play/orders
+import ../play/routes
+import ../rules/gear
+import ../rules/places { daylight, hoard }
+import ../session
+import ../words
+import ./order_button { OrderButton }
+
+pub view Crews() {
+  crews = session.game.crews
+  end_of_relay = crews.map(crew => crew.reach()).max() else daylight
+
+  <div class="stack" tabindex="-1">
+    for crew in crews { <CrewCard crew={crew}/> }
+    if orders.new_crew(session.game, end_of_relay) is some(next) {
+      <OrderButton order={:form_crew(next)}>"Form a crew at {words.place(next.top)}"</OrderButton>
+    }
+    spare = session.game.headcount(none)
+    if spare > 0 {
+      <p class="muted">
+        "You have {spare.with_noun("spare porter", "spare porters")}, free to any crew."
+      </p>
+    }
+  </div>
+}
+
+table status(holdup: Holdup) -> Str {
+  :no_hands => "Flat out"
+  :no_food  => "Waiting for food"
+  :no_work  => "Time to spare"
+}
+
+view CrewCard(crew: Crew) {
+  name = crew.name()
+  headcount = session.game.headcount(crew.team)
+  holdup = session.forecast.holdup(:crew(crew.team))
+
+  <article class="crew" data-team={crew.team.name} aria-label={name}>
+    <header>
+      <h3>{name}</h3>
+      <span class="holdup" data-holdup={holdup.name}>
+        if headcount == 0 { "Nobody in it" } else { "{status(holdup)}" }
+      </span>
+      <button
+        class="ghost icon small"
+        aria-label="Disband the {name}"
+        data-tip="Disband"
+        on.click={session.give(:disband_crew(crew.team))}
+      >
+        <Icon name={icons.x}/>
+      </button>
+    </header>
+    <div class="setting">
+      <span class="headcount">{headcount.with_noun("porter", "porters")}</span>
+      <div class="hiring">
+        <OrderButton
+          order={:release_porter(crew.team)}
+          aria-label="Release a porter from the {name}"
+        >
+          "Release"
+        </OrderButton>
+        <OrderButton order={:add_porter(crew.team)} aria-label="Add a porter to the {name}">
+          "Add"
+        </OrderButton>
+      </div>
+    </div>
+    <Stretch crew={crew}/>
+    <Loading crew={crew}/>
+    <Capacity crew={crew}/>
+  </article>
+}
+
+// The order is given when a thumb is let go, so nobody sets off for a landing that it only passed.
+view Stretch(crew: Crew) {
+  var range = Range { low: crew.top, high: crew.bottom }
+
+  task follow_crew {
+    restart on crew.top, crew.bottom
+
+    @range = Range { low: crew.top, high: crew.bottom }
+  }
+
+  fn give_order() {
+    if @range.low == @range.high {
+      // A stretch is at least one flight, so the thumb that was moved pushes the other along.
+      pushed = if @range.low > crew.top { @range.low } else { @range.low - 1 }
+      top = pushed.clamp(daylight, hoard - 1)
+      @range = Range { low: top, high: top + 1 }
+    }
+
+    session.give(:change_crew(Crew { ..crew, top: @range.low, bottom: @range.high }))
+  }
+
+  <div class="setting stretch" on.change={give_order()}>
+    <span>"Stretch" <small>"{places.name(@range.low)} to {places.name(@range.high)}"</small></span>
+    <range_slider.Slider
+      aria-label="Stretch of the {crew.name()}"
+      low_label="Top landing of the {crew.name()}"
+      high_label="Bottom landing of the {crew.name()}"
+      min={daylight}
+      max={hoard}
+      value={edit @range}
+    />
+  </div>
+}
+
+view Loading(crew: Crew) {
+  pack = session.game.stair.pack
+
+  <div class="setting load">
+    <span>
+      "Load" <small>"{crew.load} of {pack.limit}, {gear.pace(crew.load, pack).name}"</small>
+    </span>
+    <input
+      type="range"
+      aria-label="Load of the {crew.name()}"
+      min={lightest_load}
+      max={pack.limit}
+      value={crew.load}
+      on.input={session.give(:change_crew(Crew { ..crew, load: value }))}
+    />
+  </div>
+  <div class="setting">
+    <span>"Bring up"</span>
+    <select
+      aria-label="What the {crew.name()} bring up"
+      value={crew.cargo}
+      on.change={session.give(:change_crew(Crew { ..crew, cargo: value }))}
+    >
+      for cargo in Cargo.all { <option value={cargo.name}>{cargo.title}</option> }
+    </select>
+  </div>
+}
+
+view Capacity(crew: Crew) {
+  reach = crew.reach()
+  porter_ticks = session.game.headcount(crew.team) * ticks_a_minute
+  trips = F64(porter_ticks) / F64(routes.round_trip_ticks(session.game, crew))
+
+  <p class="capacity">
+    "A trip eats " <b>{crew.round_trip_rations(reach)}</b> " rations, leaves "
+    <b>{crew.delivery(reach)}</b> " and lifts " <b>{crew.room(reach)}</b> " in treasure. "
+    "Loaded both ways, that's "
+    <b>{(trips * F64(crew.delivery(reach))).to_fixed(0)}</b>
+    " down and "
+    <b>{(trips * F64(crew.room(reach))).to_fixed(0)}</b> " up a minute."
+  </p>
+  if reach < crew.bottom {
+    <p class="caution">
+      "A load of {crew.load} only feeds them to {words.place(reach)} and back, so they turn there."
+    </p>
+  }
+}

@@ -1,0 +1,67 @@
+import test_tabs { BrowserTab, css, open_tab, wait }
+
+with test_tabs
+
+fn slide(tab: BrowserTab, thumb: Str, depth: Int) {
+  tab.type(thumb, "{depth}")
+  tab.press("tab")
+}
+
+test "a porter is hired with crowns, and a released one comes back free" {
+  tab = open_tab("/")
+  tab.click("Add a porter to the Foxes")
+  expect tab.texts(css(".purse dd, .headcount")) == ["20", "4 porters"]
+  expect tab.count(css(".porter")) == 4 and tab.is_disabled("Add a porter to the Foxes")
+  tab.click("Release a porter from the Foxes")
+  expect tab.is_visible("You have 1 spare porter, free to any crew.")
+  tab.click("Add a porter to the Foxes")
+  expect tab.texts(css(".purse dd, .headcount")) == ["20", "4 porters"]
+}
+
+test "the card shows what a stretch and a load come to" {
+  tab = open_tab("/")
+  slide(tab, "Bottom landing of the Foxes", 2)
+
+  // Three porters have 720 ticks a minute, and a trip takes 4 * 26 + 15 of them.
+  expect tab.texts(css(".capacity b")) == ["4", "2", "4", "12", "24"]
+  tab.type("Load of the Foxes", "4")
+  expect tab.texts(css(".crew small")) == ["Daylight to Bat Gallery", "4 of 6, steady"]
+  expect tab.texts(css(".capacity b")) == ["4", "0", "2", "0", "21"]
+  tab.type("What the Foxes bring up", "Nothing")
+  expect tab.texts(css(".capacity b")) == ["4", "0", "0", "0", "0"]
+}
+
+test "a stretch that outruns the food says where the crew will turn" {
+  tab = open_tab("/")
+  slide(tab, "Bottom landing of the Foxes", 9)
+  expect tab.is_visible("A load of 6 only feeds them to the Ossuary and back, so they turn there.")
+}
+
+test "thumbs that meet still leave a flight between them" {
+  tab = open_tab("/")
+  slide(tab, "Bottom landing of the Foxes", 0)
+  expect tab.texts(css(".stretch small")) == ["Daylight to Root Cellar"]
+  expect tab.value("Bottom landing of the Foxes") == "1"
+  slide(tab, "Top landing of the Foxes", 1)
+  expect tab.texts(css(".stretch small")) == ["Root Cellar to Bat Gallery"]
+}
+
+test "a new crew starts where the relay ends, and a disbanded one leaves its porters spare" {
+  tab = open_tab("/")
+  tab.click("Form a crew at the Root Cellar")
+  tab.click("Disband the Foxes")
+  expect tab.texts(css(".crew h3, .crew .holdup, .stretch small"))
+    == ["Herons", "Nobody in it", "Root Cellar to Bat Gallery"]
+  expect tab.is_visible("You have 3 spare porters, free to any crew.")
+}
+
+test "orders last through a reload, and two tabs can't spend the same crowns" {
+  (first, second) = (open_tab("/"), open_tab("/"))
+  first.click("Add a porter to the Foxes")
+  wait(6s)
+  expect second.is_disabled("Add a porter to the Foxes")
+  second.type("Load of the Foxes", "5")
+  first.reload()
+  expect first.texts(css(".purse dd, .headcount, .load small"))
+    == ["20", "4 porters", "5 of 6, trudging"]
+}

@@ -1,0 +1,60 @@
+/* An order's button is gold when it can be afforded, and until then fills from the left. */
+button.order {
+  display: flex;
+  justify-content: space-between;
+  gap: 0.5rem;
+  height: auto;
+  min-height: 2rem;
+  padding: 0.25rem 0.6rem;
+  border: 1px solid #f5c54280;
+  background-color: #3d2f14;
+  background-repeat: no-repeat;
+  color: #fff3d6;
+  text-align: start;
+  white-space: normal;
+}
+
+button.order:hover:enabled { background-color: #594315 }
+button.order:disabled {
+  border-color: #ffffff1f;
+  background-color: #1d1815;
+  background-image: linear-gradient(#f5c5421c, #f5c5421c);
+  color: #b1a698;
+  opacity: 1;
+}
+
+.price { display: inline-flex; align-items: center; gap: 0.2rem; font-weight: 650; white-space: nowrap }
+:enabled > .price { color: var(--gold) }
+
+.office .stack { --gap: 0.6rem; outline: none }
+
+.crew {
+  display: grid;
+  gap: 0.35rem;
+  padding: 0.4rem 0.7rem 0.6rem;
+  border-left: 4px solid var(--team);
+  border-radius: var(--radius);
+  background: #251e1a;
+}
+
+.crew header { display: flex; align-items: center; gap: 0.6rem }
+.crew header button { margin-left: auto }
+.crew h3 { font-size: 1.15rem; color: var(--team) }
+.holdup { padding: 0.05rem 0.5rem; border-radius: 1rem; background: #ffffff14; font-size: 0.75rem }
+[data-holdup=no_food] { color: var(--alarm) }
+[data-holdup=no_hands] { color: var(--gold) }
+
+.setting { display: grid; grid-template-columns: minmax(0, 1fr) minmax(0, 1fr); align-items: center; gap: 0.25rem; font-weight: 500 }
+.setting small { display: block; font-size: 0.72rem; font-weight: 400; line-height: 1.1; color: var(--muted-foreground) }
+.setting { --primary: var(--team); --primary-text: var(--team); accent-color: var(--team) }
+.setting select { height: 2rem; min-height: 0; padding-block: 0 }
+.hiring { display: grid; grid-template-columns: auto 1fr; gap: 0.25rem }
+.hiring .order { gap: 0.2rem; padding-inline: 0.45rem; font-size: 0.8rem }
+.capacity, .caution { font-size: 0.78rem; color: var(--muted-foreground) }
+.capacity b { color: var(--foreground) }
+.caution { color: var(--alarm) }
+
+.accounts { display: grid; gap: 0.2rem }
+.accounts > div { display: flex; justify-content: space-between; gap: 2rem }
+.accounts dt { color: var(--muted-foreground); font-weight: 400 }
+.accounts .total { padding-top: 0.2rem; border-top: 1px solid var(--border); font-weight: 650 }
