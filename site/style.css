@@ -2,6 +2,7 @@
 @import "./styles/frame.css";
 @import "./styles/cutaway.css";
 @import "./styles/office.css";
+@import "./styles/plaques.css";
 
 @palette { color: #f0b840; gray: warm }
 

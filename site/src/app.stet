@@ -1,14 +1,17 @@
+import widgets/tooltips
 import ./panels/bar { Bar }
-import ./panels/crews { Crews }
 import ./panels/dialogs { WelcomeBack }
+import ./panels/office { Office }
+import ./panels/plaques { Plaques }
 import ./picture/cutaway { Cutaway }
 import ./session
 
 view Page() {
   <div class="game dark">
     <Bar/>
-    <main class="depths"><Cutaway/></main>
-    <aside class="office" aria-label="Orders"><Crews/></aside>
+    <main class="depths"><Cutaway><Plaques/></Cutaway></main>
+    <Office/>
+    <tooltips.Tooltips/>
     if session.absence is some(absence) { <WelcomeBack absence={absence}/> }
   </div>
 }

@@ -17,3 +17,10 @@ pub fn played_for(minutes: Int) -> Game {
   for _ in 0..minutes { playing.follow_foreman(edit game) }
   game
 }
+
+// This leaves 208 crowns in the purse: 40 saved and 360 earned, less 48 rations at 4 crowns.
+pub fn first_landing_cleared() -> Game {
+  var game = Game()
+  game.run(1000)
+  game
+}

@@ -1,5 +1,9 @@
 // How the page words its figures.
+import ./play/game { Game }
+import ./play/orders { Order }
+import ./rules/gear { Boots, Camp, Kitchen, Pack, Winch }
 import ./rules/places { Depth, daylight }
+import ./rules/treasure { Pile, Treasure }
 
 // Names a landing in the middle of a sentence.
 pub fn place(depth: Depth) -> Text {
@@ -14,3 +18,45 @@ pub fn length_of_time(length: Duration) -> Text {
 
 expect [90s, 119m, 150m, 73h].map(length_of_time)
   == ["1 minute", "119 minutes", "2 hours", "3 days"]
+
+pub fn pile(treasure: Pile) -> Text {
+  if treasure.is_empty() { return "No treasure" }
+  kinds = Treasure.all.filter(kind => treasure.count(kind) > 0)
+  kinds.map(kind => treasure.count(kind).with_noun(kind.one, kind.many)).join(", ")
+}
+
+pub fn kitchen(it: Kitchen) -> Text {
+  "Bakes up to {it.rations_a_minute.with_commas()} rations a minute, at {it.ration_price} crowns each."
+}
+
+pub fn pack(it: Pack) -> Text { "Each porter can carry {it.limit}." }
+
+pub fn boots(it: Boots) -> Text {
+  if it == :bare {
+    "Cold, and slow."
+  } else {
+    "Flights take {100 - it.time_percent}% less time than barefoot."
+  }
+}
+
+pub fn camp(it: Camp) -> Text { "Stocks {it.larder} rations, and porters turn round sooner." }
+
+pub fn winch(it: Winch) -> Text {
+  "Hoists {it.limit} at a time to the landing above, where its mule eats."
+}
+
+pub data Offer { title: Text, effect: Text }
+
+// Returns none for an order that's never offered, or an improvement that's already the best.
+pub fn offer(game: Game, order: Order) -> Offer? {
+  (title, effect) = match order {
+    :buy_kitchen =>
+      try game.kitchen.next().map(next => ("Build a {next.title.lower_ascii()}", kitchen(next)))
+    :buy_packs =>
+      try game.stair.pack.next().map(next => ("Buy {next.title.lower_ascii()}", pack(next)))
+    :buy_boots => try game.boots.next().map(next => ("Buy {next.title.lower_ascii()}", boots(next)))
+    else => return none
+  }
+
+  Offer { title, effect }
+}

@@ -58,3 +58,7 @@ button.order:disabled {
 .accounts > div { display: flex; justify-content: space-between; gap: 2rem }
 .accounts dt { color: var(--muted-foreground); font-weight: 400 }
 .accounts .total { padding-top: 0.2rem; border-top: 1px solid var(--border); font-weight: 650 }
+
+.order small { display: block; font-size: 0.75rem; font-weight: 400; color: inherit; opacity: 0.8 }
+.supply { display: grid; gap: 0.3rem; padding: 0.6rem 0.7rem; border-radius: var(--radius); background: #251e1a }
+.supply p { font-size: 0.8rem; color: var(--muted-foreground) }

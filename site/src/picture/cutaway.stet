@@ -8,7 +8,7 @@ import ./landings { Bakery, Furnishings }
 import ./layout
 import ./porters { Porters }
 
-pub view Cutaway() {
+pub view Cutaway(children: view()) {
   game = session.game
 
   <div class="cutaway">
@@ -37,5 +37,6 @@ pub view Cutaway() {
       }
       <Porters porters={game.stair.porters}/>
     </svg>
+    children()
   </div>
 }

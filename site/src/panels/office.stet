@@ -1,0 +1,31 @@
+// The column of controls beside the cutaway.
+import widgets/tabs
+import ./crews { Crews }
+import ./supplies { Supplies }
+
+table Desk | title: Str {
+  crews    | "Crews"
+  supplies | "Supplies"
+}
+
+pub view Office() {
+  var desk = Desk.crews
+
+  <aside class="office" aria-label="Orders">
+    <tabs.Tabs
+      id="desks"
+      aria-label="Desks"
+      items={Desk.all}
+      selected={@desk}
+      on.select={@desk = value}
+    >
+      view label(tab) { {tab.title} }
+    </tabs.Tabs>
+    <tabs.Panel id="desks">
+      match @desk {
+        :crews => <Crews/>
+        :supplies => <Supplies/>
+      }
+    </tabs.Panel>
+  </aside>
+}

@@ -1,0 +1,74 @@
+// The plaque beside each landing: what's there, and what can be built.
+import icons { Icon }
+import ../picture/layout
+import ../play/routes
+import ../rules/landing { Landing }
+import ../rules/places { Depth, daylight, hoard }
+import ../session
+import ../words
+import ./order_button { OrderButton }
+
+pub view Plaques() {
+  live costs = routes.ration_costs(session.game)
+
+  <div class="plaques">
+    for depth in daylight..=hoard {
+      <Plaque depth={depth} landing={session.game.stair.landings[depth]} cost={@costs[depth]}/>
+    }
+  </div>
+}
+
+view Plaque(depth: Depth, landing: Landing, cost: F64?) {
+  middle = layout.floor_y(depth) - layout.level_height * 2 / 5
+
+  <section
+    id="landing-{depth}"
+    class="plaque"
+    class.unreached={depth > session.game.deepest}
+    aria-label={places.name(depth)}
+    style.top="{100.0 * F64(middle) / F64(layout.height)}%"
+  >
+    <h2>{places.name(depth)}</h2>
+    <p class="treasure">{words.pile(landing.pile)}</p>
+    <p class="food">
+      <span
+        class="stock"
+        data-tip="Rations in the larder. Another {landing.put_by} are put by for the way home."
+      >
+        <Icon name={icons.croissant}/>{landing.larder}<span class="wide-only">" rations"</span>
+      </span>
+      if cost is some(multiple) and depth > daylight {
+        <span
+          class="cost"
+          data-tip="To leave one ration here, {multiple.to_fixed(1)} have to be baked."
+        >
+          "cost ×{multiple.to_fixed(1)}"
+        </span>
+      }
+    </p>
+    if daylight < depth <= session.game.deepest { <Works depth={depth} landing={landing}/> }
+  </section>
+}
+
+view Works(depth: Depth, landing: Landing) {
+  <div class="works">
+    if landing.camp.next() is some(camp) {
+      <OrderButton
+        order={:build_camp(depth)}
+        aria-label="{camp.title} at {words.place(depth)}"
+        data-tip={words.camp(camp)}
+      >
+        <Icon name={icons.tent}/><span class="wide-only">{camp.title}</span>
+      </OrderButton>
+    }
+    if landing.hoist.winch.next() is some(winch) {
+      <OrderButton
+        order={:build_hoist(depth)}
+        aria-label="{winch.title} from {words.place(depth)}"
+        data-tip={words.winch(winch)}
+      >
+        <Icon name={icons.arrow_up_from_line}/><span class="wide-only">{winch.title}</span>
+      </OrderButton>
+    }
+  </div>
+}

@@ -1,0 +1,31 @@
+import test_tabs { css, open_tab, wait }
+import ../helpers { first_landing_cleared, open_game }
+
+with test_tabs
+
+test "the plaques say what lies where, and what food costs there" {
+  tab = open_tab("/")
+  expect tab.texts(css("#landing-0 .treasure, #landing-2 .treasure, #landing-9 .treasure"))
+    == ["No treasure", "30 silver, 100 copper", "1 statue, 36 thrones, 16,000 gold"]
+  expect tab.texts(css(".cost")) == ["cost ×1.5"]
+  tab.click("Form a crew at the Root Cellar")
+  tab.click("Add a porter to the Herons")
+  tab.type("Load of the Herons", "4")
+  expect tab.texts(css(".cost")) == ["cost ×1.5", "cost ×3.0"]
+}
+
+test "building is offered only on landings that have been reached" {
+  tab = open_tab("/")
+  expect tab.count(css(".works")) == 0
+  wait(5s)
+  expect tab.count(css(".works")) == 1 and tab.is_disabled("Camp at the Root Cellar")
+  expect tab.texts(css(".works .price")) == ["60", "300"]
+}
+
+test "a camp is paid for once, and then stocked by the porters" {
+  tab = open_game(first_landing_cleared())
+  tab.double_click("Camp at the Root Cellar")
+  wait(90s)
+  expect tab.texts(css(".purse dd, #landing-1 .stock")) == ["148", "48 rations"]
+  expect tab.is_disabled("Canteen at the Root Cellar")
+}

@@ -1,0 +1,14 @@
+import test_tabs { css }
+import ../helpers { first_landing_cleared, open_game }
+
+test "bigger packs are paid for, and raise the crew's load" with test_tabs {
+  tab = open_game(first_landing_cleared())
+  tab.click("Supplies")
+  expect tab.texts(css(".supply .price")) == ["150", "180", "120"]
+  tab.click("Buy wicker baskets")
+  expect tab.texts(css(".purse dd, .supply h3"))
+    == ["28", "Cottage oven", "Wicker baskets", "Bare feet"]
+  expect tab.is_disabled("Buy clogs")
+  tab.click("Crews")
+  expect tab.value("Load of the Foxes") == "8"
+}

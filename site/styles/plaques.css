@@ -1,0 +1,39 @@
+.cutaway { --plaque-width: 13.5rem }
+.plaques { position: relative; grid-area: 1 / 2 }
+
+.plaque {
+  position: absolute;
+  inset-inline: 0 0.6rem;
+  translate: 0 -50%;
+  display: grid;
+  gap: 0.15rem;
+  padding: 0.45rem 0.6rem 0.55rem;
+  border-radius: var(--radius);
+  background: #17120fdb;
+  font-size: 0.8rem;
+  line-height: 1.3;
+  scroll-margin-block: 35dvh;
+}
+
+.plaque h2 { font-size: 1.1rem; letter-spacing: 0 }
+.plaque.unreached { background: #17120f80 }
+.plaque .treasure { color: var(--gold) }
+.plaque .food { display: flex; justify-content: space-between; color: var(--bread) }
+.plaque .stock svg { margin-right: 0.25rem }
+.plaque .cost { color: var(--muted-foreground); text-decoration: underline dotted; cursor: help }
+.works { display: grid; gap: 0.25rem; margin-top: 0.15rem }
+.works button.order { min-height: 1.7rem; padding: 0 0.45rem; font-size: inherit }
+.works .what { display: flex; align-items: center; gap: 0.35rem }
+
+/* A plaque has to fit beside its level, however small the picture gets. */
+.depths { container-type: inline-size }
+
+@container (max-width: 50rem) {
+  .cutaway { --plaque-width: 9.2rem }
+  .plaque { inset-inline: 0 0.25rem; gap: 0; padding: 0.1rem 0.35rem 0.2rem; font-size: 0.68rem; line-height: 1.15 }
+  .plaque h2 { font-size: 0.82rem; line-height: 1.15 }
+  .plaque .wide-only { display: none }
+  .works { grid-auto-flow: column; margin-top: 0.1rem }
+  .works button.order { gap: 0.15rem; min-height: 1.3rem; padding: 0 0.2rem }
+  .works .price svg { display: none }
+}
