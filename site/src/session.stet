@@ -1,6 +1,7 @@
 // The game that's being played, its clock and its save.
 import storage
 import ./play/forecast { Forecast }
+import ./play/foreman
 import ./play/game { Game, tick_time }
 import ./play/orders { Order }
 import ./play/timeline { Timeline }
@@ -14,6 +15,8 @@ live saved = storage.slot<Timeline?>("all-those-stairs", none, on.outside_change
 
 var current = @saved.value else Timeline { game: Game(), as_of: Clock.now() }
 pub var forecast = Forecast(@current.game)
+pub var advice = foreman.advise(@current.game, @forecast)
+var advice_held_until = Moment.epoch()
 pub var absence: Absence? = none
 
 pub live game = @current.game
@@ -26,7 +29,13 @@ pub fn give(order: Order) {
 
 pub fn dismiss_absence() { @absence = none }
 
-fn look_ahead() { @forecast = Forecast(@current.game) }
+// Keeps the foreman's buttons from changing just as someone reaches for one.
+pub fn hold_advice() { @advice_held_until = Clock.now() + 1500ms }
+
+fn look_ahead() {
+  @forecast = Forecast(@current.game)
+  @advice = foreman.advise(@current.game, @forecast)
+}
 
 fn save() { @saved.set(@current) }
 
@@ -47,7 +56,7 @@ task keep_time {
 task keep_looking_ahead {
   loop {
     await sleep(3s)
-    look_ahead()
+    if Clock.now() >= @advice_held_until { look_ahead() }
   }
 }
 

@@ -1,4 +1,5 @@
-// How the page words its figures.
+// How the page words its figures, its places and the things on offer.
+import ./play/crew { team_name }
 import ./play/game { Game }
 import ./play/orders { Order }
 import ./rules/gear { Boots, Camp, Kitchen, Pack, Winch }
@@ -55,7 +56,25 @@ pub fn offer(game: Game, order: Order) -> Offer? {
     :buy_packs =>
       try game.stair.pack.next().map(next => ("Buy {next.title.lower_ascii()}", pack(next)))
     :buy_boots => try game.boots.next().map(next => ("Buy {next.title.lower_ascii()}", boots(next)))
-    else => return none
+    :build_camp(depth) => {
+      next = try game.stair.landings[depth].camp.next()
+      ("{next.title} at {place(depth)}", camp(next))
+    }
+    :build_hoist(depth) => {
+      next = try game.stair.landings[depth].hoist.winch.next()
+      ("{next.title} from {place(depth)}", winch(next))
+    }
+    :add_porter(team) =>
+      ("One more for the {team_name(team)}", "Another back to load, and another mouth to feed.")
+    :transfer_porter(from, _) =>
+      ("Borrow one of the {team_name(from)}", "She'll finish her trip first.")
+    :form_crew(crew) =>
+      ("New crew at {place(crew.top)}", "It'll eat what the crew above leaves there.")
+    :change_crew(crew) => (
+      "Send the {crew.name()} to {place(crew.bottom)}",
+      "They'll go with full packs, and bring up what they can.",
+    )
+    :release_porter(_) | :disband_crew(_) => return none
   }
 
   Offer { title, effect }

@@ -7,8 +7,25 @@
 }
 
 .game :is(h1, h2, h3, p, dl, dd) { margin: 0 }
+.game :is(h2, h3) { font-family: var(--font-heading); letter-spacing: 0 }
 .depths { grid-area: depths; overflow: hidden auto; background: #2c191d }
-.office { grid-area: office; overflow: hidden auto; padding: 0.75rem; background: var(--ink); border-left: 1px solid var(--border) }
+
+.office {
+  grid-area: office;
+  display: grid;
+  grid-template: max-content max-content minmax(0, 1fr) / minmax(0, 1fr);
+  overflow: hidden auto;
+  padding: 0.75rem 0.75rem 0;
+  background: var(--ink);
+  border-left: 1px solid var(--border);
+}
+
+.office [role=tabpanel] { margin: 0; padding-block: 0.6rem }
+
+/* The foreman stays in sight, if there's room for him. */
+@media (min-width: 56.01rem) and (min-height: 40rem) {
+  .office [role=tabpanel] { overflow: hidden auto }
+}
 
 .bar {
   grid-area: bar;

@@ -46,7 +46,7 @@ button.order:disabled {
 
 .setting { display: grid; grid-template-columns: minmax(0, 1fr) minmax(0, 1fr); align-items: center; gap: 0.25rem; font-weight: 500 }
 .setting small { display: block; font-size: 0.72rem; font-weight: 400; line-height: 1.1; color: var(--muted-foreground) }
-.setting { --primary: var(--team); --primary-text: var(--team); accent-color: var(--team) }
+
 .setting select { height: 2rem; min-height: 0; padding-block: 0 }
 .hiring { display: grid; grid-template-columns: auto 1fr; gap: 0.25rem }
 .hiring .order { gap: 0.2rem; padding-inline: 0.45rem; font-size: 0.8rem }
@@ -62,3 +62,24 @@ button.order:disabled {
 .order small { display: block; font-size: 0.75rem; font-weight: 400; color: inherit; opacity: 0.8 }
 .supply { display: grid; gap: 0.3rem; padding: 0.6rem 0.7rem; border-radius: var(--radius); background: #251e1a }
 .supply p { font-size: 0.8rem; color: var(--muted-foreground) }
+
+/* His note keeps one height, so the controls below it stay still when it changes. */
+.foreman {
+  display: grid;
+  grid-template-rows: 1.2rem auto 1fr auto;
+  gap: 0.2rem;
+  min-height: 14rem;
+  padding: 0.55rem 0.75rem 0.7rem;
+  border-radius: var(--radius);
+  background: #efe0bd;
+  color: #33241a;
+  outline: none;
+}
+
+.foreman header { display: flex; align-items: center; justify-content: space-between; color: #9c3520 }
+.foreman header span { font-size: 0.7rem; font-weight: 700; letter-spacing: 0.08em; text-transform: uppercase }
+.foreman .link { font-size: 0.78rem; color: inherit }
+.foreman h2 { font-size: 1.15rem; line-height: 1.15 }
+.foreman p { font-size: 0.82rem; line-height: 1.3 }
+.remedies { display: grid; grid-auto-flow: column; grid-auto-columns: minmax(0, 1fr); gap: 0.35rem }
+.remedies button.order { flex-direction: column; align-items: start; gap: 0.2rem; min-height: 5rem; padding: 0.4rem 0.5rem; font-size: 0.8rem; line-height: 1.2 }

@@ -15,8 +15,9 @@
   scroll-margin-block: 35dvh;
 }
 
-.plaque h2 { font-size: 1.1rem; letter-spacing: 0 }
+.plaque h2 { font-size: 1.1rem }
 .plaque.unreached { background: #17120f80 }
+.plaque.bottleneck { outline: 2px solid var(--alarm) }
 .plaque .treasure { color: var(--gold) }
 .plaque .food { display: flex; justify-content: space-between; color: var(--bread) }
 .plaque .stock svg { margin-right: 0.25rem }

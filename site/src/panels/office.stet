@@ -1,5 +1,6 @@
 // The column of controls beside the cutaway.
 import widgets/tabs
+import ./advice { Foreman }
 import ./crews { Crews }
 import ./supplies { Supplies }
 
@@ -12,6 +13,7 @@ pub view Office() {
   var desk = Desk.crews
 
   <aside class="office" aria-label="Orders">
+    <Foreman/>
     <tabs.Tabs
       id="desks"
       aria-label="Desks"

@@ -21,6 +21,17 @@ pub type Bottleneck =
   | running_smoothly
   | nothing_left
 
+// Returns the landing where it can be seen.
+pub fn Bottleneck.depth(self) -> Depth? {
+  match self {
+    :empty_crew(crew) | :cut_off(crew) | :short_handed(crew) => crew.top
+    :out_of_reach(depth) | :unfed_mule(depth) | :small_larder(depth) => depth
+    :slow_hoist(depth) | :too_heavy(_, depth) => depth
+    :slow_kitchen => daylight
+    :running_smoothly | :nothing_left => none
+  }
+}
+
 // The cheapest remedy comes first.
 pub data Advice { bottleneck: Bottleneck, remedies: List<Order> }
 

@@ -1,0 +1,31 @@
+import test_tabs { BrowserTab, css, open_tab, wait }
+import ../helpers { first_landing_cleared, open_game }
+
+with test_tabs
+
+fn headline(tab: BrowserTab) -> Text { tab.texts(css(".foreman h2"))[0] }
+
+test "the foreman lists his remedies with the cheapest first" {
+  tab = open_tab("/")
+  expect headline(tab) == "The Foxes are flat out"
+  expect tab.texts(css(".remedies span"))
+    == ["One more for the Foxes", "20", "Buy clogs", "120", "Buy wicker baskets", "180"]
+}
+
+test "his advice leads from a bare landing to a relay of two crews" {
+  tab = open_game(first_landing_cleared())
+  expect headline(tab) == "Nothing comes up from the Bat Gallery"
+  expect tab.texts(css(".plaque.bottleneck h2")) == ["Bat Gallery"]
+  tab.click("New crew at the Root Cellar")
+  expect headline(tab) == "The Herons have no porters"
+  tab.click("Borrow one of the Foxes")
+  expect tab.texts(css(".headcount")) == ["2 porters", "1 porter"]
+  tab.click("Disband the Foxes")
+  expect headline(tab) == "No food reaches the Herons"
+}
+
+test "a stretch that he changes moves the crew's slider" {
+  tab = open_game(first_landing_cleared())
+  tab.click("Send the Foxes to the Bat Gallery")
+  expect tab.value("Bottom landing of the Foxes") == "2"
+}
