@@ -4,11 +4,13 @@ import ./panels/dialogs { WelcomeBack }
 import ./panels/office { Office }
 import ./panels/plaques { Plaques }
 import ./picture/cutaway { Cutaway }
+import ./picture/overview { Overview }
 import ./session
 
 view Page() {
   <div class="game dark">
     <Bar/>
+    <Overview/>
     <main class="depths"><Cutaway><Plaques/></Cutaway></main>
     <Office/>
     <tooltips.Tooltips/>

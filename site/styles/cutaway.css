@@ -25,6 +25,23 @@
 .steam { fill: none; stroke: #fff; stroke-width: 2.5; stroke-linecap: round; animation: fade 2s infinite alternate }
 .glint { fill: #fff; stroke: none; animation: fade 1.3s infinite alternate }
 
+.rail { fill: none; stroke: var(--team); stroke-width: 2.5; stroke-linejoin: round; opacity: 0.8 }
+.pennant { fill: var(--team) }
+.handrail text { font: 700 17px var(--font-heading); fill: var(--ink); text-anchor: middle }
+.hunger text { font: 700 17px var(--font-sans); fill: #c23a20 }
+.unexplored { fill: #0a060c; opacity: 0.42; transition: transform 1.2s ease-out }
+
+.takings {
+  font: 700 26px var(--font-heading);
+  fill: #fff0b0;
+  stroke: #6b4510;
+  stroke-width: 4;
+  paint-order: stroke;
+  text-anchor: middle;
+  animation: float-away 1s ease-in forwards;
+}
+
+@keyframes float-away { to { translate: 0 -40px; opacity: 0 } }
 @keyframes turn { to { rotate: 1turn } }
 @keyframes fade { from { opacity: 0.85 } to { opacity: 0.15 } }
 @keyframes stride { from { rotate: 28deg } to { rotate: -28deg } }

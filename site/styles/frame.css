@@ -1,7 +1,7 @@
 /* The game fills the window. Under the bar, the depths and the office each scroll by themselves. */
 .game {
   display: grid;
-  grid-template: "bar bar" auto "depths office" minmax(0, 1fr) / minmax(0, 1fr) 25rem;
+  grid-template: "bar bar bar" auto "overview depths office" minmax(0, 1fr) / 4rem minmax(0, 1fr) 25rem;
   height: 100dvh;
   font-variant-numeric: tabular-nums;
 }
@@ -46,9 +46,23 @@
 .bar .raised { flex: 1; min-width: 0 }
 .bar progress { width: 100% }
 
+.overview { grid-area: overview; position: relative; display: grid; grid-auto-rows: 1fr; background: var(--ink) }
+.overview svg { position: absolute; width: 100%; height: 100%; pointer-events: none }
+.overview line { stroke: var(--team); stroke-width: 5; stroke-linecap: round }
+.overview circle { fill: #d8cfc0; transition: cy 260ms linear }
+.overview .laden { fill: var(--gold); stroke: var(--gold); stroke-width: 1.5 }
+.overview button { width: 100%; padding-left: 0.45rem; font-size: 0.72rem; text-align: start; color: var(--muted-foreground) }
+.overview button:hover { background: #ffffff10 }
+.overview .bottleneck { color: var(--alarm); font-weight: 700 }
+
+@media (prefers-reduced-motion: no-preference) {
+  .depths { scroll-behavior: smooth }
+}
+
 /* On a narrow screen, the office goes under the depths. */
 @media (max-width: 56rem) {
   .game { grid-template: "bar" auto "depths" minmax(0, 1fr) "office" minmax(0, 1fr) / minmax(0, 1fr) }
+  .overview { display: none }
   .office { border-left: 0; border-top: 1px solid var(--border) }
   .bar { flex-wrap: wrap; justify-content: space-between; padding: 0.4rem 0.75rem }
   .bar h1 { font-size: 1.2rem }

@@ -1,4 +1,5 @@
 // The tall picture. What moves is in a layer of its own, so the backdrop is only painted once.
+import ../play/errands
 import ../play/forecast
 import ../rules/places { daylight, hoard }
 import ../session
@@ -7,6 +8,7 @@ import ./hoists { HoistRig }
 import ./landings { Bakery, Furnishings }
 import ./layout
 import ./porters { Porters }
+import ./signs { Handrail, Hunger, Takings, Unexplored }
 
 pub view Cutaway(children: view()) {
   game = session.game
@@ -26,17 +28,35 @@ pub view Cutaway(children: view()) {
           keeps_food={game.keeps_food(depth)}
         />
       }
-      for depth in 1..=hoard {
-        hoist = game.stair.landings[depth].hoist
-        if not hoist.is_built() { continue }
-        <HoistRig
-          depth={depth}
-          hoist={hoist}
-          is_hungry={forecast.hoist_holdup(game, depth) == :no_food}
-        />
-      }
+      <Hoists/>
+      <Stretches/>
+      <Unexplored deepest={game.deepest}/>
       <Porters porters={game.stair.porters}/>
+      <Takings earned={game.stair.ledger.earned}/>
     </svg>
     children()
   </div>
+}
+
+view Hoists() {
+  for depth in 1..=hoard {
+    hoist = session.game.stair.landings[depth].hoist
+    if not hoist.is_built() { continue }
+    is_hungry = forecast.hoist_holdup(session.game, depth) == :no_food
+    <HoistRig depth={depth} hoist={hoist} is_hungry={is_hungry}/>
+    if is_hungry { <Hunger x={layout.winch_x + 48} depth={depth - 1}/> }
+  }
+}
+
+view Stretches() {
+  game = session.game
+
+  for index, crew in game.crews {
+    sharing =
+      game.crews[..index].count(other => other.top < crew.reach() and crew.top < other.reach())
+    <Handrail crew={crew} place={sharing}/>
+    if errands.is_queuing_for_food(game, crew) {
+      <Hunger x={layout.stair_left - 8} depth={crew.top}/>
+    }
+  }
 }

@@ -1,4 +1,4 @@
-import test_tabs { css, open_tab, wait }
+import test_tabs { becomes_true, css, open_tab, wait }
 import ../helpers { open_game }
 import ../play/game { Game }
 
@@ -33,4 +33,27 @@ test "a hoist's basket rises with its load" {
   // One tick fills it, and five lift it 20 steps of the 100 that are drawn 220 high.
   expect tab.attribute(css(".basket"), "style") == "transform: translate(84px, 176px);"
   expect tab.count(css(".winding .basket .heap")) == 1
+}
+
+test "a crew's rope runs as far as it works, in the cutaway and the overview" {
+  var game = Game()
+  game.crews[0].bottom = 9
+  tab = open_game(game)
+  expect tab.attribute(css(".rail"), "d") == "M8 -20" + "l150 110l-150 110".repeat(3)
+  expect tab.attribute(css(".overview line"), "y2") == "35%"
+}
+
+test "porters dream of bread only while they're kept waiting for it" {
+  var game = Game()
+  game.stair.set_camp(1, :tent)
+  tab = open_game(game)
+  wait(2s)
+  expect tab.count(css(".hunger")) == 1
+  wait(3m)
+  expect tab.count(css(".hunger")) == 0
+}
+
+test "each load's worth floats up as it reaches daylight" {
+  tab = open_tab("/")
+  expect becomes_true(15s, () => tab.texts(css(".takings")) == ["+20"])
 }

@@ -15,6 +15,10 @@ pub fn holdup(game: Game, crew: Crew) -> Holdup {
   if game.stair.landings[crew.top].larder < errand.rations { :no_food } else { :no_hands }
 }
 
+pub fn is_queuing_for_food(game: Game, crew: Crew) -> Bool {
+  ready_porter(game, crew) is not none and holdup(game, crew) == :no_food
+}
+
 pub fn send_next(edit game: Game, crew: Crew) {
   who = ready_porter(game, crew) else return
   if has_just_sent(game, crew) { return }
