@@ -60,8 +60,9 @@ button.order:disabled {
 .accounts .total { padding-top: 0.2rem; border-top: 1px solid var(--border); font-weight: 650 }
 
 .order small { display: block; font-size: 0.75rem; font-weight: 400; color: inherit; opacity: 0.8 }
-.supply { display: grid; gap: 0.3rem; padding: 0.6rem 0.7rem; border-radius: var(--radius); background: #251e1a }
-.supply p { font-size: 0.8rem; color: var(--muted-foreground) }
+.supply, .book { display: grid; grid-template-columns: minmax(0, 1fr); gap: 0.3rem; padding: 0.6rem 0.7rem; border-radius: var(--radius); background: #251e1a }
+.book :is(td, th) { padding: 0.25rem 0.4rem; font-size: 0.82rem }
+.supply p, .book p { font-size: 0.8rem; color: var(--muted-foreground) }
 
 /* His note keeps one height, so the controls below it stay still when it changes. */
 .foreman {

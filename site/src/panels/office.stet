@@ -1,12 +1,14 @@
 // The column of controls beside the cutaway.
 import widgets/tabs
 import ./advice { Foreman }
+import ./books { Books }
 import ./crews { Crews }
 import ./supplies { Supplies }
 
 table Desk | title: Str {
   crews    | "Crews"
   supplies | "Supplies"
+  books    | "Books"
 }
 
 pub view Office() {
@@ -27,6 +29,7 @@ pub view Office() {
       match @desk {
         :crews => <Crews/>
         :supplies => <Supplies/>
+        :books => <Books/>
       }
     </tabs.Panel>
   </aside>

@@ -23,6 +23,7 @@ test "building is offered only on landings that have been reached" {
 }
 
 test "a camp is paid for once, and then stocked by the porters" {
+  set_time_limit(2m)
   tab = open_game(first_landing_cleared())
   tab.double_click("Camp at the Root Cellar")
   wait(90s)
