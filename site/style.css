@@ -3,6 +3,7 @@
 @import "./styles/cutaway.css";
 @import "./styles/office.css";
 @import "./styles/plaques.css";
+@import "./styles/story.css";
 
 @palette { color: #f0b840; gray: warm }
 

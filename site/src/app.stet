@@ -1,19 +1,34 @@
+import widgets/dialog
 import widgets/tooltips
 import ./panels/bar { Bar }
-import ./panels/dialogs { WelcomeBack }
+import ./panels/dialogs { Help, WelcomeBack }
 import ./panels/office { Office }
 import ./panels/plaques { Plaques }
+import ./panels/story { Celebration, News, Prologue }
 import ./picture/cutaway { Cutaway }
 import ./picture/overview { Overview }
 import ./session
 
 view Page() {
+  var shows_help = false
+
   <div class="game dark">
-    <Bar/>
+    <Bar on.help={@shows_help = true}/>
     <Overview/>
-    <main class="depths"><Cutaway><Plaques/></Cutaway></main>
+    <main class="depths">
+      <Prologue/>
+      <Cutaway><Plaques/></Cutaway>
+    </main>
     <Office/>
+    if @shows_help {
+      <Help on.close={@shows_help = false}/>
+    } else if session.absence is some(absence) {
+      <WelcomeBack absence={absence}/>
+    } else if session.ending is some(ending) {
+      <Celebration ending={ending}/>
+    }
+    <News/>
+    <dialog.ConfirmDialog/>
     <tooltips.Tooltips/>
-    if session.absence is some(absence) { <WelcomeBack absence={absence}/> }
   </div>
 }

@@ -25,3 +25,17 @@ test "the porters work on while the page is closed" {
   tab.click("Back to work")
   expect tab.count(css("dialog")) == 0
 }
+
+test "starting over asks first, and then lasts" {
+  tab = open_tab("/")
+  tab.click("Add a porter to the Foxes")
+  tab.click("How to play")
+  tab.click("Start over")
+  tab.click("Cancel")
+  expect tab.count(css(".porter")) == 4
+  tab.click("Start over")
+  tab.click("Put it all back")
+  expect tab.count(css("dialog")) == 0
+  tab.reload()
+  expect tab.texts(css(".purse dd, .headcount")) == ["40", "3 porters"]
+}

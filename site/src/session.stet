@@ -20,6 +20,7 @@ var advice_held_until = Moment.epoch()
 pub var absence: Absence? = none
 
 pub live game = @current.game
+pub live ending = @current.new_ending()
 
 pub fn give(order: Order) {
   if not orders.give(edit @current.game, order) { return }
@@ -28,6 +29,18 @@ pub fn give(order: Order) {
 }
 
 pub fn dismiss_absence() { @absence = none }
+
+pub fn dismiss_ending() {
+  if @ending is some(seen) { @current.ending_seen = seen }
+  save()
+}
+
+pub fn start_over() {
+  @current = Timeline { game: Game(), as_of: Clock.now() }
+  @absence = none
+  look_ahead()
+  save()
+}
 
 // Keeps the foreman's buttons from changing just as someone reaches for one.
 pub fn hold_advice() { @advice_held_until = Clock.now() + 1500ms }

@@ -3,7 +3,7 @@ import icons { Icon }
 import ../rules/stair { all_treasure }
 import ../session
 
-pub view Bar() {
+pub view Bar(on.help) {
   ledger = session.game.stair.ledger
   per_mille = ledger.earned * 1000 / all_treasure.worth()
 
@@ -25,5 +25,8 @@ pub view Bar() {
         <dd><progress aria-label="Treasure raised" max="1000" value={per_mille}></progress></dd>
       </div>
     </dl>
+    <button class="ghost small" on.click={on.help()}>
+      <Icon name={icons.scroll_text}/>"How to play"
+    </button>
   </header>
 }

@@ -4,7 +4,11 @@ import ../words
 import ./books { Entry }
 
 pub view WelcomeBack(absence: Absence) {
-  <dialog.Dialog aria-label="While you were away" on.close={session.dismiss_absence()}>
+  <dialog.Dialog
+    class="welcome"
+    aria-label="While you were away"
+    on.close={session.dismiss_absence()}
+  >
     <h2>"While you were away"</h2>
     <p>"You were gone for {words.length_of_time(absence.length)}."</p>
     <dl class="accounts">
@@ -14,6 +18,51 @@ pub view WelcomeBack(absence: Absence) {
     </dl>
     <footer>
       <button class="primary" on.click={session.dismiss_absence()}>"Back to work"</button>
+    </footer>
+  </dialog.Dialog>
+}
+
+pub view Help(on.close) {
+  action start_over() {
+    skip if running
+
+    detail = "The treasure goes back down, and the company is lost for good."
+    if await dialog.confirm(
+      "Start over?",
+      detail: detail,
+      accept: "Put it all back",
+      is_destructive: true,
+    ) {
+      session.start_over()
+      await on.close()
+    }
+  }
+
+  <dialog.Dialog class="help" aria-label="How to play" on.close={on.close()}>
+    <h2>"How to play"</h2>
+    <ul>
+      <li><b>"Treasure counts only in daylight."</b> " Bring it all up, the statue too."</li>
+      <li>
+        <b>"Porters eat a ration on every flight,"</b>
+        " and won't set out without the food to get back. Food and treasure share one pack."
+      </li>
+      <li>
+        <b>"To go deeper, make a relay."</b>
+        " Start a crew where another's stretch ends. The upper crew feeds it, and carries on what it brings."
+      </li>
+      <li>
+        <b>"Short stretches and full loads waste the least food."</b>
+        " A pack that's no more than three quarters full is much quicker, though."
+      </li>
+      <li>
+        <b>"Camps hold more food, and hoists lift treasure cheaply."</b>
+        " Only porters take food down, and that includes the mules'."
+      </li>
+      <li><b>"The work goes on while you're away."</b> " The game is saved in this browser."</li>
+    </ul>
+    <footer>
+      <button class="ghost" on.click={start_over()}>"Start over"</button>
+      <button class="primary" autofocus on.click={on.close()}>"Back to work"</button>
     </footer>
   </dialog.Dialog>
 }

@@ -5,9 +5,19 @@ import ./game { Game, tick_time, ticks_a_minute }
 // A long absence is played in slices of this many ticks, so that the page can draw between them.
 const slice = 5 * ticks_a_minute
 
-pub data Timeline { game: Game, as_of: Moment }
+pub type Ending = statue_raised | all_raised
 
+pub data Timeline { game: Game, as_of: Moment, ending_seen: Ending? = none }
+
+pub Ending is Json
 pub Timeline is Json
+
+// Returns the ending that the game has come to, unless the player has seen it already.
+pub fn Timeline.new_ending(self) -> Ending? {
+  if @game.statue_raised_at is none { return none }
+  ending = if @game.is_cleared() { Ending.all_raised } else { Ending.statue_raised }
+  if @ending_seen == ending { none } else { ending }
+}
 
 pub fn Timeline.ticks_due(self, now: Moment) -> Int { (now - @as_of).ms() / tick_time.ms() }
 

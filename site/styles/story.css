@@ -1,0 +1,20 @@
+.prologue { padding: 0.6rem 0.75rem 0.2rem; background: #7fbde0; color: #14283a; font-size: 0.85rem; line-height: 1.35 }
+.prologue h2 { font-size: 1.1rem }
+
+/* Where the sky is wide enough, the prologue is written on it. */
+@media (min-width: 78rem) {
+  .depths { position: relative }
+  .prologue { position: absolute; z-index: 1; top: 0.8rem; left: max(0.75rem, 50% - 29rem); width: 24rem; padding: 0.7rem 0.9rem; border-radius: var(--radius); background: #fffaeed9; font-size: 0.92rem }
+  .prologue h2 { margin-bottom: 0.2rem; font-size: 1.2rem }
+}
+
+.toasts { --toasts-inset: auto auto 1rem 5rem }
+
+@media (max-width: 56rem) {
+  .toasts { --toasts-inset: auto 0.5rem 0.5rem 0.5rem }
+}
+
+dialog:is(.help, .celebration, .welcome) > * + * { margin-top: 0.75rem }
+.help ul { display: grid; gap: 0.5rem; padding-left: 1.1rem; color: var(--muted-foreground) }
+.help b { color: var(--foreground) }
+.celebration > svg { display: block; width: 100%; height: auto; border-radius: var(--radius); background: linear-gradient(#7fbde0, #fbeec9) }
