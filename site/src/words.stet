@@ -74,7 +74,9 @@ pub fn offer(game: Game, order: Order) -> Offer? {
       "Send the {crew.name()} to {place(crew.bottom)}",
       "They'll go with full packs, and bring up what they can.",
     )
-    :release_porter(_) | :disband_crew(_) => return none
+    :disband_crew(team) =>
+      ("Disband the {team_name(team)}", "Their porters will be free to any crew.")
+    :release_porter(_) => return none
   }
 
   Offer { title, effect }

@@ -60,7 +60,7 @@ fn broken_link(game: Game, forecast: Forecast) -> Bottleneck? {
     if costs[crew.top] is none { return :cut_off(crew) }
   }
 
-  // It's time to go deeper when the coins in reach won't last the minute.
+  // It's time to go deeper when the coins in reach won't last half a minute.
   has_way = routes.ways_up(game, :gold)
   var in_reach = 0, beyond = 0
   for depth in 1..=hoard {
@@ -69,7 +69,7 @@ fn broken_link(game: Game, forecast: Forecast) -> Bottleneck? {
     if has_way[depth] { in_reach += coins.worth() } else { beyond += coins.worth() }
   }
 
-  if beyond > 0 and in_reach <= forecast.earned {
+  if beyond > 0 and 2 * in_reach <= forecast.earned {
     :out_of_reach(try has_way.find(false))
   } else {
     none
@@ -125,7 +125,7 @@ fn first_unfed(game: Game) -> Depth? {
 fn remedies(game: Game, bottleneck: Bottleneck) -> List<Order> {
   match bottleneck {
     :empty_crew(crew) => ways_to_staff(game, crew.team)
-    :cut_off(_) => ways_to_reach(game, first_unfed(game) else hoard)
+    :cut_off(crew) => ways_to_reach(game, first_unfed(game) else hoard) + [:disband_crew(crew.team)]
     :out_of_reach(depth) | :unfed_mule(depth) => ways_to_reach(game, depth)
     :slow_kitchen => [:buy_kitchen, :buy_packs]
     :short_handed(crew) => ways_to_hurry(game, crew)
@@ -154,7 +154,7 @@ fn ways_to_reach(game: Game, depth: Depth) -> List<Order> {
     cargo: :anything,
   }
 
-  if longer == nearest or not longer.visits(depth) { return ways }
+  if longer == nearest or not longer.visits(depth) { return ways + [:buy_packs] }
 
   // Beyond two flights, a crew eats so much of its load that a new one is the better choice.
   ways.insert(if depth - longer.top <= 2 { 0 } else { ways.size }, :change_crew(longer))

@@ -33,6 +33,11 @@ test "a gap in the relay is filled from its top" {
   expect advice.remedies[0] == :form_crew(Crew { team: :herons, top: 2, bottom: 3, load: 6 })
 }
 
+test "when all six crews are out of reach of food, one can be disbanded to start again" {
+  crews = Team.all.map(team => Crew { team, top: 3, bottom: 4, load: 6 })
+  expect advice_for(with_crews(crews)).remedies == [:disband_crew(:foxes)]
+}
+
 test "a company with no crews is told to form one" {
   expect advice_for(with_crews([])).remedies == [:form_crew(Crew { ..foxes, bottom: 1 })]
 }
