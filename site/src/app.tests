@@ -1,4 +1,5 @@
 import test_tabs { css, open_tab, wait }
+import ./helpers { open_game, played_for }
 
 with test_tabs
 
@@ -38,4 +39,16 @@ test "starting over asks first, and then lasts" {
   expect tab.count(css("dialog")) == 0
   tab.reload()
   expect tab.texts(css(".purse dd, .headcount")) == ["40", "3 porters"]
+}
+
+test "the page fits a phone, and no plaque covers the next" {
+  set_time_limit(2m)
+  tab = open_game(played_for(17))
+  tab.resize(375, 740)
+  expect not tab.overflows_horizontally(css("html"))
+    and not tab.overflows_horizontally(css(".office"))
+  for depth in 0..9 {
+    upper = tab.bounding_box(css("#landing-{depth}"))
+    expect upper.y + upper.height <= tab.bounding_box(css("#landing-{depth + 1}")).y
+  }
 }

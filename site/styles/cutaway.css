@@ -1,4 +1,4 @@
-.cutaway { display: grid; grid-template-columns: minmax(0, 46rem) var(--plaque-width); justify-content: center; overflow: clip }
+.cutaway { display: grid; grid-template-columns: minmax(0, 46rem) var(--plaque-width); justify-content: center; max-width: 125rem; margin-inline: auto; overflow: clip }
 .cutaway > svg { grid-area: 1 / 1; width: 100%; height: auto; overflow: visible; will-change: transform }
 
 .step-mark { font: 600 20px var(--font-heading); fill: #fff; opacity: 0.25; text-anchor: end }

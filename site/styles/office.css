@@ -61,7 +61,7 @@ button.order:disabled {
 
 .order small { display: block; font-size: 0.75rem; font-weight: 400; color: inherit; opacity: 0.8 }
 .supply, .book { display: grid; grid-template-columns: minmax(0, 1fr); gap: 0.3rem; padding: 0.6rem 0.7rem; border-radius: var(--radius); background: #251e1a }
-.book :is(td, th) { padding: 0.25rem 0.4rem; font-size: 0.82rem }
+.book :is(td, th) { height: auto; padding: 0.25rem 0.4rem; font-size: 0.82rem }
 .supply p, .book p { font-size: 0.8rem; color: var(--muted-foreground) }
 
 /* His note keeps one height, so the controls below it stay still when it changes. */
@@ -69,7 +69,7 @@ button.order:disabled {
   display: grid;
   grid-template-rows: 1.2rem auto 1fr auto;
   gap: 0.2rem;
-  min-height: 14rem;
+  min-height: 13.2rem;
   padding: 0.55rem 0.75rem 0.7rem;
   border-radius: var(--radius);
   background: #efe0bd;
@@ -83,4 +83,5 @@ button.order:disabled {
 .foreman h2 { font-size: 1.15rem; line-height: 1.15 }
 .foreman p { font-size: 0.82rem; line-height: 1.3 }
 .remedies { display: grid; grid-auto-flow: column; grid-auto-columns: minmax(0, 1fr); gap: 0.35rem }
-.remedies button.order { flex-direction: column; align-items: start; gap: 0.2rem; min-height: 5rem; padding: 0.4rem 0.5rem; font-size: 0.8rem; line-height: 1.2 }
+.remedies button.order:only-child { font-size: 1rem }
+.remedies button.order { flex-direction: column; align-items: start; gap: 0.2rem; min-height: 5.2rem; padding: 0.4rem 0.5rem; font-size: 0.8rem; line-height: 1.2 }

@@ -38,3 +38,26 @@
   .works button.order { gap: 0.15rem; min-height: 1.3rem; padding: 0 0.2rem }
   .works .price svg { display: none }
 }
+
+/* On a phone the picture takes the whole width, and each plaque lies along its room's ceiling. */
+@container (max-width: 34rem) {
+  .cutaway { --plaque-width: 0px; padding-bottom: 1.5rem }
+  .plaques { grid-area: 1 / 1 }
+
+  .plaque {
+    inset-inline: 0.25rem 26.5%;
+    translate: 0 -15cqw;
+    grid-template: "name food" "treasure works" / minmax(0, 1fr) auto;
+    align-items: center;
+    column-gap: 0.3rem;
+  }
+
+  /* These two keep clear of the statue. */
+  #landing-0 { translate: 0 -22cqw }
+  #landing-9 { translate: 0 13cqw }
+
+  .plaque h2 { grid-area: name }
+  .plaque .treasure { grid-area: treasure; line-height: 1 }
+  .plaque .food { grid-area: food; justify-content: end; gap: 0.6rem }
+  .works { grid-area: works; justify-content: end }
+}

@@ -1,6 +1,7 @@
 // What the foreman says, with a button for each of his cheapest remedies.
 import icons { Icon }
 import ../play/foreman { Bottleneck }
+import ../play/orders
 import ../session
 import ../words { place }
 import ./order_button { OrderButton }
@@ -30,7 +31,10 @@ pub view Foreman() {
     <div class="remedies">
       for order in advice.remedies[..min(advice.remedies.size, most_remedies)] key order {
         offer = words.offer(session.game, order) else continue
-        <OrderButton order={order} data-tip={offer.effect}>{offer.title}</OrderButton>
+        <OrderButton order={order} aria-label={offer.title} data-tip={offer.effect}>
+          {offer.title}
+          if orders.price(session.game, order) == 0 { <small>"Free"</small> }
+        </OrderButton>
       }
     </div>
   </section>
@@ -46,7 +50,7 @@ fn report(bottleneck: Bottleneck) -> (Text, Text) {
     )
     :out_of_reach(depth) => (
       "Nothing comes up from {place(depth)}",
-      "The coins within reach are running out. The relay has to go deeper.",
+      "The coins within reach are running out. A crew has to stretch that far, with a load that lasts there and back.",
     )
     :unfed_mule(depth) => (
       "No food reaches {place(depth)}",
@@ -58,7 +62,7 @@ fn report(bottleneck: Bottleneck) -> (Text, Text) {
     )
     :short_handed(crew) => (
       "The {crew.name()} are flat out",
-      "There's more to carry below {place(crew.top)} than they have backs for.",
+      "There's more to carry on their stretch than they have backs for.",
     )
     :small_larder(depth) => (
       "Food runs out at {place(depth)}",
@@ -69,7 +73,7 @@ fn report(bottleneck: Bottleneck) -> (Text, Text) {
       "The hoist from there never stops, and still can't clear it.",
     )
     :too_heavy(:statue, depth) => (
-      "The statue can't leave {place(depth)}",
+      "The statue can't get past {place(depth)}",
       "It weighs 500, so it needs a great crane on every flight.",
     )
     :too_heavy(_, depth) => (

@@ -49,7 +49,7 @@ pub view Entry(label: Str, amount: Int, is_total: Bool = false) {
   </div>
 }
 
-data Lot { kind: Text, weight: Int, worth: Int, below: Int, raised: Int }
+data Lot { kind: Text, weight: Int, worth: Text, below: Text, raised: Text }
 
 pub Lot is fields.Fields
 
@@ -57,9 +57,9 @@ view Inventory(raised: Pile) {
   live lots = Treasure.all.map(kind => Lot {
     kind: kind.one,
     weight: kind.weight,
-    worth: kind.worth,
-    below: all_treasure.count(kind) - raised.count(kind),
-    raised: raised.count(kind),
+    worth: kind.worth.with_commas(),
+    below: (all_treasure.count(kind) - raised.count(kind)).with_commas(),
+    raised: raised.count(kind).with_commas(),
   })
 
   live columns = [

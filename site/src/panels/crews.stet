@@ -26,6 +26,10 @@ pub view Crews() {
       <p class="muted">
         "You have {spare.with_noun("spare porter", "spare porters")}, free to any crew."
       </p>
+    } else if session.game.stair.porters.size >= orders.most_porters {
+      <p class="muted">
+        "You've hired the whole village. Release a porter to move her to another crew."
+      </p>
     }
   </div>
 }
@@ -144,7 +148,7 @@ view Capacity(crew: Crew) {
   trips = F64(porter_ticks) / F64(routes.round_trip_ticks(session.game, crew))
 
   <p class="capacity">
-    "A trip eats " <b>{crew.round_trip_rations(reach)}</b> " rations, leaves "
+    "A trip eats " <b>{crew.round_trip_rations(reach)}</b> " rations, can leave "
     <b>{crew.delivery(reach)}</b> " and lifts " <b>{crew.room(reach)}</b> " in treasure. "
     "Loaded both ways, that's "
     <b>{(trips * F64(crew.delivery(reach))).to_fixed(0)}</b>

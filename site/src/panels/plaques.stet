@@ -34,9 +34,12 @@ view Plaque(depth: Depth, landing: Landing, cost: F64?) {
     <p class="food">
       <span
         class="stock"
-        data-tip="Rations in the larder. Another {landing.put_by} are put by for the way home."
+        data-tip="Rations in the larder, besides {landing.put_by} put by for the way home."
       >
-        <Icon name={icons.croissant}/>{landing.larder}<span class="wide-only">" rations"</span>
+        <Icon name={icons.croissant}/>{landing.larder}
+        <span class="wide-only">
+          if landing.larder == 1 { " ration" } else { " rations" }
+        </span>
       </span>
       if cost is some(multiple) and depth > daylight {
         <span

@@ -14,7 +14,7 @@ pub view Trove(pile: Pile) {
     side = if throne % 2 == 0 { -1 } else { 1 }
     outward = 1 + throne / 2
     x = side * (heap_size(pile.gold) + 20) * outward * 2 / 5
-    y = -heap_size(pile.gold) * (3 - outward) * 3 / 10
+    y = -heap_size(pile.gold) * (3 - outward).pow(2) / 7
     <g transform="translate({x} {y}) rotate({side * outward * 4})"><Throne/></g>
   }
   <Heap metal="gold" sacks={pile.gold} x={0}/>
