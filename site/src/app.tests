@@ -1,4 +1,4 @@
-import test_tabs { css, open_tab, wait }
+import test_tabs { css, open_blank_tab, open_tab, wait }
 import ./helpers { open_game, played_for }
 
 with test_tabs
@@ -51,4 +51,24 @@ test "the page fits a phone, and no plaque covers the next" {
     upper = tab.bounding_box(css("#landing-{depth}"))
     expect upper.y + upper.height <= tab.bounding_box(css("#landing-{depth + 1}")).y
   }
+}
+
+test "a save with a forged purse is refused, and the player is told" {
+  first = open_tab("/")
+  first.click("Add a porter to the Foxes")
+  saved = first.stored(:local, "all-those-stairs") else ""
+  first.close()
+  tab = open_blank_tab()
+  tab.store(:local, "all-those-stairs", saved.replace(`"purse":20`, `"purse":9000`))
+  tab.visit("/")
+  expect tab.texts(css(".purse dd")) == ["40"]
+  expect tab.is_visible("Your saved game couldn't be read, so this is a new one.")
+}
+
+test "nothing breaks when a game in full swing is played at random" {
+  set_time_limit(3m)
+  tab = open_game(played_for(each(0, 18)))
+  tab.run_random_steps(80)
+  tab.visit("/")
+  expect tab.count(css(".plaque")) == 10 and tab.count(css(".toast[data-kind=warning]")) == 0
 }

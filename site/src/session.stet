@@ -1,5 +1,6 @@
 // The game that's being played, its clock and its save.
 import storage
+import widgets/toasts
 import ./play/forecast { Forecast }
 import ./play/foreman
 import ./play/game { Game, tick_time }
@@ -58,6 +59,16 @@ fn load() {
   look_ahead()
 }
 
+task report_lost_save {
+  if @saved.is_unreadable {
+    toasts.show(
+      "Your saved game couldn't be read, so this is a new one.",
+      kind: :warning,
+      duration: 0s,
+    )
+  }
+}
+
 task keep_time {
   loop {
     if Clock.now() - @current.as_of >= shortest_absence { await catch_up() }
@@ -76,6 +87,9 @@ task keep_looking_ahead {
 task keep_saving {
   loop {
     await sleep(5s)
+
+    // A tab that was frozen may not have heard of another's orders yet, and mustn't undo them.
+    @saved.read_again()
     save()
   }
 }

@@ -1,13 +1,15 @@
 // A crew's standing orders.
 import json { Json }
+import ../rules/gear { Pack }
 import ../rules/places { Depth }
 import ../rules/porter { Team }
 import ../rules/treasure { Pile, Treasure }
 
 // With any less, a porter would eat all that she carried.
 pub const lightest_load = 3
+const heaviest_load = Pack.harnesses.limit
 
-pub type Load = Int where it >= lightest_load
+pub type Load = Int where lightest_load <= it <= heaviest_load
 
 pub table Cargo | title: Str {
   anything      | "Thrones and coins"

@@ -3,7 +3,7 @@
 import json { Json }
 import ./gear { Camp, Pack, Winch }
 import ./landing { Landing, strength_in_ration }
-import ./ledger { Ledger }
+import ./ledger { Ledger, savings }
 import ./places { Depth, daylight, first_pile, hoard, steps_in_flight }
 import ./porter { Job, Porter }
 import ./treasure { Count, Pile, Treasure }
@@ -12,6 +12,7 @@ const first_landings = List.filled_by(hoard + 1, depth => Landing { pile: first_
 
 pub const all_treasure = treasure.total(first_landings.map(landing => landing.pile))
 
+// The claims have their own sums, so that a slip in Pile's can't hide behind them.
 spec fn weight_of(pile: Pile) -> Int {
   pile.statues * 500 + pile.thrones * 10 + pile.gold + pile.silver + pile.copper
 }
@@ -68,7 +69,12 @@ pub fn Stair.rations_stored(self) -> Int {
 pub fn Stair.rations_carried(self) -> Int { @porters.sum(porter => porter.rations) }
 
 // Returns false if the purse doesn't hold that much.
-pub fn Stair.spend(edit self, crowns: Count) -> Bool { @ledger.spend(crowns) }
+pub fn Stair.spend(edit self, crowns: Count) -> Bool {
+  // Nothing is ever bought with treasure that's still underground.
+  claim @ledger.spent + @ledger.purse <= savings + worth_of(@landings[daylight].pile)
+
+  @ledger.spend(crowns)
+}
 
 pub fn Stair.bake(edit self, rations: Count, price_each: Count) {
   @landings[daylight].larder += rations
@@ -118,6 +124,8 @@ pub fn Stair.set_out(edit self, who: Size, to: Depth) -> Bool {
 
 // Ends her flight, on which she has eaten a ration.
 pub fn Stair.arrive(edit self, who: Size) {
+  claim @eaten - old @eaten == (@porters[who].at - old @porters[who].at).abs()
+
   porter = @porters[who]
   if not porter.is_walking() { return }
   @porters[who] = Porter { ..porter, at: porter.to, rations: porter.rations - 1 }
