@@ -1,5 +1,6 @@
 import json
 import test_tabs { BrowserTab, open_blank_tab }
+import ./play/crew { Crew }
 import ./play/game { Game }
 import ./play/helpers as playing
 import ./play/timeline { Timeline }
@@ -22,5 +23,15 @@ pub fn played_for(minutes: Int) -> Game {
 pub fn first_landing_cleared() -> Game {
   var game = Game()
   game.run(1000)
+  game
+}
+
+// Three Foxes have fed three Herons at the second landing, and together they've run out of work.
+pub fn idle_relay() -> Game {
+  var game = playing.with_crews([
+    Crew { team: :foxes, top: 0, bottom: 2, load: 6 },
+    Crew { team: :herons, top: 2, bottom: 3, load: 6 },
+  ])
+  game.run(10_000)
   game
 }

@@ -1,5 +1,5 @@
 import test_tabs { css, open_tab, wait }
-import ../helpers { first_landing_cleared, open_game }
+import ../helpers { first_landing_cleared, idle_relay, open_game }
 
 with test_tabs
 
@@ -29,4 +29,12 @@ test "a camp is paid for once, and then stocked by the porters" {
   wait(90s)
   expect tab.texts(css(".purse dd, #landing-1 .stock")) == ["148", "48 rations"]
   expect tab.is_disabled("Canteen at the Root Cellar")
+}
+
+test "rations put by for the way home are in the books, but not in the larders" {
+  tab = open_game(idle_relay())
+  expect tab.texts(css(".stock"))[..4] == ["12 rations", "0 rations", "16 rations", "0 rations"]
+  expect tab.texts(css("#landing-3 .price")) == ["120", "300"]
+  tab.click("Books")
+  expect tab.texts(css(".rations dd"))[0] == "{12 + 16 + 2 * 3}"
 }

@@ -12,3 +12,13 @@ test "bigger packs are paid for, and raise the crew's load" with test_tabs {
   tab.click("Crews")
   expect tab.value("Load of the Foxes") == "8"
 }
+
+test "each offer says what it would do" with test_tabs {
+  tab = open_game(first_landing_cleared())
+  tab.click("Supplies")
+  expect tab.texts(css(".supply small")) == [
+    "Bakes up to 120 rations a minute, at 5 crowns each.",
+    "Each porter can carry 8.",
+    "Flights take 15% less time than barefoot.",
+  ]
+}

@@ -1,5 +1,5 @@
 import test_tabs { becomes_true, css, open_tab, wait }
-import ../helpers { open_game }
+import ../helpers { idle_relay, open_game }
 import ../play/game { Game }
 
 with test_tabs
@@ -56,4 +56,11 @@ test "porters dream of bread only while they're kept waiting for it" {
 test "each load's worth floats up as it reaches daylight" {
   tab = open_tab("/")
   expect becomes_true(15s, () => tab.texts(css(".takings")) == ["+20"])
+}
+
+test "each porter wears her own crew's color, and a spare one wears none" {
+  tab = open_game(idle_relay())
+  tab.click("Release a porter from the Herons")
+  expect tab.count(css(".porter[data-team=foxes]")) == 3
+  expect tab.count(css(".porter[data-team=herons]")) == 2
 }

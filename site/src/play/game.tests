@@ -55,3 +55,12 @@ test "a throne needs room beside the food for the climb" {
   expect crew.can_lift(:throne, 7) and not crew.can_lift(:throne, 8)
   expect not Crew { ..crew, cargo: :coins }.can_lift(:throne, 7)
 }
+
+test "a throne is carried up only if the crew is told to bring thrones" {
+  cargo = each(crew.Cargo.anything, crew.Cargo.coins)
+  var game = with_crews([Crew { team: :foxes, top: 0, bottom: 6, load: 16, cargo }])
+  game.stair.improve_packs(:harnesses)
+  game.run_minutes(60)
+  raised = game.stair.landings[0].pile
+  expect raised.gold == 170 and raised.thrones == if cargo == :anything { 1 } else { 0 }
+}
