@@ -62,7 +62,8 @@ fn hungriest_landing(game: Game, crew: Crew) -> Depth? {
   var hungriest: Depth? = none
   var least = Int.max_value()
   for depth in crew.top + 1..=crew.reach() {
-    if not crew.can_stock(depth) or not game.keeps_food(depth) { continue }
+    if not crew.can_stock(depth) { continue }
+    if not game.keeps_food(depth) and not relay.is_stopover(game, depth) { continue }
     landing = game.stair.landings[depth]
     expected = landing.larder + rations_on_the_way(game, depth)
     if expected < min(least, landing.camp.larder) { (hungriest, least) = (depth, expected) }

@@ -44,7 +44,7 @@ pub fn Game.headcount(self, team: Team?) -> Int {
   @stair.porters.count(porter => porter.job.team == team)
 }
 
-// Food is only carried to a landing that has a camp, or that a crew or a mule works from.
+// Food is only kept on a landing that has a camp, or that a crew or a mule works from.
 pub fn Game.keeps_food(self, depth: Depth) -> Bool {
   has_mule = depth < hoard and @stair.landings[depth + 1].hoist.is_built()
   depth == daylight

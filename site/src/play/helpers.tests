@@ -1,6 +1,9 @@
-import ../rules/porter { Job }
+import random { Rng }
+import ../rules/gear { Boots, Camp, Kitchen, Pack, Winch }
+import ../rules/places { Depth, daylight, hoard }
+import ../rules/porter { Job, Team }
 import ../rules/stair { Stair }
-import ./crew { Crew }
+import ./crew { Cargo, Crew, lightest_load }
 import ./forecast { Forecast }
 import ./foreman
 import ./game { Game }
@@ -26,3 +29,56 @@ pub fn follow_foreman(edit game: Game) {
     game.run(20)
   }
 }
+
+// Returns a game in full swing that nobody planned. Its gear is mixed, its crews overlap or are cut
+// off, and their orders were changed in the middle of trips.
+pub fn tangled_game(edit rng: Rng) -> Game {
+  var game = with_crews([])
+  game.boots = one_of(edit rng, Boots.all)
+  game.kitchen = one_of(edit rng, Kitchen.all)
+  game.stair.improve_packs(one_of(edit rng, Pack.all))
+  for depth in 1..=hoard {
+    if rng.chance(0.3) { game.stair.set_camp(depth, one_of(edit rng, Camp.all)) }
+    if rng.chance(0.4) { game.stair.improve_hoist(depth, one_of(edit rng, Winch.all)) }
+  }
+
+  for team in Team.all {
+    _ = orders.give(edit game, :form_crew(random_crew(edit rng, game, team)))
+    for _ in 0..rng.below(4) { game.stair.hire(Job { team }) }
+  }
+
+  for _ in 0..8 {
+    game.run(rng.below(200))
+    meddle(edit rng, edit game)
+  }
+
+  game
+}
+
+// Gives one of the orders that rearrange the crews.
+pub fn meddle(edit rng: Rng, edit game: Game) {
+  (team, other) = (one_of(edit rng, Team.all), one_of(edit rng, Team.all))
+  crew = random_crew(edit rng, game, team)
+  _ = orders.give(edit game, match rng.below(8) {
+    0 => :disband_crew(team)
+    1 => :release_porter(team)
+    2 | 3 => :add_porter(team)
+    4 => :transfer_porter(team, other)
+    else => if game.crew(team) is none { :form_crew(crew) } else { :change_crew(crew) }
+  })
+}
+
+// Most start where another crew goes, or few tangles would get any work done.
+fn random_crew(edit rng: Rng, game: Game, team: Team) -> Crew {
+  end_of_relay = game.crews.map(crew => crew.reach()).max() else daylight
+  top = (end_of_relay - rng.below(3)).clamp(daylight, hoard - 1)
+  Crew {
+    team,
+    top: if rng.chance(0.2) { rng.below(top + 1) } else { top },
+    bottom: min(top + 1 + rng.below(4), hoard),
+    load: lightest_load + rng.below(game.stair.pack.limit - lightest_load + 1),
+    cargo: if rng.chance(0.5) { :anything } else { one_of(edit rng, Cargo.all) },
+  }
+}
+
+fn one_of<T: Copy>(edit rng: Rng, choices: [T]) -> T { choices[rng.below(choices.size)] }

@@ -1,7 +1,7 @@
 // What a porter does next. This only proposes moves, and the stair refuses any that break a rule.
 import ../rules/gear
 import ../rules/places { Depth, daylight }
-import ../rules/porter { Job }
+import ../rules/porter { Job, Porter }
 import ./game { Game }
 
 pub fn move_porter(edit game: Game, who: Size) {
@@ -17,10 +17,15 @@ pub fn walk(edit game: Game, who: Size, to: Depth) {
   game.stair.keep_busy(who, gear.flight_ticks(weight, game.stair.pack, game.boots))
 }
 
-// Returns the landing that she ought to be working from. Spare porters wait in daylight.
-fn post(game: Game, who: Size) -> Depth {
-  game.crew(game.stair.porters[who].job.team)?.top else daylight
+// Returns whether someone has stopped there for food, on her way down to her post.
+pub fn is_stopover(game: Game, depth: Depth) -> Bool {
+  game.stair.porters.any(porter => {
+    porter.base == depth and porter.to == depth and post(game, porter) > depth
+  })
 }
+
+// Returns the landing that she ought to be working from. Spare porters wait in daylight.
+fn post(game: Game, porter: Porter) -> Depth { game.crew(porter.job.team)?.top else daylight }
 
 fn finish_flight(edit game: Game, who: Size) {
   game.stair.arrive(who)
@@ -44,7 +49,7 @@ fn carry_on(edit game: Game, who: Size) {
     return walk(edit game, who, porter.at + 1)
   }
 
-  her_post = post(game, who)
+  her_post = post(game, porter)
   if porter.at == porter.base + 1 and porter.at <= her_post {
     game.stair.lower_base(who)
     unpack(edit game, who)
@@ -53,24 +58,32 @@ fn carry_on(edit game: Game, who: Size) {
     return walk(edit game, who, porter.at - 1)
   }
 
-  if her_post > porter.at { move_down(edit game, who, her_post) }
+  if her_post > porter.at { move_down(edit game, who) }
   if her_post < porter.at { move_up(edit game, who) }
 }
 
 // She goes down to her post one larder at a time, and waits at each for the food to reach the next.
-fn move_down(edit game: Game, who: Size, her_post: Depth) {
+// If that's more than her load, she stops on the way, where the crew that stocks it will feed her.
+fn move_down(edit game: Game, who: Size) {
+  crew = game.crew(game.stair.porters[who].job.team) else return
   at = game.stair.porters[who].at
-  var next_larder = at + 1
-  while next_larder < her_post and not game.keeps_food(next_larder) { next_larder += 1 }
+  var last_larder = at, next_larder = at + 1
+  while not game.keeps_food(last_larder) { last_larder -= 1 }
+  while next_larder < crew.top and not game.keeps_food(next_larder) { next_larder += 1 }
 
   // For each flight, she eats one ration and puts one by.
-  needed = 2 * (next_larder - at)
-  if needed <= min(game.stair.landings[at].larder, game.stair.pack.limit) {
+  stops_on_the_way = 2 * (next_larder - last_larder) > crew.load and is_supplied(game, next_larder)
+  needed = if stops_on_the_way { 2 } else { 2 * (next_larder - at) }
+  if needed <= min(game.stair.landings[at].larder, crew.load) {
     game.stair.pack_rations(who, needed)
     walk(edit game, who, at + 1)
-  } else if not game.keeps_food(at) {
+  } else if at > last_larder and not stops_on_the_way {
     move_up(edit game, who)
   }
+}
+
+fn is_supplied(game: Game, depth: Depth) -> Bool {
+  game.crews.any(crew => crew.can_stock(depth) and game.headcount(crew.team) > 0)
 }
 
 fn move_up(edit game: Game, who: Size) {
