@@ -9,6 +9,10 @@ import ./picture/cutaway { Cutaway }
 import ./picture/overview { Overview }
 import ./session
 
+// Unless it's starting over, a tab looks for what others have saved before it saves.
+claim before session.save() { session.hear_other_tabs called }
+claim never uses Storage.set except [session.save, session.start_over]
+
 view Page() {
   var shows_help = false
 

@@ -24,7 +24,10 @@ pub live game = @current.game
 pub live ending = @current.new_ending()
 
 pub fn give(order: Order) {
-  if not orders.give(edit @current.game, order) { return }
+  shown = copy @current.game
+  hear_other_tabs()
+  meant = orders.as_meant(order, shown, @current.game) else return
+  if not orders.give(edit @current.game, meant) { return }
   look_ahead()
   save()
 }
@@ -32,15 +35,18 @@ pub fn give(order: Order) {
 pub fn dismiss_absence() { @absence = none }
 
 pub fn dismiss_ending() {
-  if @ending is some(seen) { @current.ending_seen = seen }
+  shown = @current.new_ending() else return
+  hear_other_tabs()
+  if @current.new_ending() == shown { @current.ending_seen = shown }
   save()
 }
 
+// This is the one save that's meant to replace whatever another tab has done.
 pub fn start_over() {
   @current = Timeline { game: Game(), as_of: Clock.now() }
   @absence = none
   look_ahead()
-  save()
+  @saved.set(@current)
 }
 
 // Keeps the foreman's buttons from changing just as someone reaches for one.
@@ -52,6 +58,9 @@ fn look_ahead() {
 }
 
 fn save() { @saved.set(@current) }
+
+// A tab that was frozen may not have heard of another's orders yet, and mustn't undo them.
+fn hear_other_tabs() { @saved.read_again() }
 
 // Every tab plays the same game, so each takes up what another has saved.
 fn load() {
@@ -87,9 +96,7 @@ task keep_looking_ahead {
 task keep_saving {
   loop {
     await sleep(5s)
-
-    // A tab that was frozen may not have heard of another's orders yet, and mustn't undo them.
-    @saved.read_again()
+    hear_other_tabs()
     save()
   }
 }

@@ -59,6 +59,30 @@ pub fn give(edit game: Game, order: Order) -> Bool {
   true
 }
 
+// The player gave `order` while looking at `shown`, which another tab may since have changed to
+// `game`. Returns an order that changes only what she did, or none if the price is now different.
+pub fn as_meant(order: Order, shown: Game, game: Game) -> Order? {
+  claim if result is some(meant) { price(game, meant) == price(shown, order) }
+  claim if identical(shown, game) and price(game, order) is not none { result == order }
+
+  meant = if order is :change_crew(wanted) {
+    Order.change_crew(with_changes(try game.crew(wanted.team), try shown.crew(wanted.team), wanted))
+  } else {
+    order
+  }
+
+  if price(game, meant) == price(shown, order) { meant } else { none }
+}
+
+fn with_changes(crew: Crew, from: Crew, to: Crew) -> Crew {
+  stretch = if (to.top, to.bottom) == (from.top, from.bottom) { crew } else { to }
+  Crew {
+    ..stretch,
+    load: if to.load == from.load { crew.load } else { to.load },
+    cargo: if to.cargo == from.cargo { crew.cargo } else { to.cargo },
+  }
+}
+
 // Returns a crew for the flight below `top`, or none if every team is at work.
 pub fn new_crew(game: Game, top: Depth) -> Crew? {
   team = try Team.all.first_where(team => game.crew(team) is none)

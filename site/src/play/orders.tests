@@ -34,6 +34,20 @@ test "new packs are filled only by crews that filled the old ones" {
   expect game.crews.map(crew => crew.load) == [8, 4]
 }
 
+test "a change to a crew that's out of date keeps the settings that it didn't touch" {
+  shown = Game()
+  foxes = shown.crews[0]
+  theirs = Crew { team: :foxes, top: 1, bottom: 3, load: 5, cargo: :coins }
+  var game = Game()
+  expect give(edit game, :change_crew(theirs))
+  (wanted, meant) = each(
+    (Crew { ..foxes, bottom: 2 }, Crew { ..theirs, top: 0, bottom: 2 }),
+    (Crew { ..foxes, load: 3 }, Crew { ..theirs, load: 3 }),
+    (Crew { ..foxes, cargo: :nothing }, Crew { ..theirs, cargo: :nothing }),
+  )
+  expect as_meant(:change_crew(wanted), shown, game) == Order.change_crew(meant)
+}
+
 type SmallLoad = Int where 3 <= it <= 8
 type Shallow = Int where 0 <= it <= 3
 

@@ -1,0 +1,71 @@
+import json
+import test_tabs { BrowserTab, css, open_tab, wait }
+import ./helpers { first_landing_cleared, open_game, played_for }
+import ./play/crew { Crew }
+
+with test_tabs
+
+// Another tab saves `theirs`, while this one is frozen and doesn't hear of it.
+fn save_unheard(tab: BrowserTab, theirs: Game) {
+  timeline = Timeline { game: theirs, as_of: Clock.now() }
+  tab.store(:local, "all-those-stairs", json.encode(timeline), is_heard: false)
+}
+
+// Returns a tab that shows 208 crowns, and has missed another tab's orders.
+fn tab_that_missed(missed: List<Order>) -> BrowserTab {
+  var theirs = first_landing_cleared()
+  tab = open_game(theirs)
+  for order in missed { expect orders.give(edit theirs, order) }
+  save_unheard(tab, theirs)
+  expect tab.texts(css(".purse dd, .headcount")) == ["208", "3 porters"]
+  tab
+}
+
+test "a frozen tab's next save takes up another tab's orders" {
+  tab = tab_that_missed([:add_porter(:foxes)])
+  wait(6s)
+  expect tab.texts(css(".purse dd, .headcount")) == ["188", "4 porters"]
+  tab.reload()
+  expect tab.texts(css(".purse dd, .headcount")) == ["188", "4 porters"]
+}
+
+test "an order in a tab that has just woken is added to another tab's" {
+  tab = tab_that_missed([:add_porter(:foxes)])
+  tab.click("Camp at the Root Cellar")
+  tab.reload()
+  expect tab.texts(css(".purse dd, .headcount")) == ["{208 - 20 - 60}", "4 porters"]
+  expect tab.count(css(".camp")) == 1
+}
+
+test "a tab that has just woken doesn't buy at a price that it wasn't showing" {
+  tab = tab_that_missed([:add_porter(:foxes), :add_porter(:foxes)])
+  tab.click("Add a porter to the Foxes")
+  expect tab.texts(css(".purse dd, .headcount, .hiring .price")) == ["166", "5 porters", "24"]
+}
+
+test "setting a load in a tab that has just woken keeps the stretch that another tab set" {
+  tab = tab_that_missed([:change_crew(Crew { team: :foxes, top: 0, bottom: 2, load: 6 })])
+  tab.type("Load of the Foxes", "4")
+  tab.reload()
+  expect tab.texts(css(".crew small")) == ["Daylight to Bat Gallery", "4 of 6, steady"]
+}
+
+test "closing the ending in a tab that has just woken doesn't bring back the old game" {
+  set_time_limit(3m)
+  tab = open_game(played_for(55))
+  save_unheard(tab, first_landing_cleared())
+  tab.click("Sit down at last")
+  tab.reload()
+  expect tab.texts(css(".purse dd")) == ["208"]
+  expect tab.stored(:local, "all-those-stairs")?.contains("ending_seen") == false
+}
+
+test "when nothing more can be saved, reading the old save again doesn't undo any orders" {
+  tab = open_game(first_landing_cleared())
+  tab.set_storage_full(true)
+  tab.click("Add a porter to the Foxes")
+  wait(6s)
+  tab.click("Add a porter to the Foxes")
+  wait(6s)
+  expect tab.texts(css(".purse dd, .headcount")) == ["166", "5 porters"]
+}
