@@ -1,6 +1,22 @@
-import ./helpers { follow_foreman }
+import json
+import random
+import ./helpers { follow_foreman, tangled_game, with_crews }
 
 const start = Moment.epoch() + 1000h
+
+// Saves the game, and returns what it has come to when it's opened again after `length`.
+fn after_absence(game: Game, length: Duration) -> Game {
+  saved = json.encode(Timeline { game, as_of: start })
+  var timeline = json.try_decode<Timeline>(saved) else panic("the save was refused")
+  while timeline.ticks_due(start + length) > 0 { timeline.advance(start + length) }
+  timeline.game
+}
+
+// This plays every tick, four to the second, and never skips.
+fn after_watching(take game: Game, length: Duration) -> Game {
+  for _ in 0..length.ms() / 250 { game.tick() }
+  game
+}
 
 test "an hour away comes to the same as an hour of watching" {
   var watched = Game()
@@ -9,6 +25,60 @@ test "an hour away comes to the same as an hour of watching" {
   while away.ticks_due(start + 1h) > 0 { away.advance(start + 1h) }
   watched.run(60 * ticks_a_minute)
   expect away.game == watched
+}
+
+test "time away comes to the same as watching at every stage, up to the last coin" {
+  set_time_limit(2m)
+  var game = Game(), hoists_seen = 0
+  while not game.is_cleared() {
+    follow_foreman(edit game)
+    hoists_seen += game.stair.landings.count(landing => not landing.hoist.basket.is_empty())
+    expect after_absence(game, 21m) == after_watching(game, 21m)
+  }
+
+  expect hoists_seen > 0
+}
+
+test "a statue that comes up while you're away does so on the same tick" {
+  set_time_limit(2m)
+  var game = Game()
+  while game.deepest < 9 { follow_foreman(edit game) }
+  for depth in 1..=9 { game.stair.improve_hoist(depth, :crane) }
+  away = after_absence(game, 1h)
+  expect away == after_watching(game, 1h) and away.statue_raised_at is not none
+}
+
+test "time away comes to the same as watching when only the hoists are at work" {
+  var game = with_crews([])
+  game.stair.improve_hoist(1, :windlass)
+  game.stair.improve_hoist(2, :crane)
+  away = after_absence(game, 1h)
+  expect away == after_watching(game, 1h)
+
+  // Nobody feeds the second mule, so its basket is still at the bottom.
+  expect (away.stair.ledger.earned, away.stair.landings[2].hoist.basket.sacks()) == (90 * 4, 130)
+}
+
+test "time away comes to the same as watching in any tangle" (seed: u32) {
+  set_time_limit(2m)
+  var rng = random.new(seed)
+  game = tangled_game(edit rng)
+  length = Duration.from_ms(rng.below(40m.ms()))
+  expect after_absence(game, length) == after_watching(game, length)
+}
+
+test "no tick is lost or gained at the end of a slice" {
+  length = each(5m, 10m, 15m) + each(-250ms, -1ms, 0ms, 249ms, 250ms)
+  expect after_absence(Game(), length) == after_watching(Game(), length)
+}
+
+test "a tangle runs out of work too, so ten years away come to an end" {
+  set_time_limit(2m)
+  var rng = random.new(each(0..30))
+  game = tangled_game(edit rng)
+  away = after_absence(game, 87_600h)
+  expect away.ticks - game.ticks == 87_600 * 3600 * 4
+  expect after_watching(away, 7m).stair == away.stair
 }
 
 test "ten years away are over in two slices" {
