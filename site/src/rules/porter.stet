@@ -1,7 +1,7 @@
 // One porter. A ration weighs 1, and she eats one on each flight, up or down.
 import json { Json }
 import ./places { Depth, daylight }
-import ./treasure { Count, Pile }
+import ./treasure { Count, Pile, weight_of }
 
 pub type Team = foxes | herons | newts | moths | wrens | voles
 
@@ -26,9 +26,17 @@ pub Team is Json
 pub Job is Json
 pub Porter is Json
 
-pub fn Porter.weight(self) -> Count { @rations + @haul.weight() }
+pub fn Porter.weight(self) -> Count {
+  claim result == @rations + weight_of(@haul)
 
-pub fn Porter.is_walking(self) -> Bool { @at != @to }
+  @rations + @haul.weight()
+}
+
+pub fn Porter.is_walking(self) -> Bool {
+  claim result == (@to < @at or @to > @at)
+
+  @at != @to
+}
 
 // Returns the rations that she could give away, if she turned back at `depth`.
 pub fn Porter.surplus_at(self, depth: Depth) -> Int {

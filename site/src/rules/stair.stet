@@ -6,20 +6,11 @@ import ./landing { Landing, strength_in_ration }
 import ./ledger { Ledger, savings }
 import ./places { Depth, daylight, first_pile, hoard, steps_in_flight }
 import ./porter { Job, Porter }
-import ./treasure { Count, Pile, Treasure }
+import ./treasure { Count, Pile, Treasure, weight_of, worth_of }
 
 const first_landings = List.filled_by(hoard + 1, depth => Landing { pile: first_pile(depth) })
 
 pub const all_treasure = treasure.total(first_landings.map(landing => landing.pile))
-
-// The claims have their own sums, so that a slip in Pile's can't hide behind them.
-spec fn weight_of(pile: Pile) -> Int {
-  pile.statues * 500 + pile.thrones * 10 + pile.gold + pile.silver + pile.copper
-}
-
-spec fn worth_of(pile: Pile) -> Int {
-  pile.statues * 50_000 + pile.thrones * 750 + pile.gold * 40 + pile.silver * 14 + pile.copper * 4
-}
 
 pub type Stair {
   pub readonly landings: List<Landing>,
@@ -57,6 +48,16 @@ pub type Stair {
   // Nobody exceeds their carrying limit.
   claim every porter in @porters { porter.rations + weight_of(porter.haul) <= @pack.limit }
   claim every landing in @landings { weight_of(landing.hoist.basket) <= landing.hoist.winch.limit }
+  // A porter only gets anywhere by walking, and on a flight she can't take or leave anything.
+  claim every method except [arrive] {
+    every who, before in old @porters {
+      porter = @porters[who]
+      porter.at == before.at
+        and if before.at != before.to {
+          (porter.to, porter.rations, porter.haul) == (before.to, before.rations, before.haul)
+        }
+    }
+  }
 
 pub Stair is Json
 
@@ -112,7 +113,10 @@ pub fn Stair.pass_tick(edit self, who: Size) {
 pub fn Stair.set_out(edit self, who: Size, to: Depth) -> Bool {
   // Nobody is ever refused the way back.
   spec before = old @porters[who]
-  claim if not before.is_walking() and before.base <= to and to == before.at - 1 { result }
+  claim if before.at == before.to and before.base <= to and to == before.at - 1 { result }
+
+  // Nobody turns round in the middle of a flight, which would save her its ration.
+  claim if result { before.at == before.to and (to - before.at).abs() == 1 }
   claim if result { @porters[who].to == to } else { identical(self, old self) }
 
   porter = @porters[who]
@@ -125,6 +129,7 @@ pub fn Stair.set_out(edit self, who: Size, to: Depth) -> Bool {
 // Ends her flight, on which she has eaten a ration.
 pub fn Stair.arrive(edit self, who: Size) {
   claim @eaten - old @eaten == (@porters[who].at - old @porters[who].at).abs()
+  claim @porters[who].at == old @porters[who].to
 
   porter = @porters[who]
   if not porter.is_walking() { return }
@@ -164,7 +169,8 @@ pub fn Stair.pick_up(edit self, who: Size, load: Int, coins_only: Bool = false) 
 pub fn Stair.put_down(edit self, who: Size) {
   spec before = old @porters[who]
   spec is_in_daylight = before.at == daylight and before.to == daylight
-  claim @ledger.earned - old @ledger.earned == if is_in_daylight { before.haul.worth() } else { 0 }
+  claim @ledger.earned - old @ledger.earned
+    == if is_in_daylight { worth_of(before.haul) } else { 0 }
 
   porter = @porters[who]
   if porter.is_walking() { return }
@@ -185,8 +191,10 @@ pub fn Stair.lower_base(edit self, who: Size) {
 pub fn Stair.raise_base(edit self, who: Size) {
   // Nobody is ever stranded at her base, however bare its larder is.
   spec before = old @porters[who]
-  spec is_at_base = before.at == before.base and not before.is_walking()
-  claim if is_at_base and before.base > daylight and before.weight() < @pack.limit {
+  spec is_at_base = before.at == before.base and before.to == before.base
+  claim if is_at_base
+      and before.base > daylight
+      and before.rations + weight_of(before.haul) < @pack.limit {
     @porters[who].base == before.base - 1
   }
 

@@ -23,7 +23,19 @@ pub data Pile {
 
 pub Pile is Json
 
+// The claims have their own sums, so that a slip in the code's can't hide behind them.
+pub spec fn weight_of(pile: Pile) -> Int {
+  pile.statues * 500 + pile.thrones * 10 + pile.gold + pile.silver + pile.copper
+}
+
+pub spec fn worth_of(pile: Pile) -> Int {
+  pile.statues * 50_000 + pile.thrones * 750 + pile.gold * 40 + pile.silver * 14 + pile.copper * 4
+}
+
 pub fn Pile.count(self, kind: Treasure) -> Count {
+  // The claim that no treasure is lost counts with this, so it mustn't leave a field out.
+  claim result == [@statues, @thrones, @gold, @silver, @copper][Int(kind)]
+
   match kind {
     :statue => @statues
     :throne => @thrones
@@ -36,10 +48,14 @@ pub fn Pile.count(self, kind: Treasure) -> Count {
 pub fn Pile.sacks(self) -> Count { @gold + @silver + @copper }
 
 pub fn Pile.weight(self) -> Count {
+  claim result == weight_of(self)
+
   @statues * Treasure.statue.weight + @thrones * Treasure.throne.weight + @sacks()
 }
 
 pub fn Pile.worth(self) -> Count {
+  claim result == worth_of(self)
+
   @statues * Treasure.statue.worth
     + @thrones * Treasure.throne.worth
     + @gold * Treasure.gold.worth
@@ -69,9 +85,9 @@ pub fn total(piles: [Pile]) -> Pile {
 
 // Removes and returns the best of the pile that fits in `room`.
 pub fn Pile.remove_best(edit self, room: Count, coins_only: Bool = false) -> Pile {
-  claim result.weight() <= room
+  claim weight_of(result) <= room
   claim every kind: Treasure { @count(kind) + result.count(kind) == (old self).count(kind) }
-  claim result.weight() == room or @sacks() == 0
+  claim weight_of(result) == room or @gold + @silver + @copper == 0
 
   statues = if coins_only { 0 } else { min(@statues, room / Treasure.statue.weight) }
   room_for_thrones = room - statues * Treasure.statue.weight
