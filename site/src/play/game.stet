@@ -61,6 +61,14 @@ pub fn Game.rest_ticks(self, depth: Depth) -> Count {
 pub fn Game.is_cleared(self) -> Bool { @stair.landings[daylight].pile == all_treasure }
 
 pub fn Game.tick(edit self) {
+  // Each ration is billed at the kitchen's price, and nothing else is.
+  spec before = old @stair
+  claim @stair.ledger.food_bill - before.ledger.food_bill
+    == (@stair.baked - before.baked) * old @kitchen.ration_price
+
+  // The purse never drains while nobody is giving orders.
+  claim @stair.ledger.spent == before.ledger.spent and @stair.ledger.purse >= before.ledger.purse
+
   @bake()
   for who in 0..@stair.porters.size { relay.move_porter(edit self, who) }
   for crew in copy @crews { errands.send_next(edit self, crew) }

@@ -64,3 +64,17 @@ test "a throne is carried up only if the crew is told to bring thrones" {
   raised = game.stair.landings[0].pile
   expect raised.gold == 170 and raised.thrones == if cargo == :anything { 1 } else { 0 }
 }
+
+test "each kitchen bakes at its own rate and price, even when the purse is empty" {
+  (kitchen, baked, bill) = each(
+    (Kitchen.oven, 5, 20),
+    (Kitchen.bakehouse, 10, 50),
+    (Kitchen.windmill, 20, 120),
+    (Kitchen.granary, 40, 360),
+    (Kitchen.guild, 100, 1_400),
+  )
+  var game = Game { ..with_crews([]), kitchen }
+  expect game.stair.spend(40)
+  game.run(20)
+  expect game.stair.baked == baked and game.stair.ledger.slate == bill
+}

@@ -1,5 +1,6 @@
 // Everything that the player can do, and what it costs.
 import ../rules/gear { Pack }
+import ../rules/landing { Landing }
 import ../rules/places { Depth, daylight, hoard }
 import ../rules/porter { Job, Team }
 import ../rules/treasure { Count }
@@ -49,9 +50,44 @@ pub fn can_afford(game: Game, order: Order) -> Bool {
   price(game, order) is some(crowns) and crowns <= game.stair.ledger.purse
 }
 
+// Adds up the listed price of each thing that the company has now, and didn't have before.
+spec fn cost_of_gains(before: Game, after: Game) -> Int {
+  (was, now) = (before.stair, after.stair)
+  porter = if now.porters.size == was.porters.size { 0 } else { hiring_fee(now.porters.size) }
+  packs = if now.pack == was.pack { 0 } else { now.pack.price }
+  boots = if after.boots == before.boots { 0 } else { after.boots.price }
+  kitchen = if after.kitchen == before.kitchen { 0 } else { after.kitchen.price }
+  works =
+    range_list(0, 10).sum(depth => cost_of_works(depth, was.landings[depth], now.landings[depth]))
+  porter + packs + boots + kitchen + works
+}
+
+spec fn cost_of_works(depth: Int, was: Landing, now: Landing) -> Int {
+  camp = if now.camp == was.camp { 0 } else { now.camp.price * (depth + 1) / 2 }
+  hoist = if now.hoist.winch == was.hoist.winch { 0 } else { now.hoist.winch.price }
+  camp + hoist
+}
+
+// The fourth porter is the first to be paid for.
+spec fn hiring_fee(nth: Int) -> Int {
+  if nth <= 4 { 20 } else { hiring_fee(nth - 1) * 11 / 10 }
+}
+
 // Returns false, and changes nothing, if the order is impossible or costs too much.
 pub fn give(edit game: Game, order: Order) -> Bool {
+  spec before = old game.stair.ledger
+  claim result == (price(old game, order) is some(crowns) and crowns <= before.purse)
   claim result or identical(game, old game)
+
+  // It takes the price on its button, and none of it goes on the slate.
+  claim if result {
+    price(old game, order) is some(crowns) and game.stair.ledger.purse == before.purse - crowns
+  }
+
+  claim game.stair.ledger.slate == before.slate
+
+  // Whatever `price` says, you pay for all that you get, and for nothing else.
+  claim game.stair.ledger.purse == before.purse - cost_of_gains(old game, game)
 
   crowns = price(game, order) else return false
   if not game.stair.spend(crowns) { return false }
@@ -100,14 +136,30 @@ fn can_build_at(game: Game, depth: Depth) -> Bool { daylight < depth <= game.dee
 
 // A spare porter costs nothing. Each new one costs a tenth more than the last.
 fn porter_price(game: Game) -> Count? {
+  spec hired = game.stair.porters.size
+  claim if game.headcount(none) > 0 {
+    result == 0
+  } else if hired >= 60 {
+    result is none
+  } else {
+    result is some(crowns) and crowns == hiring_fee(hired + 1)
+  }
+
   if game.headcount(none) > 0 { return 0 }
   if game.stair.porters.size >= most_porters { return none }
   var crowns = 20
-  for _ in first_porters..game.stair.porters.size { crowns += crowns / 10 }
+  for earlier in first_porters..game.stair.porters.size {
+    invariant crowns == hiring_fee(earlier + 1) and crowns >= 0
+
+    crowns += crowns / 10
+  }
+
   crowns
 }
 
 fn carry_out(edit game: Game, order: Order) {
+  claim if price(old game, order) is some(crowns) { cost_of_gains(old game, game) == crowns }
+
   match order {
     :add_porter(team) => if not reassign_one(edit game, none, team) {
       game.stair.hire(Job { team })

@@ -1,6 +1,7 @@
 import json
 import ./crew { Cargo }
 import ./game { ticks_a_minute }
+import ./helpers { with_crews }
 
 test "each porter costs more than the last, and a spare one is free" {
   var game = Game()
@@ -9,6 +10,33 @@ test "each porter costs more than the last, and a spare one is free" {
   expect not give(edit game, :add_porter(:foxes))
   expect give(edit game, :release_porter(:foxes)) and give(edit game, :add_porter(:foxes))
   expect (game.stair.ledger.purse, game.headcount(:foxes), game.stair.porters.size) == (20, 4, 4)
+}
+
+// The claims take the price list from gear.stet, so its figures are written out here.
+test "each improvement takes its listed price, one step at a time" {
+  set_time_limit(2m)
+  var game = with_crews(Team.all[..5].map(team => {
+    Crew { team, top: 2 * Int(team), bottom: min(2 * Int(team) + 2, hoard), load: 6 }
+  }))
+
+  while game.stair.ledger.purse < 40_000 { game.run(ticks_a_minute) }
+
+  price_list: List<(Order, List<Int>)> = [
+    (:buy_packs, [180, 900, 3_500, 7_500]),
+    (:buy_boots, [120, 1_200, 5_000]),
+    (:buy_kitchen, [150, 600, 2_400, 6_000]),
+    (:build_camp(4), [150, 1_750]),
+    (:build_hoist(4), [300, 1_500, 8_000]),
+  ]
+  for (order, prices) in price_list {
+    var paid = List<Int>(), purse = game.stair.ledger.purse
+    while give(edit game, order) {
+      paid.push(purse - game.stair.ledger.purse)
+      purse = game.stair.ledger.purse
+    }
+
+    expect paid == prices
+  }
 }
 
 test "nothing can be built on a landing until someone has been there" {

@@ -22,15 +22,28 @@ pub fn Ledger.new() -> Ledger { Ledger {} }
 
 pub fn Ledger.charge_for_food(edit self, crowns: Count) {
   claim @purse == old @purse and @food_bill == old @food_bill + crowns
+  claim @slate == old @slate + crowns and @spent == old @spent
 
   @food_bill += crowns
   @slate += crowns
+}
+
+// Says whether a load worth `crowns`, and nothing else, has been shared with the baker.
+pub spec fn is_shared_out(crowns: Int, before: Ledger, after: Ledger) -> Bool {
+  paid = before.slate - after.slate
+  is_allowed = 0 <= paid and 4 * paid <= 3 * crowns
+  is_all_she_may = after.slate == 0 or 4 * (paid + 1) > 3 * crowns
+  is_allowed
+    and is_all_she_may
+    and after.purse == before.purse + crowns - paid
+    and (after.spent, after.food_bill) == (before.spent, before.food_bill)
 }
 
 // The baker takes what's owed, but never more than three quarters of a load.
 pub fn Ledger.earn(edit self, crowns: Count) {
   claim @earned == old @earned + crowns
   claim 4 * (@purse - old @purse) >= crowns
+  claim is_shared_out(crowns, old self, self)
 
   paid = min(@slate, crowns * 3 / 4)
   @earned += crowns
@@ -42,6 +55,7 @@ pub fn Ledger.earn(edit self, crowns: Count) {
 pub fn Ledger.spend(edit self, crowns: Count) -> Bool {
   claim result == (crowns <= old @purse)
   claim if result { @purse == old @purse - crowns } else { identical(self, old self) }
+  claim (@earned, @food_bill, @slate) == (old @earned, old @food_bill, old @slate)
 
   if crowns > @purse { return false }
   @purse -= crowns

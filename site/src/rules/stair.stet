@@ -3,7 +3,7 @@
 import json { Json }
 import ./gear { Camp, Pack, Winch }
 import ./landing { Landing, strength_in_ration }
-import ./ledger { Ledger, savings }
+import ./ledger { Ledger, is_shared_out, savings }
 import ./places { Depth, daylight, first_pile, hoard, steps_in_flight }
 import ./porter { Job, Porter }
 import ./treasure { Count, Pile, Treasure, weight_of, worth_of }
@@ -58,6 +58,12 @@ pub type Stair {
         }
     }
   }
+  // Only baking is billed, only spending is spent, and only a load adds to the purse.
+  claim every method except [bake] {
+    @baked == old @baked and @ledger.food_bill == old @ledger.food_bill
+  }
+  claim every method except [spend] { @ledger.spent == old @ledger.spent }
+  claim every pub method except [spend, put_down, work_hoist] { @ledger.purse == old @ledger.purse }
 
 pub Stair is Json
 
@@ -78,6 +84,9 @@ pub fn Stair.spend(edit self, crowns: Count) -> Bool {
 }
 
 pub fn Stair.bake(edit self, rations: Count, price_each: Count) {
+  claim @baked == old @baked + rations
+  claim @ledger.food_bill == old @ledger.food_bill + rations * price_each
+
   @landings[daylight].larder += rations
   @baked += rations
   @ledger.charge_for_food(rations * price_each)
@@ -171,6 +180,7 @@ pub fn Stair.put_down(edit self, who: Size) {
   spec is_in_daylight = before.at == daylight and before.to == daylight
   claim @ledger.earned - old @ledger.earned
     == if is_in_daylight { worth_of(before.haul) } else { 0 }
+  claim is_shared_out(@ledger.earned - old @ledger.earned, old @ledger, @ledger)
 
   porter = @porters[who]
   if porter.is_walking() { return }
@@ -209,7 +219,9 @@ pub fn Stair.raise_base(edit self, who: Size) {
 pub fn Stair.work_hoist(edit self, depth: Depth) {
   require depth > daylight
   spec is_in_daylight = depth == 1 and old @landings[depth].hoist.height == steps_in_flight
-  claim is_in_daylight or @ledger.earned == old @ledger.earned
+  claim @ledger.earned - old @ledger.earned
+    == if is_in_daylight { worth_of(old @landings[depth].hoist.basket) } else { 0 }
+  claim is_shared_out(@ledger.earned - old @ledger.earned, old @ledger, @ledger)
 
   hoist = @landings[depth].hoist
   if hoist.basket.is_empty() {
