@@ -2,7 +2,7 @@
 import json { Json }
 import ./gear { Camp, Winch }
 import ./places { steps_in_flight }
-import ./treasure { Count, Pile }
+import ./treasure { Count, Pile, weight_of }
 
 // One ration gives a mule the strength to lift a weight of 10 through a whole flight.
 pub const strength_in_ration = 10 * steps_in_flight
@@ -31,6 +31,20 @@ pub data Landing {
 
 pub Hoist is Json
 pub Landing is Json
+
+// Says whether a hoist may go from `before` to `after`, while its mule eats `rations`.
+pub spec fn is_honest_winding(before: Hoist, after: Hoist, rations: Int) -> Bool {
+  // A ration lifts a weight of 10 up 100 steps.
+  work = (after.height - before.height) * weight_of(before.basket)
+  is_paid_for = work >= 0 and after.strength == before.strength + 1000 * rations - work
+  eats_only_at_need = rations == if before.strength < work { 1 } else { 0 }
+  is_filled_at_foot = weight_of(before.basket) == 0 and before.height == 0 and after.height == 0
+  is_emptied_at_head = weight_of(after.basket) == 0 and before.height == 100
+  is_paid_for
+    and eats_only_at_need
+    and (work > 0 or after.height <= before.height)
+    and (after.basket == before.basket or is_filled_at_foot or is_emptied_at_head)
+}
 
 pub fn Hoist.is_built(self) -> Bool { @winch != :unbuilt }
 

@@ -2,7 +2,7 @@
 // move is proved to keep the claims below. So whatever the crews are told to do, the rules hold.
 import json { Json }
 import ./gear { Camp, Pack, Winch }
-import ./landing { Landing, strength_in_ration }
+import ./landing { Hoist, Landing, is_honest_winding, strength_in_ration }
 import ./ledger { Ledger, is_shared_out, savings }
 import ./places { Depth, daylight, first_pile, hoard, steps_in_flight }
 import ./porter { Job, Porter }
@@ -64,6 +64,13 @@ pub type Stair {
   }
   claim every method except [spend] { @ledger.spent == old @ledger.spent }
   claim every pub method except [spend, put_down, work_hoist] { @ledger.purse == old @ledger.purse }
+  // A basket only moves when its hoist is worked, and only mules and walkers eat.
+  claim every pub method except [work_hoist] {
+    every depth, before in old @landings {
+      Hoist { ..@landings[depth].hoist, winch: before.hoist.winch } == before.hoist
+    }
+  }
+  claim every pub method except [arrive, work_hoist] { @eaten == old @eaten }
 
 pub Stair is Json
 
@@ -222,6 +229,27 @@ pub fn Stair.work_hoist(edit self, depth: Depth) {
   claim @ledger.earned - old @ledger.earned
     == if is_in_daylight { worth_of(old @landings[depth].hoist.basket) } else { 0 }
   claim is_shared_out(@ledger.earned - old @ledger.earned, old @ledger, @ledger)
+
+  // The basket rises only on what its own mule has eaten, out of the larder above.
+  spec below = old @landings[depth]
+  spec above = old @landings[depth - 1]
+  claim is_honest_winding(below.hoist, @landings[depth].hoist, @eaten - old @eaten)
+  claim @landings[depth - 1].larder == above.larder - (@eaten - old @eaten)
+  claim every other, before in old @landings {
+    other == depth or @landings[other].hoist == before.hoist
+  }
+
+  // Treasure only gets to another landing in a basket that has gone the whole way up.
+  claim every other, before in old @landings {
+    other == depth
+      or @landings[other].pile == before.pile
+      or (other == depth - 1 and below.hoist.height == 100)
+  }
+
+  // A mule that has food doesn't stop halfway.
+  claim if weight_of(below.hoist.basket) > 0 and below.hoist.height < 100 and above.larder > 0 {
+    @landings[depth].hoist.height > below.hoist.height
+  }
 
   hoist = @landings[depth].hoist
   if hoist.basket.is_empty() {
