@@ -65,6 +65,23 @@ test "a save with a forged purse is refused, and the player is told" {
   expect tab.is_visible("Your saved game couldn't be read, so this is a new one.")
 }
 
+test "a save whose game doesn't add up is refused, and the player is told" {
+  first = open_tab("/")
+  first.click("Add a porter to the Foxes")
+  saved = first.stored(:local, "all-those-stairs") else ""
+  first.close()
+  (honest, forged) = each(
+    (`"crews":[`, `"crews":[{"team":"foxes","top":0,"bottom":1,"load":6},`),
+    (`"load":6`, `"load":16`),
+    (`"deepest":0`, `"deepest":0,"statue_raised_at":0`),
+  )
+  tab = open_blank_tab()
+  tab.store(:local, "all-those-stairs", saved.replace(honest, forged))
+  tab.visit("/")
+  expect tab.texts(css(".purse dd, .headcount")) == ["40", "3 porters"]
+  expect tab.is_visible("Your saved game couldn't be read, so this is a new one.")
+}
+
 test "nothing breaks when a game in full swing is played at random" {
   set_time_limit(3m)
   tab = open_game(played_for(each(0, 18)))

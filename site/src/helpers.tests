@@ -8,7 +8,7 @@ import ./play/timeline { Timeline }
 // Opens the page with `game` as its save.
 pub fn open_game(game: Game) -> BrowserTab {
   tab = open_blank_tab()
-  tab.store(:local, "all-those-stairs", json.encode(Timeline { game, as_of: Clock.now() }))
+  tab.store(:local, "all-those-stairs", json.encode(Timeline(game, Clock.now())))
   tab.visit("/")
   tab
 }

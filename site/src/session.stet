@@ -14,7 +14,7 @@ pub data Absence { length: Duration, earned: Int, eaten: Int, kept: Int }
 
 live saved = storage.slot<Timeline?>("all-those-stairs", none, on.outside_change: load())
 
-var current = @saved.value else Timeline { game: Game(), as_of: Clock.now() }
+var current = @saved.value else Timeline(Game(), Clock.now())
 pub var forecast = Forecast(@current.game)
 pub var advice = foreman.advise(@current.game, @forecast)
 var advice_held_until = Moment.epoch()
@@ -27,7 +27,7 @@ pub fn give(order: Order) {
   shown = copy @current.game
   hear_other_tabs()
   meant = orders.as_meant(order, shown, @current.game) else return
-  if not orders.give(edit @current.game, meant) { return }
+  if not @current.give(meant) { return }
   look_ahead()
   save()
 }
@@ -37,13 +37,13 @@ pub fn dismiss_absence() { @absence = none }
 pub fn dismiss_ending() {
   shown = @current.new_ending() else return
   hear_other_tabs()
-  if @current.new_ending() == shown { @current.ending_seen = shown }
+  @current.mark_seen(shown)
   save()
 }
 
 // This is the one save that's meant to replace whatever another tab has done.
 pub fn start_over() {
-  @current = Timeline { game: Game(), as_of: Clock.now() }
+  @current = Timeline(Game(), Clock.now())
   @absence = none
   look_ahead()
   @saved.set(@current)

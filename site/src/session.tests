@@ -7,7 +7,7 @@ with test_tabs
 
 // Another tab saves `theirs`, while this one is frozen and doesn't hear of it.
 fn save_unheard(tab: BrowserTab, theirs: Game) {
-  timeline = Timeline { game: theirs, as_of: Clock.now() }
+  timeline = Timeline(theirs, Clock.now())
   tab.store(:local, "all-those-stairs", json.encode(timeline), is_heard: false)
 }
 

@@ -2,7 +2,7 @@
 import ../rules/places { Depth }
 import ../rules/porter { Job }
 import ./crew { Crew }
-import ./game { Game }
+import ./game { Game, is_only_hauling }
 import ./relay
 
 data Errand { depth: Depth, rations: Int }
@@ -20,6 +20,8 @@ pub fn is_queuing_for_food(game: Game, crew: Crew) -> Bool {
 }
 
 pub fn send_next(edit game: Game, crew: Crew) {
+  claim is_only_hauling(old game, game)
+
   who = ready_porter(game, crew) else return
   if has_just_sent(game, crew) { return }
   errand = next_errand(game, crew) else return

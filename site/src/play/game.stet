@@ -27,7 +27,49 @@ pub data Game {
 
 pub Game is Json
 
+// The stair has its own rules. These are the ones for the game around it, which every tick and
+// order is proved to keep, and which a save has to meet.
+pub spec fn is_sound(game: Game) -> Bool { has_sound_crews(game) and has_sound_record(game) }
+
+pub spec fn has_sound_crews(game: Game) -> Bool {
+  (crews, porters) = (game.crews, game.stair.porters)
+  are_distinct = every later, crew in crews {
+    every earlier in 0..later { crews[earlier].team != crew.team }
+  }
+
+  fit_their_packs = every crew in crews { crew.load <= game.stair.pack.limit }
+  cover_everyone = every porter in porters {
+    porter.job.team is none or any crew in crews { crew.team == porter.job.team }
+  }
+
+  are_distinct and fit_their_packs and cover_everyone and porters.size <= 60
+}
+
+// The statue is on record as raised just when it stands in daylight.
+spec fn has_sound_record(game: Game) -> Bool {
+  is_up = game.stair.landings[daylight].pile.statues > 0
+  if game.statue_raised_at is some(tick) { is_up and tick <= game.ticks } else { not is_up }
+}
+
+// Says whether the crews, their porters and their packs are as they were.
+pub spec fn is_same_company(before: Game, after: Game) -> Bool {
+  (was, now) = (before.stair, after.stair)
+  after.crews == before.crews
+    and now.pack == was.pack
+    and now.porters.size == was.porters.size
+    and every who, porter in now.porters { porter.job.team == was.porters[who].job.team }
+}
+
+// Porters and mules leave the company, the clock and the record alone, and the statue stays up.
+pub spec fn is_only_hauling(before: Game, after: Game) -> Bool {
+  is_same_company(before, after)
+    and (after.ticks, after.statue_raised_at) == (before.ticks, before.statue_raised_at)
+    and after.stair.landings[daylight].pile.statues >= before.stair.landings[daylight].pile.statues
+}
+
 pub fn Game.new() -> Game {
+  claim is_sound(result)
+
   var stair = Stair()
   for _ in 0..first_porters { stair.hire(Job { team: :foxes }) }
 
@@ -68,10 +110,12 @@ pub fn Game.tick(edit self) {
 
   // The purse never drains while nobody is giving orders.
   claim @stair.ledger.spent == before.ledger.spent and @stair.ledger.purse >= before.ledger.purse
+  claim is_same_company(old self, self)
+  claim if is_sound(old self) { is_sound(self) }
+  claim old @statue_raised_at is none or @statue_raised_at == old @statue_raised_at
 
   @bake()
-  for who in 0..@stair.porters.size { relay.move_porter(edit self, who) }
-  for crew in copy @crews { errands.send_next(edit self, crew) }
+  @move_porters()
   @work_hoists()
   @ticks += 1
   if @statue_raised_at is none and @stair.landings[daylight].pile.statues > 0 {
@@ -80,6 +124,9 @@ pub fn Game.tick(edit self) {
 }
 
 pub fn Game.run(edit self, ticks: Int) {
+  claim if is_sound(old self) { is_sound(self) }
+  claim old @statue_raised_at is none or @statue_raised_at == old @statue_raised_at
+
   for _ in 0..ticks { @tick() }
 }
 
@@ -91,7 +138,16 @@ fn Game.bake(edit self) {
   if wanted > 0 { @stair.bake(min(ready, wanted), @kitchen.ration_price) }
 }
 
+fn Game.move_porters(edit self) {
+  claim is_only_hauling(old self, self)
+
+  for who in 0..@stair.porters.size { relay.move_porter(edit self, who) }
+  for crew in copy @crews { errands.send_next(edit self, crew) }
+}
+
 fn Game.work_hoists(edit self) {
+  claim is_only_hauling(old self, self)
+
   for depth in 1..=hoard {
     if @stair.landings[depth].hoist.is_built() { @stair.work_hoist(depth) }
   }

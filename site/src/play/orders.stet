@@ -5,7 +5,7 @@ import ../rules/places { Depth, daylight, hoard }
 import ../rules/porter { Job, Team }
 import ../rules/treasure { Count }
 import ./crew { Crew }
-import ./game { Game, first_porters }
+import ./game { Game, first_porters, has_sound_crews, is_sound }
 
 pub const most_porters = 60
 
@@ -88,6 +88,7 @@ pub fn give(edit game: Game, order: Order) -> Bool {
 
   // Whatever `price` says, you pay for all that you get, and for nothing else.
   claim game.stair.ledger.purse == before.purse - cost_of_gains(old game, game)
+  claim if is_sound(old game) { is_sound(game) }
 
   crowns = price(game, order) else return false
   if not game.stair.spend(crowns) { return false }
@@ -159,6 +160,9 @@ fn porter_price(game: Game) -> Count? {
 
 fn carry_out(edit game: Game, order: Order) {
   claim if price(old game, order) is some(crowns) { cost_of_gains(old game, game) == crowns }
+  claim if price(old game, order) is not none and has_sound_crews(old game) {
+    has_sound_crews(game)
+  }
 
   match order {
     :add_porter(team) => if not reassign_one(edit game, none, team) {

@@ -2,9 +2,11 @@
 import ../rules/gear
 import ../rules/places { Depth, daylight }
 import ../rules/porter { Job, Porter }
-import ./game { Game }
+import ./game { Game, is_only_hauling }
 
 pub fn move_porter(edit game: Game, who: Size) {
+  claim is_only_hauling(old game, game)
+
   game.stair.pass_tick(who)
   if game.stair.porters[who].ticks_left > 0 { return }
   if game.stair.porters[who].is_walking() { finish_flight(edit game, who) }
@@ -28,6 +30,8 @@ pub fn is_stopover(game: Game, depth: Depth) -> Bool {
 fn post(game: Game, porter: Porter) -> Depth { game.crew(porter.job.team)?.top else daylight }
 
 fn finish_flight(edit game: Game, who: Size) {
+  claim is_only_hauling(old game, game)
+
   game.stair.arrive(who)
   porter = game.stair.porters[who]
   game.deepest = max(game.deepest, porter.at)
@@ -44,6 +48,8 @@ fn finish_flight(edit game: Game, who: Size) {
 }
 
 fn carry_on(edit game: Game, who: Size) {
+  claim is_only_hauling(old game, game)
+
   porter = game.stair.porters[who]
   if porter.job.errand is some(errand) and errand > porter.at {
     return walk(edit game, who, porter.at + 1)

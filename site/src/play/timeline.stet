@@ -1,22 +1,43 @@
 // A game, tied to the clock. This is what gets saved.
 import json { Json }
-import ./game { Game, tick_time, ticks_a_minute }
+import ./game { Game, is_sound, tick_time, ticks_a_minute }
+import ./orders { Order }
 
 // A long absence is played in slices of this many ticks, so that the page can draw between them.
 const slice = 5 * ticks_a_minute
 
 pub type Ending = statue_raised | all_raised
 
-pub data Timeline { game: Game, as_of: Moment, ending_seen: Ending? = none }
+// A save that breaks one of these claims isn't read.
+pub type Timeline {
+  pub readonly game: Game,
+  pub readonly as_of: Moment,
+  ending_seen: Ending? = none,
+}
+  claim is_sound(@game)
+  claim @ending_seen is none or @game.statue_raised_at is not none
 
 pub Ending is Json
 pub Timeline is Json
+
+pub fn Timeline.new(game: Game, as_of: Moment) -> Timeline {
+  proved require is_sound(game)
+
+  Timeline { game, as_of }
+}
+
+// Returns false if the order is refused.
+pub fn Timeline.give(edit self, order: Order) -> Bool { orders.give(edit @game, order) }
 
 // Returns the ending that the game has come to, unless the player has seen it already.
 pub fn Timeline.new_ending(self) -> Ending? {
   if @game.statue_raised_at is none { return none }
   ending = if @game.is_cleared() { Ending.all_raised } else { Ending.statue_raised }
   if @ending_seen == ending { none } else { ending }
+}
+
+pub fn Timeline.mark_seen(edit self, ending: Ending) {
+  if @new_ending() == ending { @ending_seen = ending }
 }
 
 pub fn Timeline.ticks_due(self, now: Moment) -> Int { (now - @as_of).ms() / tick_time.ms() }

@@ -6,7 +6,7 @@ const start = Moment.epoch() + 1000h
 
 // Saves the game, and returns what it has come to when it's opened again after `length`.
 fn after_absence(game: Game, length: Duration) -> Game {
-  saved = json.encode(Timeline { game, as_of: start })
+  saved = json.encode(Timeline(game, start))
   var timeline = json.try_decode<Timeline>(saved) else panic("the save was refused")
   while timeline.ticks_due(start + length) > 0 { timeline.advance(start + length) }
   timeline.game
@@ -21,7 +21,7 @@ fn after_watching(take game: Game, length: Duration) -> Game {
 test "an hour away comes to the same as an hour of watching" {
   var watched = Game()
   for _ in 0..5 { follow_foreman(edit watched) }
-  var away = Timeline { game: watched, as_of: start }
+  var away = Timeline(watched, start)
   while away.ticks_due(start + 1h) > 0 { away.advance(start + 1h) }
   watched.run(60 * ticks_a_minute)
   expect away.game == watched
@@ -82,17 +82,65 @@ test "a tangle runs out of work too, so ten years away come to an end" {
 }
 
 test "ten years away are over in two slices" {
-  var timeline = Timeline { game: Game(), as_of: start }
+  var timeline = Timeline(Game(), start)
   for _ in 0..2 { timeline.advance(start + 87_600h) }
   expect timeline.as_of == start + 87_600h
 }
 
 test "part of a tick is carried over, and a clock that's put back doesn't stop the game" {
-  var timeline = Timeline { game: Game(), as_of: start }
+  var timeline = Timeline(Game(), start)
   timeline.advance(start + 400ms)
   timeline.advance(start + 800ms)
   expect timeline.game.ticks == 3
   timeline.advance(start - 1h)
   timeline.advance(start - 1h + 1s)
   expect timeline.game.ticks == 7
+}
+
+test "a save whose game doesn't add up isn't read" {
+  saved = json.encode(Timeline(Game(), start))
+  expect json.try_decode<Timeline>(saved) == Timeline(Game(), start)
+
+  foxes = json.encode(Game().crews[0])
+  (honest, forged) = each(
+    (foxes, "{foxes},{foxes}"),
+    (foxes, ""),
+    (`"load":6`, `"load":7`),
+    (`"load":6`, `"load":16`),
+    (`"deepest":0`, `"deepest":0,"statue_raised_at":0`),
+    (`"as_of"`, `"ending_seen":"statue_raised","as_of"`),
+    (`"porters":[`, `"porters":[` + `{},`.repeat(58)),
+  )
+  expect json.parse(saved.replace(honest, forged)) succeeds
+  expect json.try_decode<Timeline>(saved.replace(honest, forged)) is none
+}
+
+test "a save with all sixty porters is read" {
+  saved = json.encode(Timeline(Game(), start))
+  full = saved.replace(`"porters":[`, `"porters":[` + `{},`.repeat(57))
+  expect json.decode<Timeline>(full).game.stair.porters.size == 60
+}
+
+test "the statue can't have come up later than now, or not at all if it's in daylight" {
+  set_time_limit(2m)
+  var game = Game()
+  while game.statue_raised_at is none { follow_foreman(edit game) }
+  saved = json.encode(Timeline(game, start))
+  honest = `"statue_raised_at":` + json.encode(game.statue_raised_at)
+  is_read = [some(game.ticks), some(game.ticks + 1), none].map(tick => {
+    forged = saved.replace(honest, `"statue_raised_at":` + json.encode(tick))
+    json.try_decode<Timeline>(forged) is not none
+  })
+
+  expect is_read == [true, false, false]
+}
+
+const first_version_save: [u8] = embed "golden/first_version.json"
+
+test "a game that the first version saved is read, and can be finished" {
+  set_time_limit(2m)
+  var game = json.decode<Timeline>(first_version_save).game
+  expect (game.stair.ledger.purse, game.stair.ledger.earned) == (439, 156_400)
+  for _ in 0..30 { follow_foreman(edit game) }
+  expect game.is_cleared()
 }

@@ -71,6 +71,12 @@ pub type Stair {
     }
   }
   claim every pub method except [arrive, work_hoist] { @eaten == old @eaten }
+  // What has reached daylight stays there.
+  claim every method {
+    every kind: Treasure {
+      @landings[daylight].pile.count(kind) >= old @landings[daylight].pile.count(kind)
+    }
+  }
 
 pub Stair is Json
 
