@@ -51,8 +51,13 @@ fn carry_on(edit game: Game, who: Size) {
   claim is_only_hauling(old game, game)
 
   porter = game.stair.porters[who]
-  if porter.job.errand is some(errand) and errand > porter.at {
-    return walk(edit game, who, porter.at + 1)
+  if porter.job.errand is some(errand) {
+    if errand > porter.at and porter.surplus_at(errand) >= 0 {
+      return walk(edit game, who, porter.at + 1)
+    }
+
+    // A damaged save may send her further than her food goes.
+    game.stair.set_job(who, Job { team: porter.job.team })
   }
 
   her_post = post(game, porter)
@@ -62,6 +67,9 @@ fn carry_on(edit game: Game, who: Size) {
   } else if porter.at > porter.base {
     pick_up(edit game, who)
     return walk(edit game, who, porter.at - 1)
+  } else if porter.weight() > 0 {
+    // She unpacks as she gets to her base, unless a damaged save has put her there.
+    unpack(edit game, who)
   }
 
   if her_post > porter.at { move_down(edit game, who) }

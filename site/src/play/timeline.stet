@@ -6,6 +6,9 @@ import ./orders { Order }
 // A long absence is played in slices of this many ticks, so that the page can draw between them.
 const slice = 5 * ticks_a_minute
 
+// That's over 20,000 years. Only a damaged save has more, which could overflow the kitchen's sums.
+const most_ticks = 3_000_000_000_000
+
 pub type Ending = statue_raised | all_raised
 
 // A save that breaks one of these claims isn't read.
@@ -13,7 +16,7 @@ pub type Timeline {
   pub readonly game: Game,
   pub readonly as_of: Moment,
   ending_seen: Ending? = none,
-}
+} where game.ticks <= most_ticks
   claim is_sound(@game)
   claim @ending_seen is none or @game.statue_raised_at is not none
 

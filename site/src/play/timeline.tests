@@ -1,5 +1,8 @@
 import json
 import random
+import ../rules/porter { Team }
+import ./forecast { Forecast }
+import ./foreman
 import ./helpers { follow_foreman, tangled_game, with_crews }
 
 const start = Moment.epoch() + 1000h
@@ -143,4 +146,32 @@ test "a game that the first version saved is read, and can be finished" {
   expect (game.stair.ledger.purse, game.stair.ledger.earned) == (439, 156_400)
   for _ in 0..30 { follow_foreman(edit game) }
   expect game.is_cleared()
+}
+
+// Returns a copy of `text` for each number in it, with just that one changed to `number`.
+fn with_each_number_as(text: Str, number: Int) -> List<Text> {
+  var copies = List<Text>()
+  for at in 2..text.size {
+    if text[at - 2..at] != `":` or not text[at].is_digit() { continue }
+    var end = at
+    while text[end].is_digit() { end += 1 }
+    copies.push("{text[..at]}{number}{text[end..]}")
+  }
+
+  copies
+}
+
+test "a save with any one number changed is refused, or else plays on and everyone gets home" {
+  set_time_limit(2m)
+  damaged =
+    with_each_number_as(first_version_save.utf8_lossy(), each(0, 1, 9, 999, Int.max_value()))
+  readable = damaged.filter_map(text => json.try_decode<Timeline>(text))
+  expect damaged.size > 500 and readable.size < damaged.size
+  for timeline in readable {
+    var game = copy timeline.game
+    _ = foreman.advise(game, Forecast(game))
+    for team in Team.all { _ = orders.give(edit game, :disband_crew(team)) }
+    game.run(2 * ticks_a_minute)
+    expect game.stair.porters.all(porter => porter.at == 0 and porter.weight() == 0)
+  }
 }

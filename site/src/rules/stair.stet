@@ -1,13 +1,14 @@
 // The stair and all that's on it. Only this file can move a porter, a ration or a coin, and each
 // move is proved to keep the claims below. So whatever the crews are told to do, the rules hold.
 import json { Json }
-import ./gear { Camp, Pack, Winch }
+import ./gear { Camp, Pace, Pack, Winch }
 import ./landing { Hoist, Landing, is_honest_winding, strength_in_ration }
 import ./ledger { Ledger, is_shared_out, savings }
 import ./places { Depth, daylight, first_pile, hoard, steps_in_flight }
 import ./porter { Job, Porter }
 import ./treasure { Count, Pile, Treasure, weight_of, worth_of }
 
+const slowest_flight = Pace.trudging.flight_ticks
 const first_landings = List.filled_by(hoard + 1, depth => Landing { pile: first_pile(depth) })
 
 pub const all_treasure = treasure.total(first_landings.map(landing => landing.pile))
@@ -48,6 +49,9 @@ pub type Stair {
   // Nobody exceeds their carrying limit.
   claim every porter in @porters { porter.rations + weight_of(porter.haul) <= @pack.limit }
   claim every landing in @landings { weight_of(landing.hoist.basket) <= landing.hoist.winch.limit }
+  // Nobody is busy for longer than the slowest flight, and no mule has a whole ration in hand.
+  claim every porter in @porters { porter.ticks_left <= porter.ticks <= slowest_flight }
+  claim every landing in @landings { landing.hoist.strength < strength_in_ration }
   // A porter only gets anywhere by walking, and on a flight she can't take or leave anything.
   claim every method except [arrive] {
     every who, before in old @porters {
@@ -122,6 +126,8 @@ pub fn Stair.set_camp(edit self, depth: Depth, camp: Camp) { @landings[depth].ca
 pub fn Stair.set_job(edit self, who: Size, job: Job) { @porters[who].job = job }
 
 pub fn Stair.keep_busy(edit self, who: Size, ticks: Count) {
+  proved require ticks <= slowest_flight
+
   @porters[who].ticks = ticks
   @porters[who].ticks_left = ticks
 }

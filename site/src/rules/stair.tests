@@ -77,4 +77,7 @@ test "a saved stair that breaks a rule isn't read" {
   expect json.try_decode<Stair>(saved) == with_one_porter(4)
   expect json.try_decode<Stair>(saved.replace(`"rations":4`, `"rations":5`)) is none
   expect json.try_decode<Stair>(saved.replace(`"statues":1`, `"statues":2`)) is none
+  expect json.try_decode<Stair>(saved.replace(`"ticks_left":0`, `"ticks_left":1`)) is none
+  expect json.try_decode<Stair>(saved.replace(`"ticks":0`, `"ticks":27`)) is none
+  expect json.try_decode<Stair>(saved.replace(`"strength":0`, `"strength":1000`)) is none
 }
