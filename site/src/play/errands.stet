@@ -20,6 +20,7 @@ pub fn is_queuing_for_food(game: Game, crew: Crew) -> Bool {
 }
 
 pub fn send_next(edit game: Game, crew: Crew) {
+  proved require game.crews.has(crew)
   claim is_only_hauling(old game, game)
 
   who = ready_porter(game, crew) else return
@@ -44,12 +45,14 @@ fn has_just_sent(game: Game, crew: Crew) -> Bool {
 fn ready_porter(game: Game, crew: Crew) -> Size? {
   game.stair.porters.find_where(porter => {
     is_at_post = porter.at == crew.top and porter.base == crew.top
-    porter.job.team == crew.team and is_at_post and porter.ticks_left == 0
+    porter.job.team == crew.team and is_at_post and porter.ticks_left == 0 and porter.weight() == 0
   })
 }
 
 // Food comes first. A porter who takes it down brings treasure back anyway.
 fn next_errand(game: Game, crew: Crew) -> Errand? {
+  claim if result is some(errand) { errand.rations <= crew.load }
+
   if hungriest_landing(game, crew) is some(depth) { return Errand { depth, rations: crew.load } }
   for depth in crew.top + 1..=crew.reach() {
     if is_worth_a_trip(game, crew, depth) {

@@ -3,9 +3,9 @@
 import json { Json }
 import ../rules/gear { Boots, Camp, Kitchen }
 import ../rules/places { Depth, daylight, hoard }
-import ../rules/porter { Job, Team }
+import ../rules/porter { Job, Porter, Team }
 import ../rules/stair { Stair, all_treasure }
-import ../rules/treasure { Count }
+import ../rules/treasure { Count, weight_of }
 import ./crew { Crew }
 import ./errands
 import ./relay
@@ -60,9 +60,27 @@ pub spec fn is_same_company(before: Game, after: Game) -> Bool {
     and every who, porter in now.porters { porter.job.team == was.porters[who].job.team }
 }
 
-// Porters and mules leave the company, the clock and the record alone, and the statue stays up.
+// Nobody has taken on more than her crew's load. A spare porter may take one ration, to get home.
+spec fn keeps_to_loads(before: Game, after: Game) -> Bool {
+  every who, porter in after.stair.porters {
+    burden(porter) <= max(burden(before.stair.porters[who]), 1)
+      or any crew in before.crews { crew.team == porter.job.team and burden(porter) <= crew.load }
+  }
+}
+
+pub spec fn burden(porter: Porter) -> Int { porter.rations + weight_of(porter.haul) }
+
+spec fn costs_nothing(before: Stair, after: Stair) -> Bool {
+  (was, now) = (before.ledger, after.ledger)
+  (after.baked, now.food_bill, now.spent) == (before.baked, was.food_bill, was.spent)
+    and now.purse >= was.purse
+}
+
+// This holds of all that porters and mules do, and the claims of a tick are built from it.
 pub spec fn is_only_hauling(before: Game, after: Game) -> Bool {
   is_same_company(before, after)
+    and keeps_to_loads(before, after)
+    and costs_nothing(before.stair, after.stair)
     and (after.ticks, after.statue_raised_at) == (before.ticks, before.statue_raised_at)
     and after.stair.landings[daylight].pile.statues >= before.stair.landings[daylight].pile.statues
 }
@@ -110,7 +128,7 @@ pub fn Game.tick(edit self) {
 
   // The purse never drains while nobody is giving orders.
   claim @stair.ledger.spent == before.ledger.spent and @stair.ledger.purse >= before.ledger.purse
-  claim is_same_company(old self, self)
+  claim is_same_company(old self, self) and keeps_to_loads(old self, self)
   claim if is_sound(old self) { is_sound(self) }
   claim old @statue_raised_at is none or @statue_raised_at == old @statue_raised_at
 

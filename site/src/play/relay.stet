@@ -2,7 +2,7 @@
 import ../rules/gear
 import ../rules/places { Depth, daylight }
 import ../rules/porter { Job, Porter }
-import ./game { Game, is_only_hauling }
+import ./game { Game, burden, is_only_hauling }
 
 pub fn move_porter(edit game: Game, who: Size) {
   claim is_only_hauling(old game, game)
@@ -14,6 +14,8 @@ pub fn move_porter(edit game: Game, who: Size) {
 }
 
 pub fn walk(edit game: Game, who: Size, to: Depth) {
+  claim is_only_hauling(old game, game)
+
   if not game.stair.set_out(who, to) { return }
   weight = game.stair.porters[who].weight()
   game.stair.keep_busy(who, gear.flight_ticks(weight, game.stair.pack, game.boots))
@@ -48,6 +50,8 @@ fn finish_flight(edit game: Game, who: Size) {
 }
 
 fn carry_on(edit game: Game, who: Size) {
+  proved require who < game.stair.porters.size
+    and game.stair.porters[who].at == game.stair.porters[who].to
   claim is_only_hauling(old game, game)
 
   porter = game.stair.porters[who]
@@ -72,6 +76,7 @@ fn carry_on(edit game: Game, who: Size) {
     unpack(edit game, who)
   }
 
+  prove is_only_hauling(old game, game)
   if her_post > porter.at { move_down(edit game, who) }
   if her_post < porter.at { move_up(edit game, who) }
 }
@@ -79,6 +84,9 @@ fn carry_on(edit game: Game, who: Size) {
 // She goes down to her post one larder at a time, and waits at each for the food to reach the next.
 // If that's more than her load, she stops on the way, where the crew that stocks it will feed her.
 fn move_down(edit game: Game, who: Size) {
+  proved require who < game.stair.porters.size and burden(game.stair.porters[who]) == 0
+  claim is_only_hauling(old game, game)
+
   crew = game.crew(game.stair.porters[who].job.team) else return
   at = game.stair.porters[who].at
   var last_larder = at, next_larder = at + 1
@@ -101,11 +109,16 @@ fn is_supplied(game: Game, depth: Depth) -> Bool {
 }
 
 fn move_up(edit game: Game, who: Size) {
+  proved require who < game.stair.porters.size and burden(game.stair.porters[who]) == 0
+  claim is_only_hauling(old game, game)
+
   game.stair.raise_base(who)
   walk(edit game, who, game.stair.porters[who].base)
 }
 
 fn pick_up(edit game: Game, who: Size) {
+  claim is_only_hauling(old game, game)
+
   crew = game.crew(game.stair.porters[who].job.team) else return
   if crew.cargo != :nothing {
     game.stair.pick_up(who, crew.load, coins_only: crew.cargo == :coins)
@@ -113,6 +126,8 @@ fn pick_up(edit game: Game, who: Size) {
 }
 
 fn unpack(edit game: Game, who: Size) {
+  claim is_only_hauling(old game, game)
+
   game.stair.put_down(who)
   game.stair.leave_rations(who)
 }
