@@ -101,7 +101,7 @@ pub fn Stair.spend(edit self, crowns: Count) -> Bool {
 }
 
 pub fn Stair.bake(edit self, rations: Count, price_each: Count) {
-  claim @baked == old @baked + rations
+  claim @baked == old @baked + rations and only_changes(daylight, old @landings, @landings)
   claim @ledger.food_bill == old @ledger.food_bill + rations * price_each
 
   @landings[daylight].larder += rations
@@ -165,8 +165,16 @@ pub fn Stair.arrive(edit self, who: Size) {
   @eaten += 1
 }
 
+// A porter can only take and leave things on the landing where she stands.
+spec fn only_changes(depth: Depth, before: [Landing], after: [Landing]) -> Bool {
+  after.size == before.size
+    and every other, landing in before { other == depth or after[other] == landing }
+}
+
 // Tops up her rations to `wanted`, as far as the larder and her pack allow.
 pub fn Stair.pack_rations(edit self, who: Size, wanted: Int) {
+  claim only_changes(old @porters[who].at, old @landings, @landings)
+
   porter = @porters[who]
   room = @pack.limit - porter.weight()
   taken = min(min(wanted - porter.rations, room), @landings[porter.at].larder)
@@ -177,6 +185,8 @@ pub fn Stair.pack_rations(edit self, who: Size, wanted: Int) {
 
 // Leaves in the larder all that she won't need to get back to her base.
 pub fn Stair.leave_rations(edit self, who: Size) {
+  claim only_changes(old @porters[who].at, old @landings, @landings)
+
   porter = @porters[who]
   if porter.is_walking() { return }
   surplus = porter.surplus_at(porter.at)
@@ -187,6 +197,8 @@ pub fn Stair.leave_rations(edit self, who: Size) {
 // Adds treasure to her pack until that weighs `load` or is full. What lies in daylight has been
 // counted, and stays there.
 pub fn Stair.pick_up(edit self, who: Size, load: Int, coins_only: Bool = false) {
+  claim only_changes(old @porters[who].at, old @landings, @landings)
+
   porter = @porters[who]
   room = min(load, @pack.limit) - porter.weight()
   if porter.is_walking() or porter.at == daylight or room <= 0 { return }
@@ -199,6 +211,7 @@ pub fn Stair.put_down(edit self, who: Size) {
   spec is_in_daylight = before.at == daylight and before.to == daylight
   claim @ledger.earned - old @ledger.earned
     == if is_in_daylight { worth_of(before.haul) } else { 0 }
+  claim only_changes(old @porters[who].at, old @landings, @landings)
   claim is_shared_out(@ledger.earned - old @ledger.earned, old @ledger, @ledger)
 
   porter = @porters[who]
