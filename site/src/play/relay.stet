@@ -1,6 +1,6 @@
 // What a porter does next. This only proposes moves, and the stair refuses any that break a rule.
 import ../rules/gear
-import ../rules/places { Depth, daylight }
+import ../rules/places { Depth, daylight, hoard }
 import ../rules/porter { Job, Porter }
 import ./game { Game, burden, is_only_hauling }
 
@@ -23,6 +23,12 @@ pub fn walk(edit game: Game, who: Size, to: Depth) {
 
 // Returns whether someone has stopped there for food, on her way down to her post.
 pub fn is_stopover(game: Game, depth: Depth) -> Bool {
+  require depth > daylight
+
+  // Usually nobody is based there, which the rations put by show without a search.
+  landings = game.stair.landings
+  if depth == hoard or landings[depth].put_by == landings[depth + 1].put_by { return false }
+
   game.stair.porters.any(porter => {
     porter.base == depth and porter.to == depth and post(game, porter) > depth
   })
