@@ -6,8 +6,8 @@ import ./play/crew { Crew }
 with test_tabs
 
 // Another tab saves `theirs`, while this one is frozen and doesn't hear of it.
-fn save_unheard(tab: BrowserTab, theirs: Game) {
-  timeline = Timeline(theirs, Clock.now())
+fn save_unheard(tab: BrowserTab, theirs: Game, ago: Duration = 0s) {
+  timeline = Timeline(theirs, Clock.now() - ago)
   tab.store(:local, "all-those-stairs", json.encode(timeline), is_heard: false)
 }
 
@@ -68,4 +68,12 @@ test "when nothing more can be saved, reading the old save again doesn't undo an
   tab.click("Add a porter to the Foxes")
   wait(6s)
   expect tab.texts(css(".purse dd, .headcount")) == ["166", "5 porters"]
+}
+
+test "an order doesn't undo the work that was done before it was given" {
+  tab = open_game(Game())
+  save_unheard(tab, Game(), ago: each(110s, 3h))
+  tab.click("Disband the Foxes")
+  wait(1s)
+  expect tab.texts(css(".purse dd")) == ["208"]
 }
