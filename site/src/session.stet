@@ -27,7 +27,7 @@ pub fn give(order: Order) {
   shown = copy @current.game
   hear_other_tabs()
   meant = orders.as_meant(order, shown, @current.game) else return
-  if not @current.give(meant) { return }
+  if not @current.give(meant, Clock.now()) { return }
   look_ahead()
   save()
 }

@@ -30,7 +30,14 @@ pub fn Timeline.new(game: Game, as_of: Moment) -> Timeline {
 }
 
 // Returns false if the order is refused.
-pub fn Timeline.give(edit self, order: Order) -> Bool { orders.give(edit @game, order) }
+pub fn Timeline.give(edit self, order: Order, now: Moment) -> Bool {
+  // An order never reaches back to a tick that was due before it was given.
+  spec is_up_to_date = now - old @as_of < tick_time
+  claim result == (is_up_to_date and orders.can_afford(old @game, order))
+  claim result or identical(self, old self)
+
+  orders.give(edit @game, order)
+}
 
 // Returns the ending that the game has come to, unless the player has seen it already.
 pub fn Timeline.new_ending(self) -> Ending? {
