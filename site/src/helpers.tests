@@ -5,10 +5,10 @@ import ./play/game { Game }
 import ./play/helpers as playing
 import ./play/timeline { Timeline }
 
-// Opens the page with `game` as its save.
-pub fn open_game(game: Game) -> BrowserTab {
+// Opens the page with `game` as its save, which was made `ago`.
+pub fn open_game(game: Game, ago: Duration = 0s) -> BrowserTab {
   tab = open_blank_tab()
-  tab.store(:local, "all-those-stairs", json.encode(Timeline(game, Clock.now())))
+  tab.store(:local, "all-those-stairs", json.encode(Timeline(game, Clock.now() - ago)))
   tab.visit("/")
   tab
 }

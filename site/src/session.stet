@@ -10,7 +10,8 @@ import ./play/timeline { Timeline }
 // A hidden tab may be woken only once a minute, which doesn't count as being away.
 const shortest_absence = 2m
 
-pub data Absence { length: Duration, earned: Int, eaten: Int, kept: Int }
+// `length` is the time that has been played so far, and `unplayed` is the rest.
+pub data Absence { length: Duration, unplayed: Duration, earned: Int, eaten: Int, kept: Int }
 
 live saved = storage.slot<Timeline?>("all-those-stairs", none, on.outside_change: load())
 
@@ -26,13 +27,21 @@ pub live ending = @current.new_ending()
 pub fn give(order: Order) {
   shown = copy @current.game
   hear_other_tabs()
+  now = Clock.now()
+  keep_up(now)
   meant = orders.as_meant(order, shown, @current.game) else return
-  if not @current.give(meant, Clock.now()) { return }
+  if not @current.give(meant, now) { return }
   look_ahead()
   save()
 }
 
 pub fn dismiss_absence() { @absence = none }
+
+pub fn skip_rest_of_absence() {
+  hear_other_tabs()
+  @current.skip_to(Clock.now())
+  save()
+}
 
 pub fn dismiss_ending() {
   shown = @current.new_ending() else return
@@ -80,8 +89,8 @@ task report_lost_save {
 
 task keep_time {
   loop {
-    if Clock.now() - @current.as_of >= shortest_absence { await catch_up() }
-    @current.advance(Clock.now())
+    if has_been_away(Clock.now()) { await catch_up() }
+    keep_up(Clock.now())
     await sleep(@current.as_of + tick_time - Clock.now())
   }
 }
@@ -101,19 +110,29 @@ task keep_saving {
   }
 }
 
+fn has_been_away(now: Moment) -> Bool { now - @current.as_of >= shortest_absence }
+
+// An absence is left for `catch_up`, since it may take minutes to play.
+fn keep_up(now: Moment) {
+  if not has_been_away(now) { @current.advance(now) }
+}
+
 fn catch_up() {
   before = copy @current
-  while @current.ticks_due(Clock.now()) > 1 {
-    @current.advance(Clock.now())
-    await sleep(1ms)
-  }
+  loop {
+    time = Clock.now()
+    @current.advance(time)
+    unplayed = tick_time * @current.ticks_due(time)
+    (was, now) = (before.game.stair, @current.game.stair)
+    @absence = Absence {
+      length: @current.as_of - before.as_of,
+      unplayed,
+      earned: now.ledger.earned - was.ledger.earned,
+      eaten: now.eaten - was.eaten,
+      kept: now.ledger.purse + now.ledger.spent - was.ledger.purse - was.ledger.spent,
+    }
 
-  look_ahead()
-  (was, now) = (before.game.stair, @current.game.stair)
-  @absence = Absence {
-    length: @current.as_of - before.as_of,
-    earned: now.ledger.earned - was.ledger.earned,
-    eaten: now.eaten - was.eaten,
-    kept: now.ledger.purse + now.ledger.spent - was.ledger.purse - was.ledger.spent,
+    if unplayed == 0s { return look_ahead() }
+    await sleep(1ms)
   }
 }

@@ -77,3 +77,45 @@ test "an order doesn't undo the work that was done before it was given" {
   wait(1s)
   expect tab.texts(css(".purse dd")) == ["208"]
 }
+
+test "a setting goes back if its order comes before the time away has been played" {
+  tab = open_game(Game())
+  save_unheard(tab, Game(), ago: 3h)
+  (field, wanted, was) = each(
+    ("Bottom landing of the Foxes", "2", "1"),
+    ("Load of the Foxes", "4", "6"),
+    ("What the Foxes bring up", "Nothing", "anything"),
+  )
+  tab.type(field, wanted)
+  tab.press("tab")
+  wait(1s)
+  tab.click("Back to work")
+  expect tab.value(field) == was
+}
+
+test "the welcome stays until all of the time away has been played" {
+  set_time_limit(2m)
+  var watched = played_for(17)
+  tab = open_game(watched, ago: 3h)
+  tab.press("enter")
+  tab.press("escape")
+  expect tab.is_visible("You were gone for 3 hours.") and tab.is_disabled("Back to work")
+  wait(100ms)
+  watched.run(3 * 3600 * 4)
+  tab.press("enter")
+  expect tab.count(css("dialog")) == 0
+  expect tab.texts(css(".purse dd")) == [watched.stair.ledger.purse.with_commas()]
+}
+
+test "the rest of a long absence can be skipped for good, and orders are then taken" {
+  set_time_limit(2m)
+  tab = open_game(played_for(17), ago: 24h)
+  tab.click("Skip the rest")
+  purse = tab.texts(css(".purse dd"))
+  wait(2ms)
+  tab.click("Back to work")
+  tab.reload()
+  expect tab.texts(css(".purse dd")) == purse and tab.count(css("dialog")) == 0
+  tab.click("Disband the Foxes")
+  expect tab.texts(css(".crew h3"))[0] == "Herons"
+}

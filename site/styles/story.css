@@ -18,3 +18,5 @@ dialog:is(.help, .celebration, .welcome) > * + * { margin-top: 0.75rem }
 .help ul { display: grid; gap: 0.5rem; padding-left: 1.1rem; color: var(--muted-foreground) }
 .help b { color: var(--foreground) }
 .celebration > svg { display: block; width: 100%; height: auto; border-radius: var(--radius); background: linear-gradient(#7fbde0, #fbeec9) }
+.welcome .counting { margin-top: 0.75rem; color: var(--muted-foreground); outline: none }
+.counting progress { display: block; width: 100%; margin-top: 0.4rem }

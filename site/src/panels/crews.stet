@@ -99,6 +99,10 @@ view Stretch(crew: Crew) {
     }
 
     session.give(:change_crew(Crew { ..crew, top: @range.low, bottom: @range.high }))
+
+    // The thumbs go back if the order was refused.
+    latest = session.game.crew(crew.team) else return
+    @range = Range { low: latest.top, high: latest.bottom }
   }
 
   <div class="setting stretch" on.change={give_order()}>

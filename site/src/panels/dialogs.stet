@@ -3,21 +3,34 @@ import ../session { Absence }
 import ../words
 import ./books { Entry }
 
+// No order can be given until the time away has been played, so this stays open until then.
 pub view WelcomeBack(absence: Absence) {
+  is_played = absence.unplayed == 0s
+  time_away = absence.length + absence.unplayed
+
   <dialog.Dialog
     class="welcome"
     aria-label="While you were away"
-    on.close={session.dismiss_absence()}
+    on.close={if is_played { session.dismiss_absence() }}
   >
     <h2>"While you were away"</h2>
-    <p>"You were gone for {words.length_of_time(absence.length)}."</p>
+    <p>"You were gone for {words.length_of_time(time_away)}."</p>
     <dl class="accounts">
       <Entry label="Crowns brought up" amount={absence.earned}/>
       <Entry label="Rations eaten" amount={absence.eaten}/>
       <Entry label="Added to the purse" amount={absence.kept} is_total/>
     </dl>
+    if not is_played {
+      <p class="counting" tabindex="-1" autofocus>
+        "The porters' work is still being counted. Any that you skip is left for them to do."
+        <progress aria-label="Time counted" max={time_away.ms()} value={absence.length.ms()}></progress>
+      </p>
+    }
     <footer>
-      <button class="primary" on.click={session.dismiss_absence()}>"Back to work"</button>
+      if not is_played {
+        <button class="ghost" on.click={session.skip_rest_of_absence()}>"Skip the rest"</button>
+      }
+      <button class="primary" disabled={not is_played} autofocus={is_played} on.click={session.dismiss_absence()}>"Back to work"</button>
     </footer>
   </dialog.Dialog>
 }

@@ -36,7 +36,7 @@ pub fn Timeline.give(edit self, order: Order, now: Moment) -> Bool {
   claim result == (is_up_to_date and orders.can_afford(old @game, order))
   claim result or identical(self, old self)
 
-  orders.give(edit @game, order)
+  @ticks_due(now) <= 0 and orders.give(edit @game, order)
 }
 
 // Returns the ending that the game has come to, unless the player has seen it already.
@@ -61,11 +61,17 @@ pub fn Timeline.advance(edit self, now: Moment) {
 
   before = copy @game.stair
   @play(slice)
-  if @game.stair == before {
-    // Everyone has run out of work, so the rest of the time would change nothing.
-    @game.ticks += due - slice
-    @as_of += tick_time * (due - slice)
-  }
+
+  // If everyone has run out of work, the rest of the time would change nothing.
+  if @game.stair == before { @skip_to(now) }
+}
+
+// Lets the time up to `now` go by with no work done.
+pub fn Timeline.skip_to(edit self, now: Moment) {
+  due = @ticks_due(now)
+  if due <= 0 { return }
+  @game.ticks += due
+  @as_of += tick_time * due
 }
 
 fn Timeline.play(edit self, ticks: Int) {
