@@ -11,6 +11,10 @@ fn save_unheard(tab: BrowserTab, theirs: Game, ago: Duration = 0s) {
   tab.store(:local, "all-those-stairs", json.encode(timeline), is_heard: false)
 }
 
+fn save_heard(tab: BrowserTab, theirs: Game, ago: Duration = 0s) {
+  tab.store(:local, "all-those-stairs", json.encode(Timeline(theirs, Clock.now() - ago)))
+}
+
 // Returns a tab that shows 208 crowns, and has missed another tab's orders.
 fn tab_that_missed(missed: List<Order>) -> BrowserTab {
   var theirs = first_landing_cleared()
@@ -118,4 +122,30 @@ test "the rest of a long absence can be skipped for good, and orders are then ta
   expect tab.texts(css(".purse dd")) == purse and tab.count(css("dialog")) == 0
   tab.click("Disband the Foxes")
   expect tab.texts(css(".crew h3"))[0] == "Herons"
+}
+
+test "starting over in another tab isn't reported as a loss while you were away" {
+  set_time_limit(2m)
+  tab = open_game(played_for(17), ago: 24h)
+  save_heard(tab, Game())
+  wait(1s)
+  expect tab.texts(css(".purse dd, dialog dd")) == ["40"]
+}
+
+test "a tab that wakes doesn't report time away for a game that another tab has replaced" {
+  tab = open_game(Game())
+  save_heard(tab, Game(), ago: 3h)
+  save_unheard(tab, Game())
+  wait(1s)
+  expect tab.texts(css(".purse dd, dialog dd")) == ["40"]
+}
+
+test "a second absence is added to one whose welcome is still open" {
+  tab = open_game(Game(), ago: 3h)
+  wait(6s)
+  before_sleep = tab.stored(:local, "all-those-stairs")
+  wait(3m)
+  tab.store(:local, "all-those-stairs", before_sleep)
+  wait(1s)
+  expect tab.texts(css("dialog p, dialog dd")) == ["You were gone for 3 hours.", "360", "36", "168"]
 }
