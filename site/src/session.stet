@@ -6,12 +6,13 @@ import ./play/foreman
 import ./play/game { Game, tick_time }
 import ./play/orders { Order }
 import ./play/timeline { Timeline }
+import ./rules/treasure { Count }
 
 // A hidden tab may be woken only once a minute, which doesn't count as being away.
 const shortest_absence = 2m
 
 // `length` is the time that has been played so far, and `unplayed` is the rest.
-pub data Absence { length: Duration, unplayed: Duration, earned: Int, eaten: Int, kept: Int }
+pub data Absence { length: Duration, unplayed: Duration, earned: Count, eaten: Count, kept: Count }
 
 live saved = storage.slot<Timeline?>("all-those-stairs", none, on.outside_change: load())
 

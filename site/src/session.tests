@@ -149,3 +149,23 @@ test "a second absence is added to one whose welcome is still open" {
   wait(1s)
   expect tab.texts(css("dialog p, dialog dd")) == ["You were gone for 3 hours.", "360", "36", "168"]
 }
+
+test "the welcome is about the game that's being played, whenever another tab replaced it" {
+  set_time_limit(2m)
+  var theirs = played_for(each(0, 2, 4))
+  tab = open_game(played_for(2), ago: 1h)
+  wait(each(0ms, 10ms))
+  save_heard(tab, theirs, ago: 30m)
+  wait(1s)
+
+  was = copy theirs.stair
+  theirs.run(30 * 60 * 4)
+  now = theirs.stair
+  gains = [
+    now.ledger.earned - was.ledger.earned,
+    now.eaten - was.eaten,
+    now.ledger.purse - was.ledger.purse,
+  ]
+  expect tab.texts(css("dialog p")) == ["You were gone for 30 minutes."]
+  expect tab.texts(css("dialog dd")) == gains.map(gain => gain.with_commas())
+}
