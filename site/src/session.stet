@@ -1,18 +1,15 @@
 // The game that's being played, its clock and its save.
 import storage
 import widgets/toasts
+import ./play/absence { Absence }
 import ./play/forecast { Forecast }
 import ./play/foreman
 import ./play/game { Game, tick_time }
 import ./play/orders { Order }
 import ./play/timeline { Timeline }
-import ./rules/treasure { Count }
 
 // A hidden tab may be woken only once a minute, which doesn't count as being away.
 const shortest_absence = 2m
-
-// `length` is the time that has been played so far, and `unplayed` is the rest.
-pub data Absence { length: Duration, unplayed: Duration, earned: Count, eaten: Count, kept: Count }
 
 live saved = storage.slot<Timeline?>("all-those-stairs", none, on.outside_change: load())
 
@@ -75,6 +72,10 @@ fn hear_other_tabs() { @saved.read_again() }
 // Every tab plays the same game, so each takes up what another has saved.
 fn load() {
   if @saved.value is some(theirs) { @current = theirs }
+  if @absence is some(shown) and Absence.between(shown.left, @current, Clock.now()) is none {
+    @absence = none
+  }
+
   look_ahead()
 }
 
@@ -119,21 +120,19 @@ fn keep_up(now: Moment) {
 }
 
 fn catch_up() {
-  before = copy @current
-  loop {
-    time = Clock.now()
-    @current.advance(time)
-    unplayed = tick_time * @current.ticks_due(time)
-    (was, now) = (before.game.stair, @current.game.stair)
-    @absence = Absence {
-      length: @current.as_of - before.as_of,
-      unplayed,
-      earned: now.ledger.earned - was.ledger.earned,
-      eaten: now.eaten - was.eaten,
-      kept: now.ledger.purse + now.ledger.spent - was.ledger.purse - was.ledger.spent,
-    }
+  hear_other_tabs()
+  if not has_been_away(Clock.now()) { return }
 
-    if unplayed == 0s { return look_ahead() }
+  // If the last welcome is still open, this is more of the same absence.
+  left = copy (@absence?.left else @current)
+  loop {
+    now = Clock.now()
+    @current.advance(now)
+    @absence = Absence.between(left, @current, now)
+    if @current.ticks_due(now) == 0 { return look_ahead() }
     await sleep(1ms)
+
+    // The game may have been replaced meanwhile.
+    if @absence is none { return }
   }
 }

@@ -1,12 +1,13 @@
 import widgets/dialog
-import ../session { Absence }
+import ../play/absence { Absence }
+import ../session
 import ../words
 import ./books { Entry }
 
 // No order can be given until the time away has been played, so this stays open until then.
 pub view WelcomeBack(absence: Absence) {
   is_played = absence.unplayed == 0s
-  time_away = absence.length + absence.unplayed
+  time_away = absence.played + absence.unplayed
 
   <dialog.Dialog
     class="welcome"
@@ -23,7 +24,7 @@ pub view WelcomeBack(absence: Absence) {
     if not is_played {
       <p class="counting" tabindex="-1" autofocus>
         "The porters' work is still being counted. Any that you skip is left for them to do."
-        <progress aria-label="Time counted" max={time_away.ms()} value={absence.length.ms()}></progress>
+        <progress aria-label="Time counted" max={time_away.ms()} value={absence.played.ms()}></progress>
       </p>
     }
     <footer>
