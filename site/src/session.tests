@@ -169,3 +169,10 @@ test "the welcome is about the game that's being played, whenever another tab re
   expect tab.texts(css("dialog p")) == ["You were gone for 30 minutes."]
   expect tab.texts(css("dialog dd")) == gains.map(gain => gain.with_commas())
 }
+
+test "a save from a tab that lags doesn't take crowns back out of the purse" {
+  tab = open_game(Game())
+  wait(100s)
+  save_heard(tab, Game(), ago: 100s)
+  expect tab.texts(css(".purse dd")) == ["208"]
+}
