@@ -176,3 +176,15 @@ test "a save from a tab that lags doesn't take crowns back out of the purse" {
   save_heard(tab, Game(), ago: 100s)
   expect tab.texts(css(".purse dd")) == ["208"]
 }
+
+test "nothing on the screen changes when a tab hears an earlier save of its own game" {
+  set_time_limit(2m)
+  tab = open_game(Game())
+  earlier = tab.stored(:local, "all-those-stairs")
+
+  // The forecast is made again every three seconds, and on hearing a save.
+  wait(3s * each(0..=8) + 100ms)
+  before = tab.screen()
+  tab.store(:local, "all-those-stairs", earlier)
+  expect tab.screen() == before
+}
