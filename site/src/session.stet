@@ -71,12 +71,15 @@ fn hear_other_tabs() { @saved.read_again() }
 
 // Every tab plays the same game, so each takes up what another has saved.
 fn load() {
+  ours = copy @current
   if @saved.value is some(theirs) { @current = theirs }
+  keep_up(Clock.now())
   if @absence is some(shown) and Absence.between(shown.left, @current, Clock.now()) is none {
     @absence = none
   }
 
-  look_ahead()
+  // Most saves bring no news, and then the foreman's buttons can stay still.
+  if @current != ours { look_ahead() }
 }
 
 task report_lost_save {
