@@ -110,6 +110,10 @@ task keep_looking_ahead {
 task keep_saving {
   loop {
     await sleep(5s)
+
+    // The save has no lock, so this could overwrite an order that another tab is just saving.
+    // A hidden tab has only time to add, and that can be played again.
+    if not Window.is_visible() { continue }
     hear_other_tabs()
     save()
   }

@@ -188,3 +188,17 @@ test "nothing on the screen changes when a tab hears an earlier save of its own 
   tab.store(:local, "all-those-stairs", earlier)
   expect tab.screen() == before
 }
+
+test "a hidden tab saves nothing, so it can't race an order, and still loses no work" {
+  tab = open_game(Game())
+  saved_before = tab.stored(:local, "all-those-stairs")
+  tab.hide()
+  wait(100s)
+  expect tab.stored(:local, "all-those-stairs") == saved_before
+  tab.close()
+
+  next = open_tab("/")
+  wait(6s)
+  expect next.texts(css(".purse dd")) == ["208"]
+  expect next.stored(:local, "all-those-stairs") != saved_before
+}
