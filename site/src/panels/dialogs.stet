@@ -24,14 +24,25 @@ pub view WelcomeBack(absence: Absence) {
     if not is_played {
       <p class="counting" tabindex="-1" autofocus>
         "The porters' work is still being counted. Any that you skip is left for them to do."
-        <progress aria-label="Time counted" max={time_away.ms()} value={absence.played.ms()}></progress>
+        <progress
+          aria-label="Time counted"
+          max={time_away.ms()}
+          value={absence.played.ms()}
+        ></progress>
       </p>
     }
     <footer>
       if not is_played {
         <button class="ghost" on.click={session.skip_rest_of_absence()}>"Skip the rest"</button>
       }
-      <button class="primary" disabled={not is_played} autofocus={is_played} on.click={session.dismiss_absence()}>"Back to work"</button>
+      <button
+        class="primary"
+        disabled={not is_played}
+        autofocus={is_played}
+        on.click={session.dismiss_absence()}
+      >
+        "Back to work"
+      </button>
     </footer>
   </dialog.Dialog>
 }
