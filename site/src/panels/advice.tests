@@ -29,3 +29,19 @@ test "a stretch that he changes moves the crew's slider" {
   tab.click("Send the Foxes to the Bat Gallery")
   expect tab.value("Bottom landing of the Foxes") == "2"
 }
+
+test "his buttons keep still for someone who's reaching for one, by mouse or by keyboard" {
+  tab = open_tab("/")
+  wait(5500ms)
+  before = tab.texts(css(".remedies .what"))
+  if each(true, false) {
+    tab.hover("One more for the Foxes")
+  } else {
+    tab.press_in("Show me", "tab")
+  }
+
+  wait(1s)
+  expect tab.texts(css(".remedies .what")) == before
+  wait(3s)
+  expect tab.texts(css(".remedies .what")) != before
+}

@@ -1,4 +1,4 @@
-import test_tabs { css, open_tab, wait }
+import test_tabs { css, open_tab, role, wait }
 import ../helpers { first_landing_cleared, idle_relay, open_game }
 
 with test_tabs
@@ -37,4 +37,18 @@ test "rations put by for the way home are in the books, but not in the larders" 
   expect tab.texts(css("#landing-3 .price")) == ["120", "300"]
   tab.click("Books")
   expect tab.texts(css(".rations dd"))[0] == "{12 + 16 + 2 * 3}"
+}
+
+test "the keyboard can find out what's put by, and what a hoist does before it's affordable" {
+  set_time_limit(2m)
+  tab = open_game(first_landing_cleared())
+  tab.focus("Go to Hoard")
+  var tips = ""
+  for _ in 0..6 {
+    tab.press("tab")
+    wait(1s)
+    tips.add(tab.texts(role(:tooltip)).join(" "))
+  }
+
+  expect tips.contains("0 put by") and tips.contains("Hoists 12 at a time")
 }
