@@ -89,3 +89,14 @@ test "nothing breaks when a game in full swing is played at random" {
   tab.visit("/")
   expect tab.count(css(".plaque")) == 10 and tab.count(css(".toast[data-kind=warning]")) == 0
 }
+
+test "Tab stops at everything that has a tooltip, on every desk and at any stage" {
+  set_time_limit(2m)
+  tab = open_game(played_for(each(0, 5, 17)))
+  for desk in ["Crews", "Supplies", "Books"] {
+    tab.click(desk)
+    stops =
+      tab.count(css("button[data-tip]:not([disabled]):not([tabindex]), [data-tip][tabindex='0']"))
+    expect stops > 0 and stops == tab.count(css("[data-tip]"))
+  }
+}
