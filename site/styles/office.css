@@ -14,8 +14,8 @@ button.order {
   white-space: normal;
 }
 
-button.order:hover:enabled { background-color: #594315 }
-button.order:disabled {
+button.order[aria-disabled=false]:hover { background-color: #594315 }
+button.order[aria-disabled=true] {
   border-color: #ffffff1f;
   background-color: #1d1815;
   background-image: linear-gradient(#f5c5421c, #f5c5421c);
@@ -24,7 +24,7 @@ button.order:disabled {
 }
 
 .price { display: inline-flex; align-items: center; gap: 0.2rem; font-weight: 650; white-space: nowrap }
-:enabled > .price { color: var(--gold) }
+[aria-disabled=false] > .price { color: var(--gold) }
 
 .office .stack { --gap: 0.6rem; outline: none }
 

@@ -17,6 +17,7 @@ pub view Foreman() {
     aria-label="The bottleneck"
     tabindex="-1"
     on.pointermove={session.hold_advice()}
+    on.focusin={session.hold_advice()}
   >
     <header>
       <span>"The bottleneck"</span>

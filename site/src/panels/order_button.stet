@@ -3,7 +3,9 @@ import ../play/orders { Order }
 import ../session
 
 // A button that gives an order. It shows the price, and fills up as the purse gets closer to it.
+// It's never `disabled`, since the keyboard would then have no way to its tooltip.
 pub view OrderButton(order: Order, children: view(), ...button) {
+  live is_affordable = orders.can_afford(session.game, order)
   live price = orders.price(session.game, order) else 0
   live percent_saved = if @price == 0 {
     0
@@ -14,9 +16,9 @@ pub view OrderButton(order: Order, children: view(), ...button) {
   <button
     type="button"
     class="order"
-    disabled={not orders.can_afford(session.game, order)}
+    aria-disabled={not @is_affordable}
     style.background-size="{@percent_saved}% 100%"
-    on.click={session.give(order)}
+    on.click={if @is_affordable { session.give(order) }}
     ...
   >
     <span class="what">children()</span>

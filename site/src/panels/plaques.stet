@@ -13,7 +13,8 @@ pub view Plaques() {
 
   <div class="plaques">
     for depth in daylight..=hoard {
-      <Plaque depth={depth} landing={session.game.stair.landings[depth]} cost={@costs[depth]}/>
+      cost = if depth == daylight { none } else { @costs[depth] }
+      <Plaque depth={depth} landing={session.game.stair.landings[depth]} cost={cost}/>
     }
   </div>
 }
@@ -31,27 +32,25 @@ view Plaque(depth: Depth, landing: Landing, cost: F64?) {
   >
     <h2>{places.name(depth)}</h2>
     <p class="treasure">{words.pile(landing.pile)}</p>
-    <p class="food">
-      <span
-        class="stock"
-        data-tip="Rations in the larder, besides {landing.put_by} put by for the way home."
-      >
+    <p class="food" tabindex="0" data-tip={food_tip(landing, cost)}>
+      <span class="stock">
         <Icon name={icons.croissant}/>{landing.larder}
         <span class="wide-only">
           if landing.larder == 1 { " ration" } else { " rations" }
         </span>
       </span>
-      if cost is some(multiple) and depth > daylight {
-        <span
-          class="cost"
-          data-tip="To leave one ration here, {multiple.to_fixed(1)} have to be baked."
-        >
-          "cost ×{multiple.to_fixed(1)}"
-        </span>
+      if cost is some(multiple) {
+        <span class="cost">"cost ×{multiple.to_fixed(1)}"</span>
       }
     </p>
     if daylight < depth <= session.game.deepest { <Works depth={depth} landing={landing}/> }
   </section>
+}
+
+fn food_tip(landing: Landing, cost: F64?) -> Text {
+  stock = "Rations in the larder, besides {landing.put_by} put by for the way home."
+  multiple = cost else return stock
+  "{stock} To leave one here, {multiple.to_fixed(1)} have to be baked."
 }
 
 view Works(depth: Depth, landing: Landing) {

@@ -52,3 +52,9 @@ test "the keyboard can find out what's put by, and what a hoist does before it's
 
   expect tips.contains("0 put by") and tips.contains("Hoists 12 at a time")
 }
+
+test "a plaque's tooltip has what's put by there, and what a ration costs" {
+  tab = open_game(idle_relay())
+  expect tab.attribute(css("#landing-2 .food"), "data-tip")
+    == "Rations in the larder, besides 3 put by for the way home. To leave one here, 3.0 have to be baked."
+}
