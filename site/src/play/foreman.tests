@@ -65,3 +65,37 @@ test "the quarter that the baker leaves buys everything, so the statue can't be 
 
   expect game.stair.ledger.spent * 4 <= Pile { ..all_treasure, statues: 0 }.worth()
 }
+
+// All but the last of these crews work the first flight. That one can fetch from the fourth
+// landing, but has no food to leave there. They've run out of work, and the purse is empty.
+fn stalled_company(crews: Size) -> Game {
+  var game = with_crews(Team.all[..crews].map(team => Crew { ..foxes, team, bottom: 1 }))
+  game.crews[crews - 1] = Crew { ..game.crews[crews - 1], top: 1, bottom: 4 }
+  game.run(60 * ticks_a_minute)
+  expect game.deepest == 4 and game.stair.spend(game.stair.ledger.purse)
+  game
+}
+
+test "he doesn't form a crew where no food reaches, only to disband it again" {
+  var game = stalled_company(5)
+  for _ in 0..5 { follow_foreman(edit game) }
+  expect game.deepest > 4
+}
+
+test "with six crews and no money, he finds one that can be sent deeper" {
+  var game = stalled_company(6)
+  for _ in 0..5 { follow_foreman(edit game) }
+  expect game.deepest > 4
+}
+
+test "with no money, he borrows the last porter of a crew that no food reaches" {
+  var game = with_crews([])
+  for team in Team.all[..3] {
+    game.crews.push(Crew { team, top: 5, bottom: 6, load: 6 })
+    game.stair.hire(Job { team })
+  }
+
+  expect game.stair.spend(40)
+  follow_foreman(edit game)
+  expect game.stair.ledger.earned > 0
+}
