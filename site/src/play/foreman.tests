@@ -1,5 +1,7 @@
+import random
 import ../rules/porter { Job }
 import ../rules/stair { all_treasure }
+import ./crew { Cargo }
 import ./game { ticks_a_minute }
 import ./helpers { follow_foreman, with_crews }
 
@@ -98,4 +100,48 @@ test "with no money, he borrows the last porter of a crew that no food reaches" 
   expect game.stair.spend(40)
   follow_foreman(edit game)
   expect game.stair.ledger.earned > 0
+}
+
+// Returns a young company with too many crews, which crowd the top or are cut off below it.
+fn muddled_company(edit rng: random.Rng) -> Game {
+  var game = with_crews([])
+  for team in Team.all[..3 + rng.below(4)] {
+    top = rng.below(if rng.chance(0.7) { 2 } else { 7 })
+    cargo = Cargo.all[rng.below(3)]
+    game.crews.push(Crew {
+      team,
+      top,
+      bottom: top + 1 + rng.below(3),
+      load: 3 + rng.below(4),
+      cargo,
+    })
+
+    for _ in 0..rng.below(3) { game.stair.hire(Job { team }) }
+  }
+
+  game
+}
+
+test "from any muddle, he never goes in a circle, and gets six porters six flights down for free" (
+  seed: u32,
+) {
+  set_time_limit(2m)
+  var rng = random.new(seed)
+  var game = muddled_company(edit rng)
+  var tried = List<List<(Crew, Int)>>()
+  while not routes.ways_up(game, :gold)[6] {
+    expect game.stair.spend(game.stair.ledger.purse)
+    if advice_for(game).remedies.first() is some(order) and orders.give(edit game, order) {
+      company = game.crews.map(crew => (crew, game.headcount(crew.team)))
+      expect not tried.has(company)
+      tried.push(company)
+      continue
+    }
+
+    before = copy game.stair
+    game.run(10 * ticks_a_minute)
+    if game.stair == before { break }
+  }
+
+  expect routes.ways_up(game, :gold)[6] or game.stair.porters.size < 6
 }
