@@ -56,8 +56,8 @@ fn lowest_price(game: Game, advice: Advice) -> Int {
 fn broken_link(game: Game, forecast: Forecast) -> Bottleneck? {
   costs = routes.ration_costs(game)
   for crew in game.crews.sorted_by(crew => crew.top) {
-    if game.headcount(crew.team) == 0 { return :empty_crew(crew) }
     if costs[crew.top] is none { return :cut_off(crew) }
+    if game.headcount(crew.team) == 0 { return :empty_crew(crew) }
   }
 
   // It's time to go deeper when the coins in reach won't last half a minute.
@@ -124,9 +124,9 @@ fn first_unfed(game: Game) -> Depth? {
 
 fn remedies(game: Game, bottleneck: Bottleneck) -> List<Order> {
   match bottleneck {
-    :empty_crew(crew) => ways_to_staff(game, crew.team)
+    :empty_crew(crew) => ways_to_staff(game, crew)
     :cut_off(crew) => ways_to_reach(game, first_unfed(game) else hoard) + [:disband_crew(crew.team)]
-    :out_of_reach(depth) | :unfed_mule(depth) => ways_to_reach(game, depth)
+    :out_of_reach(depth) | :unfed_mule(depth) => ways_to_go_deeper(game, depth)
     :slow_kitchen => [:buy_kitchen, :buy_packs]
     :short_handed(crew) => ways_to_hurry(game, crew)
     :small_larder(depth) => [:build_camp(depth), :buy_boots]
@@ -135,10 +135,32 @@ fn remedies(game: Game, bottleneck: Bottleneck) -> List<Order> {
   }
 }
 
-fn ways_to_staff(game: Game, team: Team) -> List<Order> {
-  largest = game.crews.max_by(crew => game.headcount(crew.team))?.team else team
-  if game.headcount(largest) < 2 { return [:add_porter(team)] }
-  [:add_porter(team), :transfer_porter(largest, team)]
+// A crew's last porter is borrowed only if she'd be fed in the new crew, and isn't in her own.
+fn ways_to_staff(game: Game, empty: Crew) -> List<Order> {
+  is_fed = routes.ration_costs(game).map(cost => cost is not none)
+  lenders = game.crews.filter(crew => {
+    kept = if is_fed[empty.top] and not is_fed[crew.top] { 0 } else { 1 }
+    game.headcount(crew.team) > kept
+  })
+
+  largest = lenders.max_by(crew => game.headcount(crew.team)) else return [:add_porter(empty.team)]
+  [:add_porter(empty.team), :transfer_porter(largest.team, empty.team)]
+}
+
+fn ways_to_go_deeper(game: Game, depth: Depth) -> List<Order> {
+  // A new crew would be cut off, unless food gets to the landing above first.
+  ways = ways_to_reach(game, min(depth, first_unfed(game) else depth))
+  if game.crews.size < Team.all.size { return ways }
+  needless = game.crews.filter(crew => can_do_without(game, crew))
+  smallest = needless.min_by(crew => game.headcount(crew.team)) else return ways
+  ways + [:disband_crew(smallest.team)]
+}
+
+// Returns whether food would get as far down without the crew, and as much could come up.
+fn can_do_without(game: Game, crew: Crew) -> Bool {
+  without = Game { ..game, crews: game.crews.filter(other => other != crew) }
+  first_unfed(without) == first_unfed(game)
+    and Treasure.all.all(kind => routes.ways_up(without, kind) == routes.ways_up(game, kind))
 }
 
 fn ways_to_reach(game: Game, depth: Depth) -> List<Order> {

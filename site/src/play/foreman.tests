@@ -102,6 +102,13 @@ test "with no money, he borrows the last porter of a crew that no food reaches" 
   expect game.stair.ledger.earned > 0
 }
 
+test "he doesn't ask for a porter to be hired for a crew that no food reaches" {
+  var game = with_crews([])
+  game.crews.push(Crew { team: :newts, top: 4, bottom: 5, load: 6 })
+  expect advice_for(game).remedies
+    == [:form_crew(Crew { ..foxes, bottom: 1 }), :disband_crew(:newts)]
+}
+
 // Returns a young company with too many crews, which crowd the top or are cut off below it.
 fn muddled_company(edit rng: random.Rng) -> Game {
   var game = with_crews([])
