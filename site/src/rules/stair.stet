@@ -62,6 +62,25 @@ pub type Stair {
         }
     }
   }
+  // Food and treasure change hands only in these moves, each of which says whose and where.
+  claim every pub method except [bake, pack_rations, leave_rations, pick_up, put_down, work_hoist] {
+    every depth, before in old @landings {
+      (@landings[depth].larder, @landings[depth].pile) == (before.larder, before.pile)
+    }
+  }
+  claim every pub method except [
+    arrive,
+    pack_rations,
+    leave_rations,
+    pick_up,
+    put_down,
+    lower_base,
+    raise_base,
+  ] {
+    every who, before in old @porters {
+      (@porters[who].rations, @porters[who].haul) == (before.rations, before.haul)
+    }
+  }
   // Only baking is billed, only spending is spent, and only a load adds to the purse.
   claim every method except [bake] {
     @baked == old @baked and @ledger.food_bill == old @ledger.food_bill
@@ -136,6 +155,12 @@ pub fn Stair.pass_tick(edit self, who: Size) {
   if @porters[who].ticks_left > 0 { @porters[who].ticks_left -= 1 }
 }
 
+// One porter's move can't shift another, or reach into her pack.
+spec fn only_moves(who: Size, before: [Porter], after: [Porter]) -> Bool {
+  after.size == before.size
+    and every other, porter in before { other == who or after[other] == porter }
+}
+
 // Starts her on a flight. Returns false, and leaves her standing, if she lacks the food to walk it
 // and then get back to her base.
 pub fn Stair.set_out(edit self, who: Size, to: Depth) -> Bool {
@@ -158,6 +183,7 @@ pub fn Stair.set_out(edit self, who: Size, to: Depth) -> Bool {
 pub fn Stair.arrive(edit self, who: Size) {
   claim @eaten - old @eaten == (@porters[who].at - old @porters[who].at).abs()
   claim @porters[who].at == old @porters[who].to
+  claim only_moves(who, old @porters, @porters)
 
   porter = @porters[who]
   if not porter.is_walking() { return }
@@ -174,6 +200,7 @@ spec fn only_changes(depth: Depth, before: [Landing], after: [Landing]) -> Bool 
 // Tops up her rations to `wanted`, as far as the larder and her pack allow.
 pub fn Stair.pack_rations(edit self, who: Size, wanted: Int) {
   claim only_changes(old @porters[who].at, old @landings, @landings)
+  claim only_moves(who, old @porters, @porters)
 
   porter = @porters[who]
   room = @pack.limit - porter.weight()
@@ -186,6 +213,7 @@ pub fn Stair.pack_rations(edit self, who: Size, wanted: Int) {
 // Leaves in the larder all that she won't need to get back to her base.
 pub fn Stair.leave_rations(edit self, who: Size) {
   claim only_changes(old @porters[who].at, old @landings, @landings)
+  claim only_moves(who, old @porters, @porters)
 
   porter = @porters[who]
   if porter.is_walking() { return }
@@ -198,6 +226,7 @@ pub fn Stair.leave_rations(edit self, who: Size) {
 // counted, and stays there.
 pub fn Stair.pick_up(edit self, who: Size, load: Int, coins_only: Bool = false) {
   claim only_changes(old @porters[who].at, old @landings, @landings)
+  claim only_moves(who, old @porters, @porters)
 
   porter = @porters[who]
   room = min(load, @pack.limit) - porter.weight()
@@ -212,6 +241,7 @@ pub fn Stair.put_down(edit self, who: Size) {
   claim @ledger.earned - old @ledger.earned
     == if is_in_daylight { worth_of(before.haul) } else { 0 }
   claim only_changes(old @porters[who].at, old @landings, @landings)
+  claim only_moves(who, old @porters, @porters)
   claim is_shared_out(@ledger.earned - old @ledger.earned, old @ledger, @ledger)
 
   porter = @porters[who]
@@ -223,6 +253,9 @@ pub fn Stair.put_down(edit self, who: Size) {
 
 // Moves her base down to where she stands. The ration that would have taken her back is put by.
 pub fn Stair.lower_base(edit self, who: Size) {
+  claim only_changes(old @porters[who].at, old @landings, @landings)
+  claim only_moves(who, old @porters, @porters)
+
   porter = @porters[who]
   if porter.is_walking() or porter.at != porter.base + 1 { return }
   @landings[porter.at].put_by += 1
@@ -231,6 +264,9 @@ pub fn Stair.lower_base(edit self, who: Size) {
 
 // Moves her base up a flight, and gives her the ration that was put by for the climb.
 pub fn Stair.raise_base(edit self, who: Size) {
+  claim only_changes(old @porters[who].at, old @landings, @landings)
+  claim only_moves(who, old @porters, @porters)
+
   // Nobody is ever stranded at her base, however bare its larder is.
   spec before = old @porters[who]
   spec is_at_base = before.at == before.base and before.to == before.base
@@ -264,12 +300,24 @@ pub fn Stair.work_hoist(edit self, depth: Depth) {
     other == depth or @landings[other].hoist == before.hoist
   }
 
+  claim every other, before in old @landings {
+    other == depth - 1 or @landings[other].larder == before.larder
+  }
+
   // Treasure only gets to another landing in a basket that has gone the whole way up.
   claim every other, before in old @landings {
     other == depth
       or @landings[other].pile == before.pile
       or (other == depth - 1 and below.hoist.height == 100)
   }
+
+  // The basket is filled at the foot, and emptied at the head.
+  spec is_ready = below.hoist.height == 0 and below.hoist.winch != :unbuilt
+  claim if is_ready and below.pile.gold + below.pile.silver + below.pile.copper > 0 {
+    weight_of(@landings[depth].hoist.basket) > 0
+  }
+
+  claim if below.hoist.height == 100 { weight_of(@landings[depth].hoist.basket) == 0 }
 
   // A mule that has food doesn't stop halfway.
   claim if weight_of(below.hoist.basket) > 0 and below.hoist.height < 100 and above.larder > 0 {
