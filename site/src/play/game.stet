@@ -76,9 +76,18 @@ spec fn costs_nothing(before: Stair, after: Stair) -> Bool {
     and now.purse >= was.purse
 }
 
+spec fn has_same_gear(before: Game, after: Game) -> Bool {
+  (after.boots, after.kitchen) == (before.boots, before.kitchen)
+    and every depth in daylight..=hoard {
+      (was, now) = (before.stair.landings[depth], after.stair.landings[depth])
+      now.camp == was.camp and now.hoist.winch == was.hoist.winch
+    }
+}
+
 // This holds of all that porters and mules do, and the claims of a tick are built from it.
 pub spec fn is_only_hauling(before: Game, after: Game) -> Bool {
   is_same_company(before, after)
+    and has_same_gear(before, after)
     and keeps_to_loads(before, after)
     and costs_nothing(before.stair, after.stair)
     and (after.ticks, after.statue_raised_at) == (before.ticks, before.statue_raised_at)
@@ -129,6 +138,7 @@ pub fn Game.tick(edit self) {
   // The purse never drains while nobody is giving orders.
   claim @stair.ledger.spent == before.ledger.spent and @stair.ledger.purse >= before.ledger.purse
   claim is_same_company(old self, self) and keeps_to_loads(old self, self)
+  claim has_same_gear(old self, self) and @ticks == old @ticks + 1
   claim if is_sound(old self) { is_sound(self) }
   claim old @statue_raised_at is none or @statue_raised_at == old @statue_raised_at
 

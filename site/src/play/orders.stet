@@ -2,7 +2,8 @@
 import ../rules/gear { Pack }
 import ../rules/landing { Landing }
 import ../rules/places { Depth, daylight, hoard }
-import ../rules/porter { Job, Team }
+import ../rules/porter { Job, Porter, Team }
+import ../rules/stair { Stair }
 import ../rules/treasure { Count }
 import ./crew { Crew }
 import ./game { Game, first_porters, has_sound_crews, is_sound }
@@ -73,6 +74,27 @@ spec fn hiring_fee(nth: Int) -> Int {
   if nth <= 4 { 20 } else { hiring_fee(nth - 1) * 11 / 10 }
 }
 
+// Says whether all the food and treasure is where it was, and nobody has been moved or lost.
+spec fn moves_nothing(before: Stair, after: Stair) -> Bool {
+  (after.baked, after.eaten) == (before.baked, before.eaten)
+    and after.porters.size >= before.porters.size
+    and every who, was in before.porters { Porter { ..after.porters[who], job: was.job } == was }
+    and every depth in daylight..=hoard {
+      (was, now) = (before.landings[depth], after.landings[depth])
+      (now.larder, now.pile, now.hoist.basket) == (was.larder, was.pile, was.hoist.basket)
+    }
+}
+
+spec fn loses_no_gear(before: Game, after: Game) -> Bool {
+  Int(after.boots) >= Int(before.boots)
+    and Int(after.kitchen) >= Int(before.kitchen)
+    and Int(after.stair.pack) >= Int(before.stair.pack)
+    and every depth in daylight..=hoard {
+      (was, now) = (before.stair.landings[depth], after.stair.landings[depth])
+      Int(now.camp) >= Int(was.camp) and Int(now.hoist.winch) >= Int(was.hoist.winch)
+    }
+}
+
 // Returns false, and changes nothing, if the order is impossible or costs too much.
 pub fn give(edit game: Game, order: Order) -> Bool {
   spec before = old game.stair.ledger
@@ -89,6 +111,7 @@ pub fn give(edit game: Game, order: Order) -> Bool {
   // Whatever `price` says, you pay for all that you get, and for nothing else.
   claim game.stair.ledger.purse == before.purse - cost_of_gains(old game, game)
   claim if is_sound(old game) { is_sound(game) }
+  claim moves_nothing(old game.stair, game.stair) and loses_no_gear(old game, game)
 
   crowns = price(game, order) else return false
   if not game.stair.spend(crowns) { return false }
@@ -159,6 +182,8 @@ fn porter_price(game: Game) -> Count? {
 }
 
 fn carry_out(edit game: Game, order: Order) {
+  claim moves_nothing(old game.stair, game.stair)
+  claim loses_no_gear(old game, game)
   claim if price(old game, order) is some(crowns) { cost_of_gains(old game, game) == crowns }
   claim if price(old game, order) is not none and has_sound_crews(old game) {
     has_sound_crews(game)
