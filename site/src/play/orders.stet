@@ -58,8 +58,9 @@ spec fn cost_of_gains(before: Game, after: Game) -> Int {
   packs = if now.pack == was.pack { 0 } else { now.pack.price }
   boots = if after.boots == before.boots { 0 } else { after.boots.price }
   kitchen = if after.kitchen == before.kitchen { 0 } else { after.kitchen.price }
-  works =
-    range_list(0, 10).sum(depth => cost_of_works(depth, was.landings[depth], now.landings[depth]))
+  works = [0, 1, 2, 3, 4, 5, 6, 7, 8, 9].sum(
+    depth => cost_of_works(depth, was.landings[depth], now.landings[depth])
+  )
   porter + packs + boots + kitchen + works
 }
 
