@@ -1,0 +1,188 @@
+// A step is an order that's to be given later. The company may have changed by then, so it names
+// the gear that it buys, and holds only the settings that the player touched.
+import json { Json }
+import ../rules/gear { Boots, Camp, Kitchen, Pack, Winch }
+import ../rules/places { Depth, daylight, hoard }
+import ../rules/porter { Team }
+import ../rules/treasure { Count }
+import ./crew { Cargo, Crew, Load }
+import ./game { Game }
+import ./orders { Order, most_porters }
+
+pub type Underground = Int where daylight < it <= hoard
+
+pub type Gear =
+  | packs(Pack)
+  | boots(Boots)
+  | kitchen(Kitchen)
+  | camp(Underground, Camp)
+  | hoist(Underground, Winch)
+
+pub data Stretch { top: Depth, bottom: Depth } where top < bottom
+
+// A setting that's none is left as it is.
+pub data Settings { stretch: Stretch? = none, load: Load? = none, cargo: Cargo? = none }
+
+pub type Step =
+  | add_porter(Team)
+  | release_porter(Team)
+  | transfer_porter(from: Team, to: Team)
+  | form_crew(Team, Stretch)
+  | change_crew(Team, Settings)
+  | disband_crew(Team)
+  | buy(Gear)
+
+pub Gear is Json
+pub Stretch is Json
+pub Settings is Json
+pub Step is Json
+
+// No amount of waiting clears one of these.
+pub type Obstacle =
+  | crew_gone(Team)
+  | crew_exists(Team)
+  | crew_empty(Team)
+  | village_hired
+  | packs_too_small(Load)
+  | needs_first(Gear)
+
+// This is how a step stands in a game, if it's the next.
+pub type Standing =
+  | ready(Order, price: Count)
+  | already_owned
+  | waiting_for_crowns(Order, price: Count)
+  | waiting_for_landing(Depth)
+  | impossible(Obstacle)
+
+// Returns the step for an order that's given while looking at `shown`, or none if it does nothing.
+pub fn Step.for_order(order: Order, shown: Game) -> Step? {
+  match order {
+    :add_porter(team) => :add_porter(team)
+    :release_porter(team) => :release_porter(team)
+    :transfer_porter(from, to) => :transfer_porter(from, to)
+    :form_crew(crew) => :form_crew(crew.team, stretch_of(crew))
+    :change_crew(crew) => :change_crew(crew.team, try touched(try shown.crew(crew.team), crew))
+    :disband_crew(team) => :disband_crew(team)
+    :build_camp(depth) =>
+      :buy(:camp(try Underground.of(depth), try shown.stair.landings[depth].camp.next()))
+    :build_hoist(depth) =>
+      :buy(:hoist(try Underground.of(depth), try shown.stair.landings[depth].hoist.winch.next()))
+    :buy_packs => :buy(:packs(try shown.stair.pack.next()))
+    :buy_boots => :buy(:boots(try shown.boots.next()))
+    :buy_kitchen => :buy(:kitchen(try shown.kitchen.next()))
+  }
+}
+
+pub fn Step.standing(self, game: Game) -> Standing {
+  if self is :buy(gear) and gear.grades_ahead(game) <= 0 { return :already_owned }
+  order = @order(game) catch obstacle { return :impossible(obstacle) }
+  if order is :build_camp(depth) | :build_hoist(depth) and depth > game.deepest {
+    return :waiting_for_landing(depth)
+  }
+
+  price = orders.price(game, order) else panic("an order with no obstacle has a price")
+  if price <= game.stair.ledger.purse {
+    :ready(order, price)
+  } else {
+    :waiting_for_crowns(order, price)
+  }
+}
+
+// Where both have a setting, the later one wins.
+pub fn Settings.followed_by(self, later: Settings) -> Settings {
+  Settings {
+    stretch: later.stretch else @stretch,
+    load: later.load else @load,
+    cargo: later.cargo else @cargo,
+  }
+}
+
+fn stretch_of(crew: Crew) -> Stretch { Stretch { top: crew.top, bottom: crew.bottom } }
+
+fn touched(from: Crew, to: Crew) -> Settings? {
+  if to == from { return none }
+  Settings {
+    stretch: if stretch_of(to) == stretch_of(from) { none } else { stretch_of(to) },
+    load: if to.load == from.load { none } else { to.load },
+    cargo: if to.cargo == from.cargo { none } else { to.cargo },
+  }
+}
+
+// Returns the order that would do the same by hand, or fails with what's in the way.
+fn Step.order(self, game: Game) -> Order {
+  match self {
+    :add_porter(team) => {
+      if game.crew(team) is none { fail Obstacle.crew_gone(team) }
+      if game.headcount(none) == 0 and game.stair.porters.size >= most_porters {
+        fail Obstacle.village_hired
+      }
+
+      :add_porter(team)
+    }
+    :release_porter(team) => {
+      check_has_porters(game, team)
+      :release_porter(team)
+    }
+    :transfer_porter(from, to) => {
+      check_has_porters(game, from)
+      if game.crew(to) is none { fail Obstacle.crew_gone(to) }
+      :transfer_porter(from, to)
+    }
+    :form_crew(team, Stretch { top, bottom }) => {
+      if game.crew(team) is not none { fail Obstacle.crew_exists(team) }
+      :form_crew(Crew { team, top, bottom, load: game.stair.pack.limit })
+    }
+    :change_crew(team, settings) => {
+      crew = game.crew(team) else fail Obstacle.crew_gone(team)
+      stretch = settings.stretch else stretch_of(crew)
+      load = settings.load else crew.load
+      cargo = settings.cargo else crew.cargo
+      if load > game.stair.pack.limit { fail Obstacle.packs_too_small(load) }
+      :change_crew(Crew { team, top: stretch.top, bottom: stretch.bottom, load, cargo })
+    }
+    :disband_crew(team) => {
+      if game.crew(team) is none { fail Obstacle.crew_gone(team) }
+      :disband_crew(team)
+    }
+    :buy(gear) => {
+      if gear.grades_ahead(game) > 1 { fail Obstacle.needs_first(gear.grade_below()) }
+      gear.order()
+    }
+  }
+}
+
+fn check_has_porters(game: Game, team: Team) {
+  if game.headcount(team) > 0 { return }
+  fail if game.crew(team) is none { Obstacle.crew_gone(team) } else { Obstacle.crew_empty(team) }
+}
+
+// This is 1 for the gear that's on sale next, and 0 or less if the company has that or better.
+fn Gear.grades_ahead(self, game: Game) -> Int {
+  match self {
+    :packs(pack) => Int(pack) - Int(game.stair.pack)
+    :boots(boots) => Int(boots) - Int(game.boots)
+    :kitchen(kitchen) => Int(kitchen) - Int(game.kitchen)
+    :camp(depth, camp) => Int(camp) - Int(game.stair.landings[depth].camp)
+    :hoist(depth, winch) => Int(winch) - Int(game.stair.landings[depth].hoist.winch)
+  }
+}
+
+fn Gear.grade_below(self) -> Gear {
+  match self {
+    :packs(pack) => :packs(Pack.all[Int(pack) - 1])
+    :boots(boots) => :boots(Boots.all[Int(boots) - 1])
+    :kitchen(kitchen) => :kitchen(Kitchen.all[Int(kitchen) - 1])
+    :camp(depth, camp) => :camp(depth, Camp.all[Int(camp) - 1])
+    :hoist(depth, winch) => :hoist(depth, Winch.all[Int(winch) - 1])
+  }
+}
+
+fn Gear.order(self) -> Order {
+  match self {
+    :packs(_) => :buy_packs
+    :boots(_) => :buy_boots
+    :kitchen(_) => :buy_kitchen
+    :camp(depth, _) => :build_camp(depth)
+    :hoist(depth, _) => :build_hoist(depth)
+  }
+}
