@@ -8,6 +8,8 @@ import ./forecast { Forecast }
 import ./foreman
 import ./game { Game }
 import ./orders
+import ./plan { Plan }
+import ./step { Step }
 
 // Returns a new game in which each of these crews has three porters.
 pub fn with_crews(crews: List<Crew>) -> Game {
@@ -17,6 +19,12 @@ pub fn with_crews(crews: List<Crew>) -> Game {
   }
 
   game
+}
+
+pub fn plan_of(steps: [Step]) -> Plan {
+  var plan = Plan()
+  for step in steps { expect plan.apply(:add(step)) }
+  plan
 }
 
 // Plays for a minute, and takes the foreman's cheapest remedy every five seconds.

@@ -1,0 +1,122 @@
+// The steps that the player has drawn up, and how they're carried out.
+import json { Json }
+import ../rules/treasure { Count }
+import ./game { Game }
+import ./orders
+import ./step { Standing, Step }
+
+pub const most_steps = 100
+
+// Two steps may be alike, and the list shifts as it runs, so each is known by an id.
+pub data Item { id: Int, step: Step }
+
+// The price is none if the step was crossed off because its gear was already owned.
+pub data Done { item: Item, tick: Count, price: Count? }
+
+// A plan that's stuck has paused itself, at a step that was impossible.
+pub type Mode = paused | drafting | running | stuck
+
+pub type Plan {
+  pub readonly items: List<Item> = [],
+  // These are the latest steps to have been carried out, oldest first. A whole plan's worth is
+  // kept.
+  pub readonly done: List<Done> = [],
+  pub readonly mode: Mode = :paused,
+}
+  claim @items.size <= most_steps and @done.size <= most_steps
+  // No step is listed twice, or is still listed once it's done.
+  // allow(slow-guard): each list has at most a hundred steps
+  claim every later, item in @items {
+    every earlier in 0..later { @items[earlier].id != item.id }
+  }
+  // allow(slow-guard): each list has at most a hundred steps
+  claim every item in @items {
+    every past in @done { past.item.id != item.id }
+  }
+
+pub Item is Json
+pub Done is Json
+pub Mode is Json
+pub Plan is Json
+
+// This is all that the player can do to a plan. A step that's moved before none goes last.
+pub type Change =
+  | add(Step)
+  | remove(id: Int)
+  | move(id: Int, before: Int?)
+  | begin_drafting
+  | end_drafting
+  | start
+  | pause
+
+pub fn Plan.new() -> Plan { Plan {} }
+
+// Returns false, and changes nothing, if the plan is full or a step that's named has gone.
+pub fn Plan.apply(edit self, change: Change) -> Bool {
+  match change {
+    :add(step) => return @add(step)
+    :remove(id) => _ = @items.remove(@position(id) else return false)
+    :move(id, before) => return @move(id, before)
+    :begin_drafting => @mode = :drafting
+    :end_drafting => if @mode == :drafting { @mode = :paused }
+    :start => @mode = :running
+    :pause => if @mode == :running { @mode = :paused }
+  }
+
+  true
+}
+
+// If the plan is running, this carries out steps from the top until one can't be.
+pub fn Plan.follow(edit self, edit game: Game) {
+  while @mode == :running and @take_step(edit game) {}
+}
+
+// Returns false if the top step can't be carried out.
+fn Plan.take_step(edit self, edit game: Game) -> Bool {
+  if @items.is_empty() {
+    @mode = :paused
+    return false
+  }
+
+  price: Count? = match @items[0].step.standing(game) {
+    :ready(order, crowns) => {
+      if not orders.give(edit game, order) { panic("an order that's affordable is carried out") }
+      crowns
+    }
+    :already_owned => none
+    :waiting_for_crowns(_, _) | :waiting_for_landing(_) => return false
+    :impossible(_) => {
+      @mode = :stuck
+      return false
+    }
+  }
+
+  if @done.size == most_steps { _ = @done.remove(0) }
+  @done.push(Done { item: @items.remove(0), tick: game.ticks, price })
+  true
+}
+
+fn Plan.add(edit self, step: Step) -> Bool {
+  if step is :change_crew(team, later)
+      and @items.last()?.step is some(:change_crew(last_team, earlier))
+      and last_team == team {
+    @items[@items.size - 1].step = :change_crew(team, earlier.followed_by(later))
+    return true
+  }
+
+  if @items.size == most_steps { return false }
+  var id = 0
+  while @items.any(item => item.id == id) or @done.any(past => past.item.id == id) { id += 1 }
+  @items.push(Item { id, step })
+  true
+}
+
+fn Plan.move(edit self, id: Int, before: Int?) -> Bool {
+  from = @position(id) else return false
+  gap = if before is some(next) { @position(next) else return false } else { @items.size }
+  item = @items.remove(from)
+  @items.insert(if gap > from { gap - 1 } else { gap }, item)
+  true
+}
+
+fn Plan.position(self, id: Int) -> Size? { @items.find_where(item => item.id == id) }
