@@ -9,7 +9,8 @@ import ./foreman
 import ./game { Game }
 import ./orders
 import ./plan { Plan }
-import ./step { Step }
+import ./step { Settings, Step, Stretch }
+import ./timeline { Timeline }
 
 // Returns a new game in which each of these crews has three porters.
 pub fn with_crews(crews: List<Crew>) -> Game {
@@ -19,6 +20,26 @@ pub fn with_crews(crews: List<Crew>) -> Game {
   }
 
   game
+}
+
+pub const foxes_to_bat_gallery =
+  Step.change_crew(:foxes, Settings { stretch: Stretch { top: 0, bottom: 2 } })
+
+// These take a new game to a relay of two crews.
+pub const relay_steps: List<Step> = [
+  :add_porter(:foxes),
+  :add_porter(:foxes),
+  foxes_to_bat_gallery,
+  :buy(:packs(:baskets)),
+  :form_crew(:herons, Stretch { top: 2, bottom: 3 }),
+  :add_porter(:herons),
+]
+
+// Returns the game with a plan that hasn't been started.
+pub fn with_plan(game: Game, steps: [Step], now: Moment) -> Timeline {
+  var timeline = Timeline(game, now)
+  for step in steps { expect timeline.change_plan(:add(step), now) }
+  timeline
 }
 
 pub fn plan_of(steps: [Step]) -> Plan {

@@ -1,7 +1,8 @@
-// A game, tied to the clock. This is what gets saved.
+// A game and its plan, tied to the clock. This is what gets saved.
 import json { Json }
 import ./game { Game, is_sound, tick_time, ticks_a_minute }
 import ./orders { Order }
+import ./plan { Change, Plan }
 
 // A long absence is played in slices of this many ticks, so that the page can draw between them.
 const slice = 5 * ticks_a_minute
@@ -16,6 +17,7 @@ pub type Timeline {
   pub readonly game: Game,
   pub readonly as_of: Moment,
   ending_seen: Ending? = none,
+  pub readonly plan: Plan = Plan(),
 } where game.ticks <= most_ticks
   claim is_sound(@game)
   claim @ending_seen is none or @game.statue_raised_at is not none
@@ -39,6 +41,13 @@ pub fn Timeline.give(edit self, order: Order, now: Moment) -> Bool {
   @ticks_due(now) <= 0 and orders.give(edit @game, order)
 }
 
+// Returns false if the change is refused. Like an order, it can't reach back in time.
+pub fn Timeline.change_plan(edit self, change: Change, now: Moment) -> Bool {
+  if @ticks_due(now) > 0 or not @plan.apply(change) { return false }
+  if change == :start { @plan.follow(edit @game) }
+  true
+}
+
 // Returns the ending that the game has come to, unless the player has seen it already.
 pub fn Timeline.new_ending(self) -> Ending? {
   if @game.statue_raised_at is none { return none }
@@ -60,13 +69,14 @@ pub fn Timeline.advance(edit self, now: Moment) {
   if due <= slice { return @play(due) }
 
   before = copy @game.stair
+  steps_left = @plan.items.size
   @play(slice)
 
   // If everyone has run out of work, the rest of the time would change nothing.
-  if @game.stair == before { @skip_to(now) }
+  if @game.stair == before and @plan.items.size == steps_left { @skip_to(now) }
 }
 
-// Lets the time up to `now` go by with no work done.
+// Lets the time up to `now` go by with no work done, and no step carried out.
 pub fn Timeline.skip_to(edit self, now: Moment) {
   due = @ticks_due(now)
   if due <= 0 { return }
@@ -75,6 +85,10 @@ pub fn Timeline.skip_to(edit self, now: Moment) {
 }
 
 fn Timeline.play(edit self, ticks: Int) {
-  @game.run(ticks)
+  for _ in 0..ticks {
+    @game.tick()
+    @plan.follow(edit @game)
+  }
+
   @as_of += tick_time * ticks
 }

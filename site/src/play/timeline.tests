@@ -3,7 +3,8 @@ import random
 import ../rules/porter { Team }
 import ./forecast { Forecast }
 import ./foreman
-import ./helpers { follow_foreman, tangled_game, with_crews }
+import ./helpers { follow_foreman, foxes_to_bat_gallery, relay_steps, tangled_game, with_crews }
+import ./step { Step }
 
 const start = Moment.epoch() + 1000h
 
@@ -174,4 +175,84 @@ test "a save with any one number changed is refused, or else plays on and everyo
     game.run(2 * ticks_a_minute)
     expect game.stair.porters.all(porter => porter.at == 0 and porter.weight() == 0)
   }
+}
+
+fn running(steps: [Step], game: Game = Game()) -> Timeline {
+  var timeline = helpers.with_plan(game, steps, start)
+  expect timeline.change_plan(:start, start)
+  timeline
+}
+
+// Saves the timeline, and returns it as it is when it's opened again at `length` from the start.
+fn reopened(saved: Timeline, length: Duration) -> Timeline {
+  var timeline = json.try_decode<Timeline>(json.encode(saved)) else panic("the save was refused")
+  while timeline.ticks_due(start + length) > 0 { timeline.advance(start + length) }
+  timeline
+}
+
+fn times_done(timeline: Timeline) -> List<Duration> {
+  timeline.plan.done.map(done => 250ms * done.tick)
+}
+
+test "each step is carried out on the first tick that it can be" {
+  timeline = reopened(reopened(running(relay_steps), 30s), 10m)
+  stair = timeline.game.stair
+  expect times_done(timeline) == [0s, 12.25s, 12.25s, 74.5s, 74.5s, 75.5s]
+  expect timeline.plan.done.filter_map(done => done.price) == [20, 22, 0, 180, 0, 24]
+  expect (stair.porters.size, stair.ledger.purse, stair.ledger.slate) == (6, 1_516, 54)
+}
+
+test "a porter who could be paid for at once waits behind the clogs" {
+  timeline = reopened(running([:buy(:boots(:clogs)), :add_porter(:foxes)]), 2m)
+  expect times_done(timeline) == [53.5s, 64.25s]
+}
+
+test "a camp waits for its landing to be reached" {
+  steps: List<Step> = [:buy(:camp(2, :tent)), :add_porter(:foxes)]
+  waiting = reopened(running(steps), 1h)
+  expect waiting.plan.done.is_empty() and waiting.plan.mode == :running
+  expect waiting.game.stair.ledger.purse == 208
+
+  reached = reopened(running([foxes_to_bat_gallery] + steps), 1h)
+  expect times_done(reached) == [0s, 86.5s, 86.5s]
+  expect reached.plan.done.filter_map(done => done.price) == [0, 90, 20]
+}
+
+test "a plan that's waiting doesn't make ten years away take longer" {
+  var timeline = running([:buy(:camp(2, :tent))])
+  for _ in 0..2 { timeline.advance(start + 87_600h) }
+  expect timeline.as_of == start + 87_600h
+}
+
+test "no step is carried out in time that's skipped, and the plan runs on afterward" {
+  var timeline = running(relay_steps)
+  timeline.skip_to(start + 1h)
+  expect times_done(timeline) == [0s]
+  expect times_done(reopened(timeline, 1h + 13s)) == [0s, 1h + 12.25s, 1h + 12.25s]
+}
+
+test "a plan can't be started, paused or edited in the past" {
+  var timeline = running(relay_steps)
+  expect not timeline.change_plan(each(Change.start, Change.pause, Change.remove(1)), start + 250ms)
+  expect timeline == running(relay_steps)
+}
+
+test "an old save has an empty plan" {
+  expect json.decode<Timeline>(first_version_save).plan == Plan()
+}
+
+test "a save isn't read if its plan is too long, repeats a step or has one that makes no sense" {
+  saved = json.encode(running(relay_steps + [:buy(:camp(2, :tent))]))
+  many = List.filled_by(95, at => `{"id":` + "{100 + at}" + `,"step":{"add_porter":"foxes"}},`)
+  expect json.decode<Timeline>(
+    saved.replace(`"items":[`, `"items":[` + many[1..].join(""))
+  ) succeeds
+  (honest, forged) = each(
+    (`"items":[`, `"items":[` + many.join("")),
+    (`"id":2`, `"id":1`),
+    (`"id":2`, `"id":0`),
+    (`"top":2`, `"top":3`),
+    (`[2,"tent"]`, `[0,"tent"]`),
+  )
+  expect json.try_decode<Timeline>(saved.replace(honest, forged)) is none
 }
