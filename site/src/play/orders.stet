@@ -120,6 +120,12 @@ pub fn give(edit game: Game, order: Order) -> Bool {
   true
 }
 
+// Returns the company as the order would leave it, with nothing paid. It's only for showing.
+pub fn as_if_given(take game: Game, order: Order) -> Game {
+  carry_out(edit game, order)
+  game
+}
+
 // The player gave `order` while looking at `shown`, which another tab may since have changed to
 // `game`. Returns an order that changes only what she did, or none if the price is now different.
 pub fn as_meant(order: Order, shown: Game, game: Game) -> Order? {

@@ -1,0 +1,25 @@
+import ./helpers { plan_of, relay_steps }
+
+fn quotes(draft: Draft) -> List<Quote> { draft.lines.map(line => line.quote) }
+
+test "each step is priced for the company that those before it would leave" {
+  draft = Draft(Game(), plan_of(relay_steps))
+  expect quotes(draft) == [20, 22, 0, 180, 0, 24].map(price => Quote.costs(price))
+  expect draft.total() == 246
+  expect draft.company.crews.map(crew => (draft.company.headcount(crew.team), Int(crew.load)))
+    == [(5, 8), (1, 8)]
+}
+
+test "a draft builds where nobody has been, and leaves out what's impossible or bought twice" {
+  draft = Draft(
+    Game(),
+    plan_of([
+      :buy(:hoist(9, :treadwheel)),
+      :buy(:hoist(9, :windlass)),
+      :buy(:hoist(9, :windlass)),
+    ]),
+  )
+  expect quotes(draft)
+    == [:impossible(:needs_first(:hoist(9, :windlass))), :costs(300), :already_owned]
+  expect draft.total() == 300 and draft.company.stair.landings[9].hoist.winch == :windlass
+}
