@@ -8,6 +8,7 @@ import ./forecast { Forecast }
 import ./foreman
 import ./game { Game }
 import ./orders
+import ./outlook { Outlook }
 import ./plan { Plan }
 import ./step { Settings, Step, Stretch }
 import ./timeline { Timeline }
@@ -40,6 +41,12 @@ pub fn with_plan(game: Game, steps: [Step], now: Moment) -> Timeline {
   var timeline = Timeline(game, now)
   for step in steps { expect timeline.change_plan(:add(step), now) }
   timeline
+}
+
+pub fn outlook_of(timeline: Timeline) -> Outlook {
+  var outlook = Outlook(timeline)
+  while not outlook.is_finished() { outlook.play_on() }
+  outlook
 }
 
 pub fn plan_of(steps: [Step]) -> Plan {
