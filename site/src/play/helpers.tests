@@ -105,7 +105,7 @@ pub fn meddle(edit rng: Rng, edit game: Game) {
 }
 
 // Most start where another crew goes, or few tangles would get any work done.
-fn random_crew(edit rng: Rng, game: Game, team: Team) -> Crew {
+pub fn random_crew(edit rng: Rng, game: Game, team: Team) -> Crew {
   end_of_relay = game.crews.map(crew => crew.reach()).max() else daylight
   top = (end_of_relay - rng.below(3)).clamp(daylight, hoard - 1)
   Crew {
@@ -117,4 +117,4 @@ fn random_crew(edit rng: Rng, game: Game, team: Team) -> Crew {
   }
 }
 
-fn one_of<T: Copy>(edit rng: Rng, choices: [T]) -> T { choices[rng.below(choices.size)] }
+pub fn one_of<T: Copy>(edit rng: Rng, choices: [T]) -> T { choices[rng.below(choices.size)] }
