@@ -11,6 +11,8 @@ import ./play/timeline { Timeline }
 // A hidden tab may be woken only once a minute, which doesn't count as being away.
 const shortest_absence = 2m
 
+const dropped = "That wasn't done, since the game had moved on from what this tab was showing."
+
 live saved = storage.slot<Timeline?>("all-those-stairs", none, on.outside_change: load())
 
 var current = @saved.value else Timeline(Game(), Clock.now())
@@ -27,8 +29,8 @@ pub fn give(order: Order) {
   hear_other_tabs()
   now = Clock.now()
   keep_up(now)
-  meant = orders.as_meant(order, shown, @current.game) else return
-  if not @current.give(meant, now) { return }
+  meant = orders.as_meant(order, shown, @current.game) else return warn(dropped)
+  if not @current.give(meant, now) { return warn(dropped) }
   look_ahead()
   save()
 }
@@ -80,6 +82,14 @@ fn load() {
 
   // Most saves bring no news, and then the foreman's buttons can stay still.
   if @current != ours { look_ahead() }
+}
+
+// A slider gives many orders as it's dragged, and one warning does for them all.
+action warn(message: Text) {
+  skip if running for message
+
+  toasts.show(message, kind: :warning)
+  await sleep(2s)
 }
 
 task report_lost_save {

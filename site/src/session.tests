@@ -47,6 +47,25 @@ test "a tab that has just woken doesn't buy at a price that it wasn't showing" {
   expect tab.texts(css(".purse dd, .headcount, .hiring .price")) == ["166", "5 porters", "24"]
 }
 
+test "a tab that has just woken says so when it drops an order, and only then" {
+  (missed, pressed, is_dropped) = each(
+    (Order.add_porter(:foxes), "Add a porter to the Foxes", true),
+    (Order.buy_packs, "Camp at the Root Cellar", true),
+    (Order.disband_crew(:foxes), "Disband the Foxes", true),
+    (Order.add_porter(:foxes), "Camp at the Root Cellar", false),
+  )
+  tab = tab_that_missed([missed])
+  tab.click(pressed)
+  expect tab.is_visible(dropped) == is_dropped
+}
+
+test "an order that's dropped because there's time away to play is reported too" {
+  tab = open_game(Game())
+  save_unheard(tab, Game(), ago: 3h)
+  tab.click("Disband the Foxes")
+  expect tab.is_visible(dropped)
+}
+
 test "setting a load in a tab that has just woken keeps the stretch that another tab set" {
   tab = tab_that_missed([:change_crew(Crew { team: :foxes, top: 0, bottom: 2, load: 6 })])
   tab.type("Load of the Foxes", "4")
