@@ -2,6 +2,7 @@
 @import "./styles/frame.css";
 @import "./styles/cutaway.css";
 @import "./styles/office.css";
+@import "./styles/plan.css";
 @import "./styles/plaques.css";
 @import "./styles/story.css";
 
@@ -13,6 +14,7 @@
   --gold: #f5c542;
   --bread: #e0a15c;
   --alarm: #ff8d73;
+  --blueprint: #9fd0ff;
   --ink: #17120f;
 }
 

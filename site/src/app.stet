@@ -16,7 +16,7 @@ claim never uses Storage.set except [session.save, session.start_over]
 view Page() {
   var shows_help = false
 
-  <div class="game dark">
+  <div class="game dark" class.drafting={session.is_drafting}>
     <Bar on.help={@shows_help = true}/>
     <Overview/>
     <main class="depths">

@@ -1,5 +1,5 @@
 import json
-import test_tabs { BrowserTab, open_blank_tab }
+import test_tabs { BrowserTab, css, open_blank_tab }
 import ./play/crew { Crew }
 import ./play/game { Game }
 import ./play/helpers as playing
@@ -34,4 +34,24 @@ pub fn idle_relay() -> Game {
   ])
   game.run(10_000)
   game
+}
+
+// Drafts the six steps that take a new game to a relay of two crews.
+pub fn draft_relay(tab: BrowserTab) {
+  tab.click("Draft a plan")
+  for _ in 0..2 { tab.click("Add a porter to the Foxes") }
+  slide(tab, "Bottom landing of the Foxes", 2)
+  tab.click("Supplies")
+  buy_supply(tab, "Buy wicker baskets")
+  tab.click("Crews")
+  tab.click("Form a crew at the Bat Gallery")
+  tab.click("Add a porter to the Herons")
+}
+
+// The foreman may be offering the same thing.
+pub fn buy_supply(tab: BrowserTab, title: Str) { tab.click(css(".supply [aria-label='{title}']")) }
+
+pub fn slide(tab: BrowserTab, thumb: Str, depth: Int) {
+  tab.type(thumb, "{depth}")
+  tab.press("tab")
 }

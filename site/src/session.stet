@@ -2,16 +2,20 @@
 import storage
 import widgets/toasts
 import ./play/absence { Absence }
+import ./play/draft { Draft }
 import ./play/forecast { Forecast }
 import ./play/foreman
 import ./play/game { Game, tick_time }
 import ./play/orders { Order }
+import ./play/plan { Change, most_steps }
+import ./play/step { Step }
 import ./play/timeline { Timeline }
 
 // A hidden tab may be woken only once a minute, which doesn't count as being away.
 const shortest_absence = 2m
 
 const dropped = "That wasn't done, since the game had moved on from what this tab was showing."
+const plan_full = "A plan holds {most_steps} steps, so that one wasn't added."
 
 live saved = storage.slot<Timeline?>("all-those-stairs", none, on.outside_change: load())
 
@@ -23,8 +27,17 @@ pub var absence: Absence? = none
 
 pub live game = @current.game
 pub live ending = @current.new_ending()
+pub live plan = @current.plan
+pub live is_drafting = @plan.mode == :drafting
+pub live draft = Draft(@game, @plan)
 
+// This is what the controls show.
+pub live company = if @is_drafting { @draft.company } else { @game }
+
+// While a plan is being drafted, the order becomes its next step.
 pub fn give(order: Order) {
+  if @is_drafting { return change_plan(:add(Step.for_order(order, @company) else return)) }
+
   shown = copy @current.game
   hear_other_tabs()
   now = Clock.now()
@@ -32,6 +45,20 @@ pub fn give(order: Order) {
   meant = orders.as_meant(order, shown, @current.game) else return warn(dropped)
   if not @current.give(meant, now) { return warn(dropped) }
   look_ahead()
+  save()
+}
+
+pub fn change_plan(change: Change) {
+  shown = copy @current.plan
+  hear_other_tabs()
+  now = Clock.now()
+  keep_up(now)
+  if not change.is_as_meant(shown, @current.plan) or has_been_away(now) { return warn(dropped) }
+  if not @current.change_plan(change, now) {
+    return warn(if change is :add(_) { plan_full } else { dropped })
+  }
+
+  if change == :start { look_ahead() } else { choose_remedies() }
   save()
 }
 
@@ -64,7 +91,11 @@ pub fn hold_advice() { @advice_held_until = Clock.now() + 1500ms }
 fn look_ahead() {
   @forecast = Forecast(@current.game)
   @advice = foreman.advise(@current.game, @forecast)
+  choose_remedies()
 }
+
+// The bottleneck is the real game's, but its remedies are controls like any other.
+fn choose_remedies() { @advice = foreman.advice_on(@company, @advice.bottleneck) }
 
 fn save() { @saved.set(@current) }
 
@@ -111,6 +142,7 @@ task keep_time {
 }
 
 task keep_looking_ahead {
+  choose_remedies()
   loop {
     await sleep(3s)
     if Clock.now() >= @advice_held_until { look_ahead() }

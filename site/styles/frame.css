@@ -13,9 +13,10 @@
 .office {
   grid-area: office;
   display: grid;
-  grid-template: max-content max-content minmax(0, 1fr) / minmax(0, 1fr);
+  grid-template: repeat(3, max-content) minmax(0, 1fr) / minmax(0, 1fr);
   overflow: hidden auto;
-  padding: 0.75rem 0.75rem 0;
+  padding-inline: 0.75rem;
+  scroll-padding-top: 3rem;
   background: var(--ink);
   border-left: 1px solid var(--border);
 }

@@ -31,10 +31,10 @@ pub view Foreman() {
     <p>{detail}</p>
     <div class="remedies">
       for order in advice.remedies[..min(advice.remedies.size, most_remedies)] key order {
-        offer = words.offer(session.game, order) else continue
+        offer = words.offer(session.company, order) else continue
         <OrderButton order={order} aria-label={offer.title} data-tip={offer.effect}>
           {offer.title}
-          if orders.price(session.game, order) == 0 { <small>"Free"</small> }
+          if orders.price(session.company, order) == 0 { <small>"Free"</small> }
         </OrderButton>
       }
     </div>

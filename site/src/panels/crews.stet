@@ -13,20 +13,20 @@ import ../words
 import ./order_button { OrderButton }
 
 pub view Crews() {
-  crews = session.game.crews
+  crews = session.company.crews
   end_of_relay = crews.map(crew => crew.reach()).max() else daylight
 
   <div class="stack" tabindex="-1">
     for crew in crews { <CrewCard crew={crew}/> }
-    if orders.new_crew(session.game, end_of_relay) is some(next) {
+    if orders.new_crew(session.company, end_of_relay) is some(next) {
       <OrderButton order={:form_crew(next)}>"Form a crew at {words.place(next.top)}"</OrderButton>
     }
-    spare = session.game.headcount(none)
+    spare = session.company.headcount(none)
     if spare > 0 {
       <p class="muted">
         "You have {spare.with_noun("spare porter", "spare porters")}, free to any crew."
       </p>
-    } else if session.game.stair.porters.size >= orders.most_porters {
+    } else if session.company.stair.porters.size >= orders.most_porters {
       <p class="muted">
         "You've hired the whole village. Release a porter to move her to another crew."
       </p>
@@ -42,15 +42,19 @@ table status(holdup: Holdup) -> Str {
 
 view CrewCard(crew: Crew) {
   name = crew.name()
-  headcount = session.game.headcount(crew.team)
+  headcount = session.company.headcount(crew.team)
   holdup = session.forecast.holdup(:crew(crew.team))
 
   <article class="crew" data-team={crew.team.name} aria-label={name}>
     <header>
       <h3>{name}</h3>
-      <span class="holdup" data-holdup={holdup.name}>
-        if headcount == 0 { "Nobody in it" } else { "{status(holdup)}" }
-      </span>
+      if session.is_drafting {
+        <span class="holdup">"As planned"</span>
+      } else {
+        <span class="holdup" data-holdup={holdup.name}>
+          if headcount == 0 { "Nobody in it" } else { "{status(holdup)}" }
+        </span>
+      }
       <button
         class="ghost icon small"
         aria-label="Disband the {name}"
@@ -101,7 +105,7 @@ view Stretch(crew: Crew) {
     session.give(:change_crew(Crew { ..crew, top: @range.low, bottom: @range.high }))
 
     // The thumbs go back if the order was refused.
-    latest = session.game.crew(crew.team) else return
+    latest = session.company.crew(crew.team) else return
     @range = Range { low: latest.top, high: latest.bottom }
   }
 
@@ -119,7 +123,7 @@ view Stretch(crew: Crew) {
 }
 
 view Loading(crew: Crew) {
-  pack = session.game.stair.pack
+  pack = session.company.stair.pack
 
   <div class="setting load">
     <span>
@@ -148,8 +152,8 @@ view Loading(crew: Crew) {
 
 view Capacity(crew: Crew) {
   reach = crew.reach()
-  porter_ticks = session.game.headcount(crew.team) * ticks_a_minute
-  trips = F64(porter_ticks) / F64(routes.round_trip_ticks(session.game, crew))
+  porter_ticks = session.company.headcount(crew.team) * ticks_a_minute
+  trips = F64(porter_ticks) / F64(routes.round_trip_ticks(session.company, crew))
 
   <p class="capacity">
     "A trip eats " <b>{crew.round_trip_rations(reach)}</b> " rations, can leave "

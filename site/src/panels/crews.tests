@@ -1,11 +1,7 @@
-import test_tabs { BrowserTab, css, open_tab, wait }
+import test_tabs { css, open_tab, wait }
+import ../helpers { slide }
 
 with test_tabs
-
-fn slide(tab: BrowserTab, thumb: Str, depth: Int) {
-  tab.type(thumb, "{depth}")
-  tab.press("tab")
-}
 
 test "a porter is hired with crowns, and a released one comes back free" {
   tab = open_tab("/")

@@ -3,6 +3,7 @@ import widgets/tabs
 import ./advice { Foreman }
 import ./books { Books }
 import ./crews { Crews }
+import ./drafting { DraftingSwitch }
 import ./supplies { Supplies }
 
 table Desk | title: Str {
@@ -15,6 +16,7 @@ pub view Office() {
   var desk = Desk.crews
 
   <aside class="office" aria-label="Orders">
+    <DraftingSwitch/>
     <Foreman/>
     <tabs.Tabs
       id="desks"

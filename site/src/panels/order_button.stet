@@ -5,8 +5,12 @@ import ../session
 // A button that gives an order. It shows the price, and fills up as the purse gets closer to it.
 // It's never `disabled`, since the keyboard would then have no way to its tooltip.
 pub view OrderButton(order: Order, children: view(), ...button) {
-  live is_affordable = orders.can_afford(session.game, order)
-  live price = orders.price(session.game, order) else 0
+  live is_offered = if session.is_drafting {
+    orders.price(session.company, order) is not none
+  } else {
+    orders.can_afford(session.game, order)
+  }
+  live price = orders.price(session.company, order) else 0
   live percent_saved = if @price == 0 {
     0
   } else {
@@ -16,9 +20,9 @@ pub view OrderButton(order: Order, children: view(), ...button) {
   <button
     type="button"
     class="order"
-    aria-disabled={not @is_affordable}
+    aria-disabled={not @is_offered}
     style.background-size="{@percent_saved}% 100%"
-    on.click={if @is_affordable { session.give(order) }}
+    on.click={if @is_offered { session.give(order) }}
     ...
   >
     <span class="what">children()</span>

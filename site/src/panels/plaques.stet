@@ -43,7 +43,9 @@ view Plaque(depth: Depth, landing: Landing, cost: F64?) {
         <span class="cost">"cost ×{multiple.to_fixed(1)}"</span>
       }
     </p>
-    if daylight < depth <= session.game.deepest { <Works depth={depth} landing={landing}/> }
+    if daylight < depth <= session.company.deepest {
+      <Works depth={depth} landing={session.company.stair.landings[depth]}/>
+    }
   </section>
 }
 

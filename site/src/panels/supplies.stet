@@ -5,7 +5,8 @@ import ../words
 import ./order_button { OrderButton }
 
 pub view Supplies() {
-  (kitchen, pack, boots) = (session.game.kitchen, session.game.stair.pack, session.game.boots)
+  company = session.company
+  (kitchen, pack, boots) = (company.kitchen, company.stair.pack, company.boots)
 
   <div class="stack">
     <Supply title={kitchen.title} effect={words.kitchen(kitchen)} order={:buy_kitchen}/>
@@ -19,7 +20,7 @@ view Supply(title: Str, effect: Str, order: Order) {
   <article class="supply">
     <h3>{title}</h3>
     <p>{effect}</p>
-    if words.offer(session.game, order) is some(offer) {
+    if words.offer(session.company, order) is some(offer) {
       <OrderButton order={order} aria-label={offer.title}>
         {offer.title}<small>{offer.effect}</small>
       </OrderButton>

@@ -44,7 +44,7 @@ pub fn advise(game: Game, forecast: Forecast) -> Advice {
   if lowest_price(game, heavy) < lowest_price(game, slow) { heavy } else { slow }
 }
 
-fn advice_on(game: Game, bottleneck: Bottleneck) -> Advice {
+pub fn advice_on(game: Game, bottleneck: Bottleneck) -> Advice {
   possible = remedies(game, bottleneck).filter(order => orders.price(game, order) is not none)
   Advice { bottleneck, remedies: possible.sorted_by(order => orders.price(game, order) else 0) }
 }

@@ -49,6 +49,17 @@ pub type Change =
   | start
   | pause
 
+// The player made the change while looking at `shown`, which another tab may since have changed to
+// `plan`. Returns whether it would still do what she meant.
+pub fn Change.is_as_meant(self, shown: Plan, plan: Plan) -> Bool {
+  match self {
+    :add(_) => plan.mode == :drafting
+    :remove(id) | :move(id, _) => plan.items.all(item => item.id != id or shown.items.has(item))
+    :start => plan.items == shown.items
+    :begin_drafting | :end_drafting | :pause => true
+  }
+}
+
 pub fn Plan.new() -> Plan { Plan {} }
 
 // Returns false, and changes nothing, if the plan is full or a step that's named has gone.

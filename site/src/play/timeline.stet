@@ -31,14 +31,15 @@ pub fn Timeline.new(game: Game, as_of: Moment) -> Timeline {
   Timeline { game, as_of }
 }
 
-// Returns false if the order is refused.
+// Returns false if the order is refused, as every one is while a plan is being drafted.
 pub fn Timeline.give(edit self, order: Order, now: Moment) -> Bool {
   // An order never reaches back to a tick that was due before it was given.
   spec is_up_to_date = now - old @as_of < tick_time
-  claim result == (is_up_to_date and orders.can_afford(old @game, order))
+  spec is_drafting = old @plan.mode == :drafting
+  claim result == (is_up_to_date and not is_drafting and orders.can_afford(old @game, order))
   claim result or identical(self, old self)
 
-  @ticks_due(now) <= 0 and orders.give(edit @game, order)
+  @ticks_due(now) <= 0 and @plan.mode != :drafting and orders.give(edit @game, order)
 }
 
 // Returns false if the change is refused. Like an order, it can't reach back in time.

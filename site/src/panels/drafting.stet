@@ -1,0 +1,28 @@
+// The switch that turns orders into steps. It's above every desk, with a word on how the plan
+// stands.
+import ../session
+
+pub view DraftingSwitch() {
+  mode = session.plan.mode
+  steps = session.plan.items.size.with_noun("step", "steps")
+
+  <div class="drafting-switch">
+    <label>
+      <input
+        type="checkbox"
+        role="switch"
+        checked={session.is_drafting}
+        on.change={session.change_plan(if checked { :begin_drafting } else { :end_drafting })}
+      />
+      "Draft a plan"
+    </label>
+    <p role="status" data-mode={mode.name}>
+      match mode {
+        :drafting => "Drafting: {steps}, {session.draft.total().with_commas()} crowns"
+        _ if session.plan.items.is_empty() => ""
+        :running => "Plan running: {steps} left"
+        :paused | :stuck => "Plan paused: {steps} left"
+      }
+    </p>
+  </div>
+}

@@ -1,0 +1,26 @@
+/* The switch stays in sight however the office is scrolled. */
+.drafting-switch {
+  position: sticky;
+  top: 0;
+  z-index: 2;
+  display: flex;
+  align-items: center;
+  justify-content: space-between;
+  gap: 0.75rem;
+  min-height: 2.4rem;
+  margin: 0 -0.75rem 0.25rem;
+  padding-inline: 0.75rem;
+  background: var(--ink);
+}
+
+.drafting-switch label { white-space: nowrap }
+.drafting-switch p { font-size: 0.8rem; line-height: 1.15; text-align: end; color: var(--muted-foreground) }
+.drafting-switch [data-mode=running] { color: var(--gold) }
+.drafting-switch [data-mode=stuck] { color: var(--alarm) }
+.drafting-switch [data-mode=drafting], .drafting .holdup { color: var(--blueprint) }
+
+/* A control that adds a step is blue, so that it can't be taken for one that spends. */
+.drafting .drafting-switch { background: #15304d }
+.drafting :is(.drafting-switch, .crew) { --primary: var(--blueprint) }
+.drafting button.order[aria-disabled=false] { border: 1px dashed var(--blueprint); background-color: #15304d; color: #e8f3ff }
+.drafting button.order[aria-disabled=false]:hover { background-color: #20466e }
