@@ -4,6 +4,7 @@ import ./play/crew { Crew }
 import ./play/game { Game }
 import ./play/helpers as playing
 import ./play/timeline { Timeline }
+import ./rules/porter { Team }
 
 // Opens the page with `game` as its save, which was made `ago`.
 pub fn open_game(game: Game, ago: Duration = 0s) -> BrowserTab {
@@ -36,6 +37,16 @@ pub fn idle_relay() -> Game {
   game
 }
 
+// It has bought nothing, and has 5,000 crowns or more.
+pub fn rich_company() -> Game {
+  var game = playing.with_crews(Team.all[..4].map(team => {
+    Crew { team, top: 2 * Int(team), bottom: 2 * Int(team) + 2, load: 6 }
+  }))
+
+  while game.stair.ledger.purse < 5_000 { game.run(1000) }
+  game
+}
+
 // Drafts the six steps that take a new game to a relay of two crews.
 pub fn draft_relay(tab: BrowserTab) {
   tab.click("Draft a plan")
@@ -54,4 +65,9 @@ pub fn buy_supply(tab: BrowserTab, title: Str) { tab.click(css(".supply [aria-la
 pub fn slide(tab: BrowserTab, thumb: Str, depth: Int) {
   tab.type(thumb, "{depth}")
   tab.press("tab")
+}
+
+pub fn start_plan(tab: BrowserTab) {
+  tab.click("Plan")
+  tab.click("Start")
 }

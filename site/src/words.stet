@@ -1,7 +1,9 @@
-// How the page words its figures, its places and the things on offer.
+// How the page words its figures, its places, the things on offer and the steps of a plan.
 import ./play/crew { team_name }
 import ./play/game { Game }
 import ./play/orders { Order }
+import ./play/plan { Plan }
+import ./play/step { Gear, Obstacle, Settings, Step }
 import ./rules/gear { Boots, Camp, Kitchen, Pack, Winch }
 import ./rules/places { Depth, daylight }
 import ./rules/treasure { Pile, Treasure }
@@ -51,18 +53,16 @@ pub data Offer { title: Text, effect: Text }
 // Returns none for an order that's never offered, or an improvement that's already the best.
 pub fn offer(game: Game, order: Order) -> Offer? {
   (title, effect) = match order {
-    :buy_kitchen =>
-      try game.kitchen.next().map(next => ("Build a {next.title.lower_ascii()}", kitchen(next)))
-    :buy_packs =>
-      try game.stair.pack.next().map(next => ("Buy {next.title.lower_ascii()}", pack(next)))
-    :buy_boots => try game.boots.next().map(next => ("Buy {next.title.lower_ascii()}", boots(next)))
+    :buy_kitchen => try game.kitchen.next().map(next => (purchase(:kitchen(next)), kitchen(next)))
+    :buy_packs => try game.stair.pack.next().map(next => (purchase(:packs(next)), pack(next)))
+    :buy_boots => try game.boots.next().map(next => (purchase(:boots(next)), boots(next)))
     :build_camp(depth) => {
       next = try game.stair.landings[depth].camp.next()
-      ("{next.title} at {place(depth)}", camp(next))
+      (purchase(:camp(depth, next)), camp(next))
     }
     :build_hoist(depth) => {
       next = try game.stair.landings[depth].hoist.winch.next()
-      ("{next.title} from {place(depth)}", winch(next))
+      (purchase(:hoist(depth, next)), winch(next))
     }
     :add_porter(team) =>
       ("One more for the {team_name(team)}", "Another back to load, and another mouth to feed.")
@@ -80,4 +80,75 @@ pub fn offer(game: Game, order: Order) -> Offer? {
   }
 
   Offer { title, effect }
+}
+
+fn purchase(it: Gear) -> Text {
+  match it {
+    :packs(_) | :boots(_) => "Buy {gear_name(it)}"
+    :kitchen(_) => "Build a {gear_name(it)}"
+    :camp(depth, grade) => "{grade.title} at {place(depth)}"
+    :hoist(depth, grade) => "{grade.title} from {place(depth)}"
+  }
+}
+
+fn gear_name(it: Gear) -> Text {
+  title = match it {
+    :packs(grade) => grade.title
+    :boots(grade) => grade.title
+    :kitchen(grade) => grade.title
+    :camp(_, grade) => grade.title
+    :hoist(_, grade) => grade.title
+  }
+
+  title.lower_ascii()
+}
+
+pub fn step_title(it: Step) -> Text {
+  match it {
+    :add_porter(team) => "A porter for the {team_name(team)}"
+    :release_porter(team) => "Release one of the {team_name(team)}"
+    :transfer_porter(from, to) => "Move one of the {team_name(from)} to the {team_name(to)}"
+    :form_crew(team, ends) =>
+      "Form the {team_name(team)}, from {place(ends.top)} to {place(ends.bottom)}"
+    :change_crew(team, touched) => "{team_name(team)}: {settings(touched)}"
+    :disband_crew(team) => "Disband the {team_name(team)}"
+    :buy(bought) => purchase(bought)
+  }
+}
+
+fn settings(it: Settings) -> Text {
+  var parts = List<Text>()
+  if it.stretch is some(ends) { parts.push("from {place(ends.top)} to {place(ends.bottom)}") }
+  if it.load is some(load) { parts.push("a load of {load}") }
+  if it.cargo is some(cargo) { parts.push("bring up {cargo.title.lower_ascii()}") }
+  parts.join(", ")
+}
+
+pub fn obstacle(it: Obstacle, blocked: Step) -> Text {
+  match it {
+    :crew_gone(team) => "The {team_name(team)}' crew is gone."
+    :crew_exists(team) => "The {team_name(team)} have already been formed."
+    :crew_empty(team) => "The {team_name(team)} have no porters."
+    :village_hired => "The whole village has been hired."
+    :packs_too_small(load) => "The packs can't hold a load of {load}."
+    :needs_first(needed) => {
+      :buy(wanted) = blocked else panic("only gear needs other gear")
+      verb = if needed is :packs(_) | :boots(_) { "need" } else { "needs a" }
+      "The {gear_name(wanted)} {verb} {gear_name(needed)} first."
+    }
+  }
+}
+
+// Says what holds up the plan's next step. Returns none if it has no steps.
+pub fn holdup(it: Plan, game: Game) -> Text? {
+  next = try it.items.first()?.step
+  title = "“{step_title(next)}”"
+  match (it.mode, next.standing(game)) {
+    (:running, :waiting_for_crowns(_, price)) =>
+      "{title} is waiting for crowns: {(price - game.stair.ledger.purse).with_commas()} more."
+    (:running, :waiting_for_landing(_)) => "{title} is waiting for its landing to be reached."
+    (:running, _) => "{title} is next."
+    (:stuck, :impossible(why)) => "The plan has paused at {title}. {obstacle(why, next)}"
+    else => "The plan isn't running. It's waiting for you to press Start."
+  }
 }

@@ -24,3 +24,18 @@
 .drafting :is(.drafting-switch, .crew) { --primary: var(--blueprint) }
 .drafting button.order[aria-disabled=false] { border: 1px dashed var(--blueprint); background-color: #15304d; color: #e8f3ff }
 .drafting button.order[aria-disabled=false]:hover { background-color: #20466e }
+
+.plan > header { display: flex; align-items: center; justify-content: space-between }
+.plan > header button { min-width: 6rem }
+.plan p.next { color: var(--foreground) }
+.plan p.next[data-mode=stuck] { color: var(--alarm) }
+.plan .price { color: var(--gold) }
+
+.steps { gap: 0.25rem; outline: none }
+.steps > li { gap: 0.15rem; padding: 0.15rem; background: var(--ink) }
+.step { display: grid; flex: 1; grid-template-columns: minmax(0, 1fr) auto auto; align-items: center; gap: 0.35rem; font-size: 0.85rem; line-height: 1.2 }
+.step small { display: block; font-size: 0.72rem }
+
+.steps-done { display: grid; gap: 0.15rem; margin: 0; padding: 0; font-size: 0.8rem; color: var(--muted-foreground) }
+.steps-done li { display: flex; align-items: start; justify-content: space-between; gap: 0.75rem }
+.steps-done .price { font-weight: 400; color: inherit }

@@ -83,6 +83,10 @@ pub view Help(on.close) {
         <b>"Camps hold more food, and hoists lift treasure cheaply."</b>
         " Only porters take food down, and that includes the mules'."
       </li>
+      <li>
+        <b>"Draft a plan, and your orders become its steps."</b>
+        " The Plan tab shows what it would do. Start it, and each step is bought when it can be."
+      </li>
       <li><b>"The work goes on while you're away."</b> " The game is saved in this browser."</li>
     </ul>
     <footer>

@@ -1,8 +1,19 @@
 // The switch that turns orders into steps. It's above every desk, with a word on how the plan
 // stands.
+import widgets/toasts
 import ../session
+import ../words
 
 pub view DraftingSwitch() {
+  // The player may be at any desk. If she's been away, the welcome tells her.
+  task report_stuck_plan {
+    run while session.plan.mode == :stuck
+
+    if session.absence is none and words.holdup(session.plan, session.game) is some(why) {
+      toasts.show(why, kind: :warning, duration: 10s)
+    }
+  }
+
   mode = session.plan.mode
   steps = session.plan.items.size.with_noun("step", "steps")
 
@@ -21,7 +32,8 @@ pub view DraftingSwitch() {
         :drafting => "Drafting: {steps}, {session.draft.total().with_commas()} crowns"
         _ if session.plan.items.is_empty() => ""
         :running => "Plan running: {steps} left"
-        :paused | :stuck => "Plan paused: {steps} left"
+        :paused => "Plan paused: {steps} left"
+        :stuck => "Plan paused: see the Plan tab"
       }
     </p>
   </div>

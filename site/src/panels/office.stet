@@ -4,12 +4,14 @@ import ./advice { Foreman }
 import ./books { Books }
 import ./crews { Crews }
 import ./drafting { DraftingSwitch }
+import ./planning { Planning }
 import ./supplies { Supplies }
 
 table Desk | title: Str {
   crews    | "Crews"
   supplies | "Supplies"
   books    | "Books"
+  plan     | "Plan"
 }
 
 pub view Office() {
@@ -32,6 +34,7 @@ pub view Office() {
         :crews => <Crews/>
         :supplies => <Supplies/>
         :books => <Books/>
+        :plan => <Planning/>
       }
     </tabs.Panel>
   </aside>

@@ -26,8 +26,10 @@ pub view OrderButton(order: Order, children: view(), ...button) {
     ...
   >
     <span class="what">children()</span>
-    if @price > 0 {
-      <span class="price"><Icon name={icons.coins}/>{@price.with_commas()}</span>
-    }
+    if @price > 0 { <Price crowns={@price}/> }
   </button>
+}
+
+pub view Price(crowns: Int) {
+  <span class="price"><Icon name={icons.coins}/>{crowns.with_commas()}</span>
 }

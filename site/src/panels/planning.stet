@@ -1,0 +1,105 @@
+// The Plan tab: the steps to come, and those that are done.
+import icons { Icon }
+import extra/sortable { Sortable }
+import ../play/draft { Line }
+import ../play/plan { Done }
+import ../session
+import ../words
+import ./books { Entry }
+import ./order_button { Price }
+
+pub view Planning() {
+  <div class="stack">
+    <article class="book plan" tabindex="-1">
+      <header><h3>"Steps"</h3><StartButton/></header>
+      if session.plan.items.is_empty() {
+        <p>"There are none. While you draft a plan, each order that you give becomes a step."</p>
+      } else {
+        <NextStep/>
+        <Steps/>
+      }
+    </article>
+    if not session.plan.done.is_empty() {
+      <article class="book">
+        <h3>"Crossed off, latest first"</h3>
+        <StepsDone steps={session.plan.done.reversed()}/>
+      </article>
+    }
+  </div>
+}
+
+// It's one button and never `disabled`, so that it keeps the focus when the plan starts or ends.
+view StartButton() {
+  is_running = session.plan.mode == :running
+
+  <button
+    class="primary small"
+    aria-disabled={session.plan.items.is_empty()}
+    on.click={session.change_plan(if is_running { :pause } else { :start })}
+  >
+    if is_running { <Icon name={icons.pause}/>"Pause" } else { <Icon name={icons.play}/>"Start" }
+  </button>
+}
+
+pub view NextStep() {
+  holdup = words.holdup(session.plan, session.game) else return
+
+  <p class="next" data-mode={session.plan.mode.name}>{holdup}</p>
+}
+
+view Steps() {
+  live lines = session.draft.lines
+  live total = session.draft.total()
+
+  <Sortable
+    class="steps"
+    label="Steps"
+    items={@lines}
+    id={line => line.item.id}
+    name={line => words.step_title(line.item.step)}
+    on.move={session.change_plan(:move(value.id, value.before))}
+  >
+    view row(line) { <StepRow line={line}/> }
+  </Sortable>
+  <dl class="accounts"><Entry label="Total" amount={@total} is_total/></dl>
+}
+
+view StepRow(line: Line) {
+  title = words.step_title(line.item.step)
+
+  <div class="step">
+    <div>
+      <span class="what">{title}</span>
+      if line.quote is :impossible(obstacle) {
+        <small class="caution">{words.obstacle(obstacle, line.item.step)}</small>
+      }
+    </div>
+    match line.quote {
+      :costs(crowns) => <Price crowns={crowns}/>
+      :already_owned => <span class="price">"Owned"</span>
+      :impossible(_) => <span></span>
+    }
+    <button
+      class="ghost icon small"
+      aria-label="Remove: {title}"
+      on.click={session.change_plan(:remove(line.item.id))}
+    >
+      <Icon name={icons.x}/>
+    </button>
+  </div>
+}
+
+pub view StepsDone(steps: List<Done>) {
+  <ol class="steps-done">
+    for at, done in steps key at {
+      <li>
+        <span class="what">{words.step_title(done.item.step)}</span>
+        if done.price is some(crowns) {
+          <Price crowns={crowns}/>
+        } else {
+          <span class="price">"Already owned"</span>
+        }
+      </li>
+    }
+  </ol>
+}
