@@ -7,6 +7,7 @@ import ./play/forecast { Forecast }
 import ./play/foreman
 import ./play/game { Game, tick_time }
 import ./play/orders { Order }
+import ./play/outlook { Outlook }
 import ./play/plan { Change, most_steps }
 import ./play/step { Step }
 import ./play/timeline { Timeline }
@@ -24,6 +25,9 @@ pub var forecast = Forecast(@current.game)
 pub var advice = foreman.advise(@current.game, @forecast)
 var advice_held_until = Moment.epoch()
 pub var absence: Absence? = none
+
+// This counts the times that the game wasn't left alone, each of which spoils the plan's forecast.
+pub var interventions = 0
 
 pub live game = @current.game
 pub live ending = @current.new_ending()
@@ -44,6 +48,7 @@ pub fn give(order: Order) {
   keep_up(now)
   meant = orders.as_meant(order, shown, @current.game) else return warn(dropped)
   if not @current.give(meant, now) { return warn(dropped) }
+  @interventions += 1
   look_ahead()
   save()
 }
@@ -58,9 +63,12 @@ pub fn change_plan(change: Change) {
     return warn(if change is :add(_) { plan_full } else { dropped })
   }
 
+  @interventions += 1
   if change == :start { look_ahead() } else { choose_remedies() }
   save()
 }
+
+pub fn begin_outlook() -> Outlook { Outlook(@current) }
 
 pub fn dismiss_absence() { @absence = none }
 
@@ -81,6 +89,7 @@ pub fn dismiss_ending() {
 pub fn start_over() {
   @current = Timeline(Game(), Clock.now())
   @absence = none
+  @interventions += 1
   look_ahead()
   @saved.set(@current)
 }
@@ -104,15 +113,19 @@ fn hear_other_tabs() { @saved.read_again() }
 
 // Every tab plays the same game, so each takes up what another has saved.
 fn load() {
+  now = Clock.now()
+  keep_up(now)
   ours = copy @current
   if @saved.value is some(theirs) { @current = theirs }
-  keep_up(Clock.now())
-  if @absence is some(shown) and Absence.between(shown.left, @current, Clock.now()) is none {
+  keep_up(now)
+  if @absence is some(shown) and Absence.between(shown.left, @current, now) is none {
     @absence = none
   }
 
   // Most saves bring no news, and then the foreman's buttons can stay still.
-  if @current != ours { look_ahead() }
+  if @current == ours { return }
+  @interventions += 1
+  look_ahead()
 }
 
 // A slider gives many orders as it's dragged, and one warning does for them all.

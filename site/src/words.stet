@@ -22,6 +22,13 @@ pub fn length_of_time(length: Duration) -> Text {
 expect [90s, 119m, 150m, 73h].map(length_of_time)
   == ["1 minute", "119 minutes", "2 hours", "3 days"]
 
+pub fn stopwatch(length: Duration) -> Text {
+  hundredths = length.ms() / 10
+  "{hundredths / 6000}:{(hundredths / 100 % 60).zero_pad(2)}.{(hundredths % 100).zero_pad(2)}"
+}
+
+expect [250ms, 12.25s, 74.5s, 10m].map(stopwatch) == ["0:00.25", "0:12.25", "1:14.50", "10:00.00"]
+
 pub fn pile(treasure: Pile) -> Text {
   if treasure.is_empty() { return "No treasure" }
   kinds = Treasure.all.filter(kind => treasure.count(kind) > 0)

@@ -35,6 +35,10 @@
 .steps > li { gap: 0.15rem; padding: 0.15rem; background: var(--ink) }
 .step { display: grid; flex: 1; grid-template-columns: minmax(0, 1fr) auto auto; align-items: center; gap: 0.35rem; font-size: 0.85rem; line-height: 1.2 }
 .step small { display: block; font-size: 0.72rem }
+.step .when { color: var(--muted-foreground) }
+
+/* The columns stay still while their figures are being worked out. */
+.ten-minutes table { table-layout: fixed }
 
 .steps-done { display: grid; gap: 0.15rem; margin: 0; padding: 0; font-size: 0.8rem; color: var(--muted-foreground) }
 .steps-done li { display: flex; align-items: start; justify-content: space-between; gap: 0.75rem }

@@ -1,4 +1,4 @@
-// The Plan tab: the steps to come, and those that are done.
+// The Plan tab: the steps to come, what they would do, and those that are done.
 import icons { Icon }
 import extra/sortable { Sortable }
 import ../play/draft { Line }
@@ -7,6 +7,7 @@ import ../session
 import ../words
 import ./books { Entry }
 import ./order_button { Price }
+import ./ten_minutes { TenMinutes, When }
 
 pub view Planning() {
   <div class="stack">
@@ -19,6 +20,7 @@ pub view Planning() {
         <Steps/>
       }
     </article>
+    <TenMinutes/>
     if not session.plan.done.is_empty() {
       <article class="book">
         <h3>"Crossed off, latest first"</h3>
@@ -72,6 +74,8 @@ view StepRow(line: Line) {
       <span class="what">{title}</span>
       if line.quote is :impossible(obstacle) {
         <small class="caution">{words.obstacle(obstacle, line.item.step)}</small>
+      } else {
+        <When item={line.item}/>
       }
     </div>
     match line.quote {
