@@ -1,5 +1,5 @@
 import test_tabs { css, open_blank_tab, open_tab, wait }
-import ./helpers { open_game, played_for }
+import ./helpers { buy_supply, draft_relay, open_game, played_for, start_plan }
 
 with test_tabs
 
@@ -22,9 +22,28 @@ test "the porters work on while the page is closed" {
 
   // That's 90 sacks at 4 crowns, less 36 rations eaten and 12 on the shelf at 4 crowns. Three of
   // the rations were eaten before the page was closed.
-  expect tab.texts(css("dialog dd")) == ["360", "33", "168"]
+  expect tab.texts(css("dialog dd")) == ["360", "−192", "168", "208", "0", "33"]
   tab.click("Back to work")
   expect tab.count(css("dialog")) == 0
+}
+
+test "the welcome back lists the steps that were done, and what holds up the next" {
+  first = open_tab("/")
+  draft_relay(first)
+  first.click("Supplies")
+  for title in ["Buy ash frames", "Buy padded yokes"] { buy_supply(first, title) }
+  start_plan(first)
+  expect first.texts(css(".purse dd")) == ["20"]
+  first.close()
+  wait(8h)
+  tab = open_tab("/")
+  wait(1s)
+  expect tab.texts(css("dialog li .price")) == ["22", "0", "180", "0", "24", "900"]
+  expect tab.texts(css("dialog li .what"))[5] == "Buy ash frames"
+  expect tab.is_visible("“Buy padded yokes” is waiting for crowns: 2,858 more.")
+
+  // The first three landings held 150 silver at 14 crowns, and 230 copper at 4.
+  expect tab.texts(css("dialog dd"))[..6] == ["3,020", "−1,272", "−1,126", "622", "642", "16"]
 }
 
 test "starting over asks first, and then lasts" {
@@ -93,7 +112,7 @@ test "nothing breaks when a game in full swing is played at random" {
 test "Tab stops at everything that has a tooltip, on every desk and at any stage" {
   set_time_limit(2m)
   tab = open_game(played_for(each(0, 5, 17)))
-  for desk in ["Crews", "Supplies", "Books"] {
+  for desk in ["Crews", "Supplies", "Books", "Plan"] {
     tab.click(desk)
     stops =
       tab.count(css("button[data-tip]:not([disabled]):not([tabindex]), [data-tip][tabindex='0']"))

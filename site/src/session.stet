@@ -40,7 +40,9 @@ pub live company = if @is_drafting { @draft.company } else { @game }
 
 // While a plan is being drafted, the order becomes its next step.
 pub fn give(order: Order) {
-  if @is_drafting { return change_plan(:add(Step.for_order(order, @company) else return)) }
+  if @is_drafting {
+    return change_plan(:add(Step.for_order(order, @company) else return))
+  }
 
   shown = copy @current.game
   hear_other_tabs()

@@ -2,6 +2,7 @@ import json
 import test_tabs { BrowserTab, css, open_tab, wait }
 import ./helpers { first_landing_cleared, open_game, played_for }
 import ./play/crew { Crew }
+import ./play/helpers as playing
 
 with test_tabs
 
@@ -166,7 +167,8 @@ test "a second absence is added to one whose welcome is still open" {
   wait(3m)
   tab.store(:local, "all-those-stairs", before_sleep)
   wait(1s)
-  expect tab.texts(css("dialog p, dialog dd")) == ["You were gone for 3 hours.", "360", "36", "168"]
+  expect tab.texts(css("dialog p, dialog dd"))
+    == ["You were gone for 3 hours.", "360", "−192", "168", "208", "0", "36"]
 }
 
 test "the welcome is about the game that's being played, whenever another tab replaced it" {
@@ -182,11 +184,14 @@ test "the welcome is about the game that's being played, whenever another tab re
   now = theirs.stair
   gains = [
     now.ledger.earned - was.ledger.earned,
-    now.eaten - was.eaten,
+    now.ledger.slate - was.ledger.slate - (now.ledger.food_bill - was.ledger.food_bill),
     now.ledger.purse - was.ledger.purse,
+    now.ledger.purse,
+    now.ledger.slate,
+    now.eaten - was.eaten,
   ]
   expect tab.texts(css("dialog p")) == ["You were gone for 30 minutes."]
-  expect tab.texts(css("dialog dd")) == gains.map(gain => gain.with_commas())
+  expect tab.texts(css("dialog dd")) == gains.map(gain => gain.with_commas().replace("-", "−"))
 }
 
 test "a save from a tab that lags doesn't take crowns back out of the purse" {
@@ -220,4 +225,24 @@ test "a hidden tab saves nothing, so it can't race an order, and still loses no 
   wait(6s)
   expect next.texts(css(".purse dd")) == ["208"]
   expect next.stored(:local, "all-those-stairs") != saved_before
+}
+
+fn started(theirs: Game, steps: [Step], ago: Duration = 0s) -> Timeline {
+  var timeline = playing.with_plan(theirs, steps, Clock.now() - ago)
+  expect timeline.change_plan(:start, timeline.as_of)
+  timeline
+}
+
+test "the welcome adds up when the purse has shrunk, and another tab has spent from it too" {
+  tab = open_game(first_landing_cleared(), ago: 3h)
+  wait(1s)
+
+  // While this tab was frozen with its welcome open, the other hired a porter and planned clogs.
+  var theirs = Timeline(first_landing_cleared(), Clock.now() - 3h - 1s)
+  theirs.skip_to(Clock.now() - 1h)
+  expect theirs.give(:add_porter(:foxes), theirs.as_of)
+  later = started(theirs.game, [:buy(:boots(:clogs))], ago: 1h)
+  tab.store(:local, "all-those-stairs", json.encode(later))
+  wait(1s)
+  expect tab.texts(css("dialog dd")) == ["0", "0", "−120", "−20", "−140", "68", "0", "0"]
 }

@@ -28,7 +28,7 @@
 .plan > header { display: flex; align-items: center; justify-content: space-between }
 .plan > header button { min-width: 6rem }
 .plan p.next { color: var(--foreground) }
-.plan p.next[data-mode=stuck] { color: var(--alarm) }
+.game p.next[data-mode=stuck] { color: var(--alarm) }
 .plan .price { color: var(--gold) }
 
 .steps { gap: 0.25rem; outline: none }

@@ -18,5 +18,8 @@ dialog:is(.help, .celebration, .welcome) > * + * { margin-top: 0.75rem }
 .help ul { display: grid; gap: 0.5rem; padding-left: 1.1rem; color: var(--muted-foreground) }
 .help b { color: var(--foreground) }
 .celebration > svg { display: block; width: 100%; height: auto; border-radius: var(--radius); background: linear-gradient(#7fbde0, #fbeec9) }
+.welcome section { max-height: 28dvh; overflow: auto; padding: 0.4rem 0.6rem; border-radius: var(--radius); background: #ffffff0d }
+.welcome h3 { font-size: 1rem }
+.game .welcome :is(.accounts, .next) { margin-top: 0.75rem }
 .welcome .counting { margin-top: 0.75rem; color: var(--muted-foreground); outline: none }
 .counting progress { display: block; width: 100%; margin-top: 0.4rem }

@@ -3,11 +3,13 @@ import ../play/absence { Absence }
 import ../session
 import ../words
 import ./books { Entry }
+import ./planning { NextStep, StepsDone }
 
 // No order can be given until the time away has been played, so this stays open until then.
 pub view WelcomeBack(absence: Absence) {
   is_played = absence.unplayed == 0s
   time_away = absence.played + absence.unplayed
+  ledger = session.game.stair.ledger
 
   <dialog.Dialog
     class="welcome"
@@ -18,9 +20,30 @@ pub view WelcomeBack(absence: Absence) {
     <p>"You were gone for {words.length_of_time(time_away)}."</p>
     <dl class="accounts">
       <Entry label="Crowns brought up" amount={absence.earned}/>
-      <Entry label="Rations eaten" amount={absence.eaten}/>
-      <Entry label="Added to the purse" amount={absence.kept} is_total/>
+      <Entry label="Paid for food" amount={-absence.paid_for_food}/>
+      if not absence.steps.is_empty() {
+        <Entry
+          label="Spent on {absence.steps.size.with_noun("step", "steps")} of the plan"
+          amount={-absence.spent_on_steps}
+        />
+      }
+      if absence.spent_elsewhere > 0 {
+        <Entry label="Spent in another tab" amount={-absence.spent_elsewhere}/>
+      }
+      <Entry label="Change in the purse" amount={absence.change_in_purse} is_total/>
     </dl>
+    <dl class="accounts">
+      <Entry label="In the purse" amount={ledger.purse}/>
+      <Entry label="Still owed to the baker" amount={ledger.slate}/>
+      <Entry label="Rations eaten" amount={absence.eaten}/>
+    </dl>
+    if not absence.steps.is_empty() {
+      <section aria-label="Steps done" tabindex="0">
+        <h3>"Steps done"</h3>
+        <StepsDone steps={absence.steps}/>
+      </section>
+    }
+    if is_played { <NextStep/> }
     if not is_played {
       <p class="counting" tabindex="-1" autofocus>
         "The porters' work is still being counted. Any that you skip is left for them to do."

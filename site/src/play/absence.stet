@@ -1,6 +1,7 @@
 // What the company has done while the player was away.
 import ../rules/treasure { Count }
 import ./game { tick_time }
+import ./plan { Done }
 import ./timeline { Timeline }
 
 pub type Absence {
@@ -10,8 +11,14 @@ pub type Absence {
   pub readonly unplayed: Duration,
   pub readonly earned: Count,
   pub readonly eaten: Count,
-  pub readonly kept: Count,
+  pub readonly paid_for_food: Count,
+  pub readonly steps: List<Done>,
+  pub readonly spent_on_steps: Count,
+  // Orders may have been given in another tab meanwhile.
+  pub readonly spent_elsewhere: Count,
+  pub readonly change_in_purse: Int,
 }
+  claim @earned - @paid_for_food - @spent_on_steps - @spent_elsewhere == @change_in_purse
 
 // Returns none if `current` didn't come from `left`, as when another tab has started over.
 pub fn Absence.between(left: Timeline, current: Timeline, time: Moment) -> Absence? {
@@ -19,12 +26,19 @@ pub fn Absence.between(left: Timeline, current: Timeline, time: Moment) -> Absen
   if played < 0s or played != tick_time * (current.game.ticks - left.game.ticks) { return none }
 
   (was, now) = (left.game.stair, current.game.stair)
+  steps = current.plan.done.filter(done => not left.plan.done.has(done))
+  spent_on_steps = steps.sum(done => done.price else 0)
+  billed = now.ledger.food_bill - was.ledger.food_bill
   Absence {
     left,
     played,
     unplayed: tick_time * max(current.ticks_due(time), 0),
     earned: try Count.of(now.ledger.earned - was.ledger.earned),
     eaten: try Count.of(now.eaten - was.eaten),
-    kept: try Count.of(now.ledger.purse + now.ledger.spent - was.ledger.purse - was.ledger.spent),
+    paid_for_food: try Count.of(was.ledger.slate + billed - now.ledger.slate),
+    steps,
+    spent_on_steps,
+    spent_elsewhere: try Count.of(now.ledger.spent - was.ledger.spent - spent_on_steps),
+    change_in_purse: now.ledger.purse - was.ledger.purse,
   }
 }
