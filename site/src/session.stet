@@ -66,7 +66,7 @@ pub fn change_plan(change: Change) {
   }
 
   @interventions += 1
-  if change == :start { look_ahead() } else { choose_remedies() }
+  choose_remedies()
   save()
 }
 
@@ -157,10 +157,12 @@ task keep_time {
 }
 
 task keep_looking_ahead {
-  choose_remedies()
+  // A step changes the advice, just as an order does.
+  restart on @plan.done
+
   loop {
-    await sleep(3s)
     if Clock.now() >= @advice_held_until { look_ahead() }
+    await sleep(3s)
   }
 }
 

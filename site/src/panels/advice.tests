@@ -1,5 +1,5 @@
 import test_tabs { BrowserTab, css, open_tab, wait }
-import ../helpers { first_landing_cleared, open_game }
+import ../helpers { first_landing_cleared, open_game, start_plan }
 
 with test_tabs
 
@@ -44,4 +44,14 @@ test "his buttons keep still for someone who's reaching for one, by mouse or by 
   expect tab.texts(css(".remedies .what")) == before
   wait(3s)
   expect tab.texts(css(".remedies .what")) != before
+}
+
+test "he looks again as soon as a step of the plan is carried out" {
+  tab = open_tab("/")
+  tab.click("Draft a plan")
+  for _ in 0..2 { tab.click("Add a porter to the Foxes") }
+  tab.click("Form a crew at the Root Cellar")
+  start_plan(tab)
+  wait(12300ms)
+  expect headline(tab) == "The Herons have no porters"
 }
