@@ -1,6 +1,6 @@
 import json
 import test_tabs { BrowserTab, css, open_tab, wait }
-import ./helpers { first_landing_cleared, open_game, played_for }
+import ./helpers { draft_relay, first_landing_cleared, open_game, played_for, start_plan }
 import ./play/crew { Crew }
 import ./play/helpers as playing
 
@@ -245,4 +245,82 @@ test "the welcome adds up when the purse has shrunk, and another tab has spent f
   tab.store(:local, "all-those-stairs", json.encode(later))
   wait(1s)
   expect tab.texts(css("dialog dd")) == ["0", "0", "−120", "−20", "−140", "68", "0", "0"]
+}
+
+test "a plan comes to the same whether you watch, reload, hide it or have two tabs open" {
+  set_time_limit(3m)
+  tab = open_tab("/")
+  draft_relay(tab)
+  start_plan(tab)
+  tab.click("Books")
+  wait(1100ms)
+  way = each("watch", "reload", "hide", "two tabs")
+  watcher = if way == "two tabs" { open_tab("/") } else { tab }
+  wait(28_900ms)
+  if way == "reload" { tab.reload() }
+  if way == "hide" { tab.hide() }
+  wait(570s)
+  tab.show()
+  for page in [tab, watcher] {
+    page.click("Books")
+    expect page.texts(css(".crowns dd"))[3..] == ["−246", "1,516", "54"]
+    expect page.count(css(".porter")) == 6
+  }
+}
+
+test "two tabs draft one plan, and either can start or pause it" {
+  (first, second) = (open_tab("/"), open_tab("/"))
+  first.click("Draft a plan")
+  second.click("Buy clogs")
+  first.click("Add a porter to the Foxes")
+  start_plan(second)
+  first.click("Plan")
+  expect first.texts(css(".step .what")) == ["Buy clogs", "A porter for the Foxes"]
+  first.click("Pause")
+  expect second.is_visible("Plan paused: 2 steps left")
+}
+
+// Another tab makes these changes to the plan, while this one is frozen.
+fn change_unheard(tab: BrowserTab, changes: List<Change>) {
+  var theirs = json.decode<Timeline>(tab.stored(:local, "all-those-stairs") else "")
+  for change in changes { expect theirs.change_plan(change, Clock.now()) }
+  tab.store(:local, "all-those-stairs", json.encode(theirs), is_heard: false)
+}
+
+test "a tab that has just woken never takes a step for an order, or an order for a step" {
+  tab = open_game(first_landing_cleared())
+  was_drafting = each(true, false)
+  if was_drafting { tab.click("Draft a plan") }
+  change_unheard(tab, [if was_drafting { :end_drafting } else { :begin_drafting }])
+  tab.click("Add a porter to the Foxes")
+  expect tab.is_visible(dropped) and tab.is_checked("Draft a plan") != was_drafting
+  tab.click("Plan")
+  expect tab.texts(css(".purse dd, .step")) == ["208"]
+}
+
+test "a tab that has just woken doesn't repeat a step, or start or remove one that it hasn't shown" {
+  set_time_limit(2m)
+  tab = open_game(first_landing_cleared())
+  tab.click("Draft a plan")
+  tab.click("Add a porter to the Foxes")
+  tab.click("Plan")
+  was_started = each(true, false)
+  change_unheard(tab, if was_started { [:start] } else { [:remove(0), :add(:buy(:boots(:clogs)))] })
+  tab.click(each("Start", "Remove: A porter for the Foxes"))
+  expect tab.is_visible(dropped)
+  expect tab.texts(css(".purse dd, .step .what")).join(", ")
+    == if was_started { "188" } else { "208, Buy clogs" }
+}
+
+test "a plan isn't started in time away that hasn't been played yet" {
+  tab = open_game(Game())
+  tab.click("Draft a plan")
+  tab.click("Buy clogs")
+  old_save = playing.with_plan(Game(), [:buy(:boots(:clogs))], Clock.now() - 3h)
+  tab.store(:local, "all-those-stairs", json.encode(old_save), is_heard: false)
+  start_plan(tab)
+  wait(1s)
+  expect tab.is_visible(dropped) and tab.texts(css(".purse dd")) == ["208"]
+  expect tab.texts(css("dialog .next"))
+    == ["The plan isn't running. It's waiting for you to press Start."]
 }
