@@ -13,6 +13,8 @@ pub fn place(depth: Depth) -> Text {
   if depth == daylight { "daylight" } else { "the {places.name(depth)}" }
 }
 
+pub fn amount(it: Int) -> Text { it.with_commas().replace("-", "−") }
+
 pub fn length_of_time(length: Duration) -> Text {
   minutes = length.ms() / 60_000
   if minutes < 120 { return minutes.with_noun("minute", "minutes") }

@@ -32,18 +32,18 @@
   grid-area: bar;
   display: flex;
   align-items: center;
-  gap: 0.25rem 2.5rem;
+  gap: 0.25rem min(2.5rem, 2.5vw);
   padding: 0.5rem 1rem;
   background: var(--ink);
   border-bottom: 1px solid var(--border);
 }
 
 .bar h1 { font-size: 1.6rem; letter-spacing: 0; white-space: nowrap }
-.bar dl { display: flex; flex: 1; gap: 2rem }
+.bar dl { display: flex; flex: 1; gap: min(2rem, 2vw) }
 .bar dt { font-size: 0.75rem; color: var(--muted-foreground); white-space: nowrap }
 .bar dd { display: flex; align-items: center; gap: 0.3rem; height: 1.6rem; font-size: 1.3rem; font-weight: 650 }
 .bar .purse dd { color: var(--gold) }
-.bar .food dd { color: var(--bread) }
+.bar :is(.food, .debt) dd { color: var(--bread) }
 .bar .raised { flex: 1; min-width: 0 }
 .bar progress { width: 100% }
 
@@ -67,7 +67,9 @@
   .office { border-left: 0; border-top: 1px solid var(--border) }
   .bar { flex-wrap: wrap; justify-content: space-between; padding: 0.4rem 0.75rem }
   .bar h1 { font-size: 1.2rem }
-  .bar dl { order: 1; flex-basis: 100%; gap: 0.8rem }
-  .bar dt { font-size: 0.65rem }
+  .bar dl { order: 1; flex-basis: 100%; flex-wrap: wrap; justify-content: space-between; gap: 0 0.3rem }
+  .bar dt { font-size: min(0.65rem, 2.9vw) }
   .bar dd { height: 1.3rem; font-size: 1rem }
+  .bar .raised { display: flex; flex-basis: 100%; align-items: center; gap: 0.5rem }
+  .bar .raised dd { flex: 1; height: auto }
 }

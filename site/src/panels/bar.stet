@@ -2,6 +2,7 @@
 import icons { Icon }
 import ../rules/stair { all_treasure }
 import ../session
+import ../words
 
 pub view Bar(on.help) {
   ledger = session.game.stair.ledger
@@ -18,8 +19,9 @@ pub view Bar(on.help) {
         <dt>"Next minute's haul"</dt><dd>"+{session.forecast.earned.with_commas()}"</dd>
       </div>
       <div class="food">
-        <dt>"Its food bill"</dt><dd>"−{session.forecast.food_bill.with_commas()}"</dd>
+        <dt>"Its food bill"</dt><dd>{words.amount(-session.forecast.food_bill)}</dd>
       </div>
+      <div class="debt"><dt>"Owed to the baker"</dt><dd>{ledger.slate.with_commas()}</dd></div>
       <div class="raised">
         <dt>"{per_mille / 10}.{per_mille % 10}% raised"</dt>
         <dd><progress aria-label="Treasure raised" max="1000" value={per_mille}></progress></dd>

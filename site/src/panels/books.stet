@@ -6,6 +6,7 @@ import ../rules/stair { all_treasure }
 import ../rules/treasure { Pile, Treasure }
 import ../rules/ledger { savings }
 import ../session
+import ../words
 
 pub view Books() {
   stair = session.game.stair
@@ -45,7 +46,7 @@ pub view Books() {
 
 pub view Entry(label: Str, amount: Int, is_total: Bool = false) {
   <div class.total={is_total}>
-    <dt>{label}</dt><dd>{amount.with_commas().replace("-", "−")}</dd>
+    <dt>{label}</dt><dd>{words.amount(amount)}</dd>
   </div>
 }
 

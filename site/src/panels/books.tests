@@ -36,3 +36,11 @@ test "the bar's forecast is just what the next minute brings" {
   // The whole hoard is worth 755,040.
   expect tab.attribute(css("progress"), "value") == "{before.earned * 1000 / 755_040}"
 }
+
+test "the bar shows what's owed to the baker, and no minus sign when nothing is baked" {
+  tab = open_tab("/")
+  wait(10s)
+  expect tab.texts(css(".bar .purse dd, .bar .debt dd")) == ["40", "64"]
+  wait(100s)
+  expect tab.texts(css(".bar .food dd, .bar .debt dd")) == ["0", "0"]
+}

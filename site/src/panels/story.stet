@@ -75,6 +75,8 @@ pub view Celebration(ending: Ending) {
     </p>
     <dl class="accounts">
       <Entry label="Crowns brought up" amount={ledger.earned}/>
+      <Entry label="In the purse" amount={ledger.purse}/>
+      <Entry label="Still owed to the baker" amount={ledger.slate}/>
       <Entry label="Rations eaten" amount={game.stair.eaten}/>
       <Entry label="Porters" amount={game.stair.porters.size}/>
     </dl>

@@ -5,6 +5,10 @@ import ../play/helpers as playing
 
 with test_tabs
 
+fn purse_and_debt(game: Game) -> List<Text> {
+  [game.stair.ledger.purse.with_commas(), game.stair.ledger.slate.with_commas()]
+}
+
 test "the prologue goes when its advice is taken, and news is told once" {
   tab = open_tab("/")
   wait(4s)
@@ -21,6 +25,7 @@ test "the statue is celebrated once, and stands in daylight" {
   while game.statue_raised_at is none { playing.follow_foreman(edit game) }
   tab = open_game(game)
   expect tab.is_visible("The statue sees daylight")
+  expect tab.texts(css("dialog dd"))[1..3] == purse_and_debt(game)
   tab.click("Fetch the rest")
   tab.reload()
   expect tab.count(css("dialog")) == 0
@@ -37,6 +42,7 @@ test "the last coin ends the game, with its score" {
     "The statue was up in {minutes} minutes. Food has cost {percent}% of all that you've raised.",
   ]
   expect tab.texts(css("dialog dd"))[0] == "755,040"
+  expect tab.texts(css("dialog dd"))[1..3] == purse_and_debt(game)
   tab.click("Sit down at last")
   expect tab.is_visible("100.0% raised") and tab.is_visible("There's nothing left to carry")
 }
