@@ -1,11 +1,10 @@
+/* The prologue is written on more sky, above the picture, so it covers nothing. */
 .prologue { padding: 0.6rem 0.75rem 0.2rem; background: #7fbde0; color: #14283a; font-size: 0.85rem; line-height: 1.35 }
 .prologue h2 { font-size: 1.1rem }
 
-/* Where the sky is wide enough, the prologue is written on it. */
 @media (min-width: 78rem) {
-  .depths { position: relative }
-  .prologue { position: absolute; z-index: 1; top: 0.8rem; left: max(0.75rem, 50% - 29rem); width: 24rem; padding: 0.7rem 0.9rem; border-radius: var(--radius); background: #fffaeed9; font-size: 0.92rem }
-  .prologue h2 { margin-bottom: 0.2rem; font-size: 1.2rem }
+  .prologue { padding: 0.8rem max(1.1rem, 50% - 28.5rem) 0; font-size: 0.92rem }
+  .prologue h2 { font-size: 1.2rem }
 }
 
 .toasts { --toasts-inset: auto auto 1rem 5rem }

@@ -19,6 +19,16 @@ test "the prologue goes when its advice is taken, and news is told once" {
   expect not tab.is_visible(news(1)) and tab.count(css(".prologue")) == 0
 }
 
+test "the prologue covers none of the picture" {
+  set_time_limit(2m)
+  tab = open_tab("/")
+  for width in [375, 1280, 1920] {
+    tab.resize(width, 800)
+    prologue = tab.bounding_box(css(".prologue"))
+    expect prologue.y + prologue.height <= tab.bounding_box(css(".backdrop")).y
+  }
+}
+
 test "the statue is celebrated once, and stands in daylight" {
   set_time_limit(3m)
   var game = Game()
