@@ -60,15 +60,22 @@ test "starting over asks first, and then lasts" {
   expect tab.texts(css(".purse dd, .headcount")) == ["40", "3 porters"]
 }
 
-test "the page fits a phone, and no plaque covers the next" {
+test "the page fits a phone, and no plaque covers the next, or a room or a hoist" {
   set_time_limit(2m)
   tab = open_game(played_for(17))
-  tab.resize(375, 740)
+  tab.resize(each(375, 320, 430), 740)
   expect not tab.overflows_horizontally(css("html"))
     and not tab.overflows_horizontally(css(".office"))
   for depth in 0..9 {
     upper = tab.bounding_box(css("#landing-{depth}"))
     expect upper.y + upper.height <= tab.bounding_box(css("#landing-{depth + 1}")).y
+  }
+
+  // The hoists and the rooms are left of the stair tower, which begins at 590 of 800.
+  picture = tab.bounding_box(css(".backdrop"))
+  for depth in 0..=9 {
+    expect tab.bounding_box(css("#landing-{depth}")).x >= picture.x + picture.width * 590.0 / 800.0
+    expect not tab.overflows_horizontally(css("#landing-{depth}"))
   }
 }
 

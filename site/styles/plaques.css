@@ -39,25 +39,16 @@
   .works .price svg { display: none }
 }
 
-/* On a phone the picture takes the whole width, and each plaque lies along its room's ceiling. */
+/* On a phone the plaques have a narrow column. The picture stays tall enough for them, so on the
+   smallest they lie over the far side of the stair tower, but never over a room or a hoist. */
 @container (max-width: 34rem) {
-  .cutaway { --plaque-width: 0px; padding-bottom: 1.5rem }
-  .plaques { grid-area: 1 / 1 }
+  .cutaway { --plaque-width: 6.5rem }
+  .cutaway > svg { width: max(100% + 0.75rem, 16.5rem); max-width: none; margin-left: -0.4rem }
 
-  .plaque {
-    inset-inline: 0.25rem 26.5%;
-    translate: 0 -15cqw;
-    grid-template: "name food" "treasure works" / minmax(0, 1fr) auto;
-    align-items: center;
-    column-gap: 0.3rem;
-  }
-
-  /* These two keep clear of the statue. */
-  #landing-0 { translate: 0 -22cqw }
-  #landing-9 { translate: 0 13cqw }
-
-  .plaque h2 { grid-area: name }
-  .plaque .treasure { grid-area: treasure; line-height: 1 }
-  .plaque .food { grid-area: food; justify-content: end; gap: 0.6rem }
-  .works { grid-area: works; justify-content: end }
+  .plaque { inset-inline: 0 0.1rem; padding: 0.05rem 0.2rem 0.15rem; font-size: 0.64rem; line-height: 1.1 }
+  .plaque h2 { font-size: 0.75rem; white-space: nowrap }
+  .plaque .treasure { line-height: 1 }
+  .plaque .stock svg { margin-right: 0.15rem }
+  .works { gap: 0.15rem }
+  .works button.order { gap: 0; padding-inline: 0.1rem }
 }
