@@ -17,11 +17,13 @@
   overflow: hidden auto;
   padding-inline: 0.75rem;
   scroll-padding-top: 3rem;
-  background: var(--ink);
   border-left: 1px solid var(--border);
 }
 
 .office [role=tabpanel] { margin: 0; padding-block: 0.6rem }
+
+/* Whichever of these scrolls has its own layer, or a long plan would be painted at every tick. */
+.office, .office [role=tabpanel] { isolation: isolate; will-change: scroll-position; background: var(--ink) }
 
 /* The foreman stays in sight, if there's room for him. */
 @media (min-width: 56.01rem) and (min-height: 40rem) {

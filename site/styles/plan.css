@@ -21,7 +21,6 @@
 
 /* A control that adds a step is blue, so that it can't be taken for one that spends. */
 .drafting .drafting-switch { background: #15304d }
-.drafting :is(.drafting-switch, .crew) { --primary: var(--blueprint) }
 .drafting button.order[aria-disabled=false] { border: 1px dashed var(--blueprint); background-color: #15304d; color: #e8f3ff }
 .drafting button.order[aria-disabled=false]:hover { background-color: #20466e }
 

@@ -11,6 +11,7 @@ import ./ten_minutes { TenMinutes, When }
 
 pub view Planning() {
   <div class="stack">
+    <TenMinutes/>
     <article class="book plan" tabindex="-1">
       <header><h3>"Steps"</h3><StartButton/></header>
       if session.plan.items.is_empty() {
@@ -20,7 +21,6 @@ pub view Planning() {
         <Steps/>
       }
     </article>
-    <TenMinutes/>
     if not session.plan.done.is_empty() {
       <article class="book">
         <h3>"Crossed off, latest first"</h3>

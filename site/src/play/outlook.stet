@@ -30,7 +30,7 @@ pub fn Outlook.is_finished(self) -> Bool { @ticks_left() == 0 }
 
 // Plays for a few milliseconds. A tick takes longer the more porters there are.
 pub fn Outlook.play_on(edit self) {
-  ticks = min(1200 / (10 + @planned.game.stair.porters.size), @ticks_left())
+  ticks = min(4000 / (10 + @planned.game.stair.porters.size), @ticks_left())
   @planned.advance(@planned.as_of + tick_time * ticks)
   @unplanned.run(ticks)
 }
