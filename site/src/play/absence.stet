@@ -22,6 +22,10 @@ pub type Absence {
 
 // Returns none if `current` didn't come from `left`, as when another tab has started over.
 pub fn Absence.between(left: Timeline, current: Timeline, time: Moment) -> Absence? {
+  claim if result is some(absence) {
+    absence.change_in_purse == current.game.stair.ledger.purse - left.game.stair.ledger.purse
+  }
+
   played = current.as_of - left.as_of
   if played < 0s or played != tick_time * (current.game.ticks - left.game.ticks) { return none }
 

@@ -1,9 +1,9 @@
 // The steps that the player has drawn up, and how they're carried out.
 import json { Json }
 import ../rules/treasure { Count }
-import ./game { Game }
-import ./orders
-import ./step { Standing, Step }
+import ./game { Game, is_sound }
+import ./orders { Order }
+import ./step { Step }
 
 pub const most_steps = 100
 
@@ -64,6 +64,14 @@ pub fn Plan.new() -> Plan { Plan {} }
 
 // Returns false, and changes nothing, if the plan is full or a step that's named has gone.
 pub fn Plan.apply(edit self, change: Change) -> Bool {
+  claim result or identical(self, old self)
+  claim @done == old @done
+  claim if change is :move(_, _) { is_permutation(@items, old @items) }
+
+  // Nothing but Start sets a plan running.
+  claim if @mode == :running { old @mode == :running or change == :start }
+  claim if change is :pause | :begin_drafting { @mode != :running }
+
   match change {
     :add(step) => return @add(step)
     :remove(id) => _ = @items.remove(@position(id) else return false)
@@ -77,13 +85,63 @@ pub fn Plan.apply(edit self, change: Change) -> Bool {
   true
 }
 
+// This is the game if the player gives each step's order herself, one after another.
+spec fn by_hand(game: Game, items: [Item]) -> Game {
+  if items.is_empty() { return game }
+  step_by_hand(by_hand(game, items[..items.size - 1]), items[items.size - 1].step)
+}
+
+spec fn step_by_hand(game: Game, step: Step) -> Game {
+  if step.standing(game) is :ready(order, _) { after_order(game, order) } else { game }
+}
+
+fn after_order(take game: Game, order: Order) -> Game {
+  _ = orders.give(edit game, order)
+  game
+}
+
 // If the plan is running, this carries out steps from the top until one can't be.
 pub fn Plan.follow(edit self, edit game: Game) {
-  while @mode == :running and @take_step(edit game) {}
+  spec listed = old @items
+  claim @items.size <= listed.size and @items == listed[listed.size - @items.size..]
+  claim game == by_hand(old game, listed[..listed.size - @items.size])
+  claim old @mode == :running or (identical(self, old self) and identical(game, old game))
+  claim if old @mode == :running and not @items.is_empty() { is_held_up(self, game) }
+  claim keeps_record(old game, game)
+
+  while @mode == :running {
+    invariant @items.size <= listed.size and @items == listed[listed.size - @items.size..]
+    invariant game == by_hand(old game, listed[..listed.size - @items.size])
+
+    if not @take_step(edit game) { return }
+  }
+}
+
+spec fn is_held_up(plan: Plan, game: Game) -> Bool {
+  match plan.items.first()?.step.standing(game) {
+    some(:waiting_for_crowns(_, _) | :waiting_for_landing(_)) => plan.mode == :running
+    some(:impossible(_)) => plan.mode == :stuck
+    else => false
+  }
+}
+
+spec fn keeps_record(before: Game, after: Game) -> Bool {
+  (after.ticks, after.statue_raised_at) == (before.ticks, before.statue_raised_at)
+    and if is_sound(before) { is_sound(after) }
 }
 
 // Returns false if the top step can't be carried out.
 fn Plan.take_step(edit self, edit game: Game) -> Bool {
+  proved require @mode == :running
+  claim if result {
+    old @items.size > 0 and @items == (old @items)[1..] and @mode == :running
+  }
+
+  claim if result { game == step_by_hand(old game, (old @items)[0].step) }
+  claim result or (@items == old @items and identical(game, old game))
+  claim result or @items.is_empty() or is_held_up(self, game)
+  claim keeps_record(old game, game)
+
   if @items.is_empty() {
     @mode = :paused
     return false

@@ -74,6 +74,19 @@ pub fn Step.for_order(order: Order, shown: Game) -> Step? {
 }
 
 pub fn Step.standing(self, game: Game) -> Standing {
+  claim never panics
+  claim (result == :already_owned) == (self is :buy(gear) and has_that_or_better(game, gear))
+  claim if result is :ready(order, crowns) {
+    orders.price(game, order) == crowns and crowns <= game.stair.ledger.purse
+  }
+
+  claim if result is :waiting_for_crowns(order, crowns) {
+    orders.price(game, order) == crowns and crowns > game.stair.ledger.purse
+  }
+
+  claim if result is :waiting_for_landing(depth) { depth > game.deepest }
+  claim if result is :ready(order, _) { does_only_as_told(self, order, game) }
+
   if self is :buy(gear) and gear.grades_ahead(game) <= 0 { return :already_owned }
   order = @order(game) catch obstacle { return :impossible(obstacle) }
   if order is :build_camp(depth) | :build_hoist(depth) and depth > game.deepest {
@@ -85,6 +98,43 @@ pub fn Step.standing(self, game: Game) -> Standing {
     :ready(order, price)
   } else {
     :waiting_for_crowns(order, price)
+  }
+}
+
+spec fn has_that_or_better(game: Game, wanted: Gear) -> Bool {
+  match wanted {
+    :packs(pack) => game.stair.pack.limit >= pack.limit
+    :boots(boots) => game.boots.time_percent <= boots.time_percent
+    :kitchen(kitchen) => game.kitchen.rations_a_minute >= kitchen.rations_a_minute
+    :camp(depth, camp) => game.stair.landings[depth].camp.larder >= camp.larder
+    :hoist(depth, winch) => game.stair.landings[depth].hoist.winch.limit >= winch.limit
+  }
+}
+
+// Says whether the order buys no other gear than the step names, and touches no other crew or
+// setting.
+spec fn does_only_as_told(step: Step, order: Order, game: Game) -> Bool {
+  landings = game.stair.landings
+  match step {
+    :add_porter(team) => order == :add_porter(team)
+    :release_porter(team) => order == :release_porter(team)
+    :transfer_porter(from, to) => order == :transfer_porter(from, to)
+    :disband_crew(team) => order == :disband_crew(team)
+    :form_crew(team, ends) => order is :form_crew(crew)
+      and (crew.team, crew.top, crew.bottom) == (team, ends.top, ends.bottom)
+    :change_crew(team, told) => order is :change_crew(now)
+      and game.crew(team) is some(was)
+      and now.team == team
+      and now.top == (told.stretch?.top else was.top)
+      and now.bottom == (told.stretch?.bottom else was.bottom)
+      and now.load == (told.load else was.load)
+      and now.cargo == (told.cargo else was.cargo)
+    :buy(:packs(pack)) => order == :buy_packs and game.stair.pack.next() == pack
+    :buy(:boots(boots)) => order == :buy_boots and game.boots.next() == boots
+    :buy(:kitchen(kitchen)) => order == :buy_kitchen and game.kitchen.next() == kitchen
+    :buy(:camp(depth, camp)) => order == :build_camp(depth) and landings[depth].camp.next() == camp
+    :buy(:hoist(depth, winch)) =>
+      order == :build_hoist(depth) and landings[depth].hoist.winch.next() == winch
   }
 }
 

@@ -44,6 +44,10 @@ pub fn Timeline.give(edit self, order: Order, now: Moment) -> Bool {
 
 // Returns false if the change is refused. Like an order, it can't reach back in time.
 pub fn Timeline.change_plan(edit self, change: Change, now: Moment) -> Bool {
+  claim change == :start or identical(@game, old @game)
+  claim @as_of == old @as_of and @ending_seen == old @ending_seen
+  claim if result { now - old @as_of < tick_time } else { identical(self, old self) }
+
   if @ticks_due(now) > 0 or not @plan.apply(change) { return false }
   if change == :start { @plan.follow(edit @game) }
   true
@@ -79,6 +83,8 @@ pub fn Timeline.advance(edit self, now: Moment) {
 
 // Lets the time up to `now` go by with no work done, and no step carried out.
 pub fn Timeline.skip_to(edit self, now: Moment) {
+  claim identical(@plan, old @plan) and identical(@game.stair, old @game.stair)
+
   due = @ticks_due(now)
   if due <= 0 { return }
   @game.ticks += due
