@@ -116,6 +116,17 @@ test "nothing breaks when a game in full swing is played at random" {
   expect tab.count(css(".plaque")) == 10 and tab.count(css(".toast[data-kind=warning]")) == 0
 }
 
+test "nothing breaks when a plan is drafted and run at random" {
+  set_time_limit(3m)
+  tab = open_tab("/")
+  draft_relay(tab)
+  if each(true, false) { start_plan(tab) }
+  tab.run_random_steps(80)
+  tab.visit("/")
+  expect tab.count(css(".plaque")) == 10
+  expect not tab.is_visible("Your saved game couldn't be read, so this is a new one.")
+}
+
 test "Tab stops at everything that has a tooltip, on every desk and at any stage" {
   set_time_limit(2m)
   tab = open_game(played_for(each(0, 5, 17)))

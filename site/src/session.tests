@@ -247,6 +247,18 @@ test "the welcome adds up when the purse has shrunk, and another tab has spent f
   expect tab.texts(css("dialog dd")) == ["0", "0", "−120", "−20", "−140", "68", "0", "0"]
 }
 
+test "the welcome keeps to the time away, while the plan runs on behind it" {
+  tab = open_game(Game())
+  saved_before = started(Game(), playing.relay_steps + [:buy(:packs(:frames))], ago: 230s)
+  tab.store(:local, "all-those-stairs", json.encode(saved_before))
+  wait(1s)
+  report = tab.texts(css("dialog dd, dialog .next"))
+  wait(10s)
+  expect tab.texts(css(".load small"))[0] == "10 of 10, trudging"
+  expect tab.texts(css("dialog dd, dialog .next")) == report
+  expect report.last() == "“Buy ash frames” is waiting for crowns: 78 more."
+}
+
 test "a plan comes to the same whether you watch, reload, hide it or have two tabs open" {
   set_time_limit(3m)
   tab = open_tab("/")

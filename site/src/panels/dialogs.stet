@@ -9,7 +9,7 @@ import ./planning { NextStep, StepsDone }
 pub view WelcomeBack(absence: Absence) {
   is_played = absence.unplayed == 0s
   time_away = absence.played + absence.unplayed
-  ledger = session.game.stair.ledger
+  ledger = absence.found.game.stair.ledger
 
   <dialog.Dialog
     class="welcome"
@@ -43,7 +43,9 @@ pub view WelcomeBack(absence: Absence) {
         <StepsDone steps={absence.steps}/>
       </section>
     }
-    if is_played { <NextStep/> }
+    if is_played {
+      <NextStep plan={absence.found.plan} game={absence.found.game}/>
+    }
     if not is_played {
       <p class="counting" tabindex="-1" autofocus>
         "The porters' work is still being counted. Any that you skip is left for them to do."

@@ -5,11 +5,11 @@ import ../session
 import ../words
 
 pub view DraftingSwitch() {
-  // The player may be at any desk. If she's been away, the welcome tells her.
+  // The player may be at any desk.
   task report_stuck_plan {
-    run while session.plan.mode == :stuck
+    run while session.plan.mode == :stuck and session.absence is none
 
-    if session.absence is none and words.holdup(session.plan, session.game) is some(why) {
+    if words.holdup(session.plan, session.game) is some(why) {
       toasts.show(why, kind: :warning, duration: 10s)
     }
   }

@@ -2,7 +2,8 @@
 import icons { Icon }
 import extra/sortable { Sortable }
 import ../play/draft { Line }
-import ../play/plan { Done }
+import ../play/game { Game }
+import ../play/plan { Done, Plan }
 import ../session
 import ../words
 import ./books { Entry }
@@ -17,7 +18,7 @@ pub view Planning() {
       if session.plan.items.is_empty() {
         <p>"There are none. While you draft a plan, each order that you give becomes a step."</p>
       } else {
-        <NextStep/>
+        <NextStep plan={session.plan} game={session.game}/>
         <Steps/>
       }
     </article>
@@ -33,20 +34,25 @@ pub view Planning() {
 // It's one button and never `disabled`, so that it keeps the focus when the plan starts or ends.
 view StartButton() {
   is_running = session.plan.mode == :running
+  has_steps = not session.plan.items.is_empty()
 
   <button
     class="primary small"
-    aria-disabled={session.plan.items.is_empty()}
-    on.click={session.change_plan(if is_running { :pause } else { :start })}
+    aria-disabled={not has_steps}
+    on.click={
+      if has_steps {
+        session.change_plan(if is_running { :pause } else { :start })
+      }
+    }
   >
     if is_running { <Icon name={icons.pause}/>"Pause" } else { <Icon name={icons.play}/>"Start" }
   </button>
 }
 
-pub view NextStep() {
-  holdup = words.holdup(session.plan, session.game) else return
+pub view NextStep(plan: Plan, game: Game) {
+  holdup = words.holdup(plan, game) else return
 
-  <p class="next" data-mode={session.plan.mode.name}>{holdup}</p>
+  <p class="next" data-mode={plan.mode.name}>{holdup}</p>
 }
 
 view Steps() {
@@ -84,13 +90,22 @@ view StepRow(line: Line) {
       :impossible(_) => <span></span>
     }
     <button
+      id="remove-step-{line.item.id}"
       class="ghost icon small"
       aria-label="Remove: {title}"
-      on.click={session.change_plan(:remove(line.item.id))}
+      on.click={remove(line.item.id)}
     >
       <Icon name={icons.x}/>
     </button>
   </div>
+}
+
+// The focus goes to the step that takes its place, so the keyboard keeps its place in a long plan.
+fn remove(id: Int) {
+  at = session.plan.items.find_where(item => item.id == id) else return
+  session.change_plan(:remove(id))
+  neighbor = session.plan.items.get(at) else session.plan.items.last() else return
+  Window.focus("remove-step-{neighbor.id}")
 }
 
 pub view StepsDone(steps: List<Done>) {

@@ -128,6 +128,13 @@ test "the keyboard moves and removes steps" {
   expect listed(tab) == ["A porter for the Foxes", "Buy clogs"]
   for key in ["tab", "enter"] { tab.press(key) }
   expect listed(tab) == ["A porter for the Foxes"]
+  expect tab.is_focused("Remove: A porter for the Foxes")
+
+  // With no steps left, Start does nothing.
+  tab.press("enter")
+  tab.focus("Start")
+  tab.press("enter")
+  expect listed(tab).is_empty() and tab.is_checked("Draft a plan")
 }
 
 test "a finger moves and removes steps on a phone" {

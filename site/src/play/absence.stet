@@ -5,8 +5,9 @@ import ./plan { Done }
 import ./timeline { Timeline }
 
 pub type Absence {
-  // This is the game as she left it.
+  // These are the game as she left it, and as she found it.
   pub readonly left: Timeline,
+  pub readonly found: Timeline,
   pub readonly played: Duration,
   pub readonly unplayed: Duration,
   pub readonly earned: Count,
@@ -35,6 +36,7 @@ pub fn Absence.between(left: Timeline, current: Timeline, time: Moment) -> Absen
   billed = now.ledger.food_bill - was.ledger.food_bill
   Absence {
     left,
+    found: current,
     played,
     unplayed: tick_time * max(current.ticks_due(time), 0),
     earned: try Count.of(now.ledger.earned - was.ledger.earned),
