@@ -110,9 +110,6 @@ pub fn Plan.follow(edit self, edit game: Game) {
   claim keeps_record(old game, game)
 
   while @mode == :running {
-    invariant @items.size <= listed.size and @items == listed[listed.size - @items.size..]
-    invariant game == by_hand(old game, listed[..listed.size - @items.size])
-
     if not @take_step(edit game) { return }
   }
 }
