@@ -85,7 +85,7 @@ pub fn offer(game: Game, order: Order) -> Offer? {
     )
     :disband_crew(team) =>
       ("Disband the {team_name(team)}", "Their porters will be free to any crew.")
-    :release_porter(_) => return none
+    :release_porter(_) | :sell_hoist(_, _) => return none
   }
 
   Offer { title, effect }

@@ -8,7 +8,7 @@ pub view OrderButton(order: Order, children: view(), ...button) {
   live is_offered = if session.is_drafting {
     orders.price(session.company, order) is not none
   } else {
-    orders.can_afford(session.game, order)
+    orders.can_give(session.game, order)
   }
   live price = orders.price(session.company, order) else 0
   live percent_saved = if @price == 0 {

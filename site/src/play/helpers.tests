@@ -43,6 +43,32 @@ pub fn with_plan(game: Game, steps: [Step], now: Moment) -> Timeline {
   timeline
 }
 
+// Its work is over, with 3,020 brought up, 246 spent, 1,516 in the purse and 54 owed.
+pub fn after_relay() -> Game {
+  start = Moment.epoch()
+  var timeline = with_plan(Game(), relay_steps, start)
+  expect timeline.change_plan(:start, start)
+  for length in [5m, 10m] { timeline.advance(start + length) }
+  timeline.game
+}
+
+// The Herons have gone on to the Glowcap Grotto, where a new windlass has just filled its basket.
+pub fn with_busy_windlass() -> Game {
+  var game = after_relay()
+  game.crews[1].bottom = 4
+  while game.deepest < 4 { game.tick() }
+  expect orders.give(edit game, :build_hoist(4))
+  game.tick()
+  game
+}
+
+// Every coin and the statue are in daylight, and every flight has a great crane.
+pub fn finished_game() -> Game {
+  var game = Game()
+  while not game.is_cleared() { follow_foreman(edit game) }
+  game
+}
+
 pub fn outlook_of(timeline: Timeline) -> Outlook {
   var outlook = Outlook(timeline)
   while not outlook.is_finished() { outlook.play_on() }

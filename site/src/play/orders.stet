@@ -1,10 +1,10 @@
 // Everything that the player can do, and what it costs.
-import ../rules/gear { Pack }
+import ../rules/gear { BuiltWinch, Pack, Winch, left_by_sale, sale_sum }
 import ../rules/landing { Landing }
 import ../rules/places { Depth, daylight, hoard }
 import ../rules/porter { Job, Porter, Team }
 import ../rules/stair { Stair }
-import ../rules/treasure { Count }
+import ../rules/treasure { Count, weight_of }
 import ./crew { Crew }
 import ./game { Game, first_porters, has_sound_crews, is_sound }
 
@@ -22,9 +22,13 @@ pub type Order =
   | buy_packs
   | buy_boots
   | buy_kitchen
+  // A sale names its hoist, so that giving it twice can't sell a second grade.
+  | sell_hoist(Depth, BuiltWinch)
 
-// Returns none if the order can't be carried out at any price.
-pub fn price(game: Game, order: Order) -> Count? {
+// Returns none if the order can't be carried out at any price. A sale's price is below zero.
+pub fn price(game: Game, order: Order) -> Int? {
+  claim if result is some(crowns) { (crowns < 0) == (order is :sell_hoist(_, _)) }
+
   match order {
     :add_porter(team) => if game.crew(team) is none { none } else { porter_price(game) }
     :release_porter(team) => free_if(game.headcount(team) > 0)
@@ -44,14 +48,29 @@ pub fn price(game: Game, order: Order) -> Count? {
     :buy_packs => game.stair.pack.next()?.price
     :buy_boots => game.boots.next()?.price
     :buy_kitchen => game.kitchen.next()?.price
+    :sell_hoist(depth, sold) => if game.stair.landings[depth].hoist.winch == sold {
+      -sale_sum(sold)
+    } else {
+      none
+    }
   }
 }
 
-pub fn can_afford(game: Game, order: Order) -> Bool {
-  price(game, order) is some(crowns) and crowns <= game.stair.ledger.purse
+// A sale can't give back more than has been spent, which only matters if a hoist was forged.
+pub fn can_give(game: Game, order: Order) -> Bool {
+  ledger = game.stair.ledger
+  crowns = price(game, order) else return false
+  -ledger.spent <= crowns <= ledger.purse and not waits_for_basket(game, order)
 }
 
-// Adds up the listed price of each thing that the company has now, and didn't have before.
+// No hoist may be overloaded, and no order moves a coin, so a heavy basket has to go up first.
+pub fn waits_for_basket(game: Game, order: Order) -> Bool {
+  order is :sell_hoist(depth, sold)
+    and game.stair.landings[depth].hoist.would_overload(left_by_sale(sold))
+}
+
+// Adds up the listed price of each thing that the company has now, and didn't have before, less
+// half the price of a hoist that it no longer has.
 spec fn cost_of_gains(before: Game, after: Game) -> Int {
   (was, now) = (before.stair, after.stair)
   porter = if now.porters.size == was.porters.size { 0 } else { hiring_fee(now.porters.size) }
@@ -66,8 +85,24 @@ spec fn cost_of_gains(before: Game, after: Game) -> Int {
 
 spec fn cost_of_works(depth: Int, was: Landing, now: Landing) -> Int {
   camp = if now.camp == was.camp { 0 } else { now.camp.price * (depth + 1) / 2 }
-  hoist = if now.hoist.winch == was.hoist.winch { 0 } else { now.hoist.winch.price }
-  camp + hoist
+  built = if Int(now.hoist.winch) > Int(was.hoist.winch) { now.hoist.winch.price } else { 0 }
+  sold = if Int(now.hoist.winch) < Int(was.hoist.winch) { was.hoist.winch.price / 2 } else { 0 }
+  camp + built - sold
+}
+
+// This is what the purse would hold if every hoist were sold, down to the last windlass.
+spec fn purse_if_sold_up(stair: Stair) -> Int {
+  stair.ledger.purse
+    + [0, 1, 2, 3, 4, 5, 6, 7, 8, 9].sum(depth => resale_value(stair.landings[depth].hoist.winch))
+}
+
+spec fn resale_value(winch: Winch) -> Int {
+  match winch {
+    :unbuilt => 0
+    :windlass => 150
+    :treadwheel => 150 + 750
+    :crane => 150 + 750 + 4_000
+  }
 }
 
 // The fourth porter is the first to be paid for.
@@ -86,20 +121,31 @@ spec fn moves_nothing(before: Stair, after: Stair) -> Bool {
     }
 }
 
-spec fn loses_no_gear(before: Game, after: Game) -> Bool {
+// Says whether the company still has all its gear, but for one grade of a hoist that's sold.
+spec fn loses_no_gear(before: Game, after: Game, order: Order) -> Bool {
   Int(after.boots) >= Int(before.boots)
     and Int(after.kitchen) >= Int(before.kitchen)
     and Int(after.stair.pack) >= Int(before.stair.pack)
     and every depth in daylight..=hoard {
       (was, now) = (before.stair.landings[depth], after.stair.landings[depth])
-      Int(now.camp) >= Int(was.camp) and Int(now.hoist.winch) >= Int(was.hoist.winch)
+      grades_sold = if order is :sell_hoist(at, _) and at == depth { 1 } else { 0 }
+      Int(now.camp) >= Int(was.camp) and Int(now.hoist.winch) >= Int(was.hoist.winch) - grades_sold
     }
 }
 
-// Returns false, and changes nothing, if the order is impossible or costs too much.
+// Returns false, and changes nothing, if the order is impossible, costs too much or has to wait.
 pub fn give(edit game: Game, order: Order) -> Bool {
   spec before = old game.stair.ledger
-  claim result == (price(old game, order) is some(crowns) and crowns <= before.purse)
+  claim result
+    == if order is :sell_hoist(depth, sold) {
+      hoist = (old game).stair.landings[depth].hoist
+      hoist.winch == sold
+        and weight_of(hoist.basket) <= Winch.all[Int(sold) - 1].limit
+        and sold.price / 2 <= before.spent
+    } else {
+      price(old game, order) is some(crowns) and crowns <= before.purse
+    }
+
   claim result or identical(game, old game)
 
   // It takes the price on its button, and none of it goes on the slate.
@@ -108,14 +154,24 @@ pub fn give(edit game: Game, order: Order) -> Bool {
   }
 
   claim game.stair.ledger.slate == before.slate
+  claim (game.stair.ledger.earned, game.stair.ledger.food_bill) == (before.earned, before.food_bill)
+
+  // A hoist that's been paid for is gone, and no run of orders can end with a gain.
+  claim if result and order is :sell_hoist(depth, sold) {
+    Int(game.stair.landings[depth].hoist.winch) == Int(sold) - 1
+      and 2 * (game.stair.ledger.purse - before.purse) == sold.price
+  }
+
+  claim purse_if_sold_up(game.stair) <= purse_if_sold_up(old game.stair)
 
   // Whatever `price` says, you pay for all that you get, and for nothing else.
   claim game.stair.ledger.purse == before.purse - cost_of_gains(old game, game)
   claim if is_sound(old game) { is_sound(game) }
-  claim moves_nothing(old game.stair, game.stair) and loses_no_gear(old game, game)
+  claim moves_nothing(old game.stair, game.stair) and loses_no_gear(old game, game, order)
 
   crowns = price(game, order) else return false
-  if not game.stair.spend(crowns) { return false }
+  if not can_give(game, order) { return false }
+  if crowns < 0 { game.stair.refund(-crowns) } else { _ = game.stair.spend(crowns) }
   carry_out(edit game, order)
   true
 }
@@ -190,8 +246,11 @@ fn porter_price(game: Game) -> Count? {
 
 fn carry_out(edit game: Game, order: Order) {
   claim moves_nothing(old game.stair, game.stair)
-  claim loses_no_gear(old game, game)
-  claim if price(old game, order) is some(crowns) { cost_of_gains(old game, game) == crowns }
+  claim loses_no_gear(old game, game, order)
+  claim if price(old game, order) is some(crowns) and not waits_for_basket(old game, order) {
+    cost_of_gains(old game, game) == crowns
+  }
+
   claim if price(old game, order) is not none and has_sound_crews(old game) {
     has_sound_crews(game)
   }
@@ -219,6 +278,10 @@ fn carry_out(edit game: Game, order: Order) {
     :buy_packs => if game.stair.pack.next() is some(pack) { hand_out(edit game, pack) }
     :buy_boots => if game.boots.next() is some(boots) { game.boots = boots }
     :buy_kitchen => if game.kitchen.next() is some(kitchen) { game.kitchen = kitchen }
+    :sell_hoist(depth, _) => if BuiltWinch.of(game.stair.landings[depth].hoist.winch)
+        is some(sold) {
+      game.stair.reduce_hoist(depth, left_by_sale(sold))
+    }
   }
 }
 

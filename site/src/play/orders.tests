@@ -1,7 +1,8 @@
 import json
+import random
 import ./crew { Cargo }
 import ./game { ticks_a_minute }
-import ./helpers { with_crews }
+import ./helpers { after_relay, finished_game, follow_foreman, with_busy_windlass, with_crews }
 
 test "each porter costs more than the last, and a spare one is free" {
   var game = Game()
@@ -74,6 +75,69 @@ test "a change to a crew that's out of date keeps the settings that it didn't to
     (Crew { ..foxes, cargo: :nothing }, Crew { ..theirs, cargo: :nothing }),
   )
   expect as_meant(:change_crew(wanted), shown, game) == Order.change_crew(meant)
+}
+
+fn winches(game: Game) -> List<Winch> { game.stair.landings.map(landing => landing.hoist.winch) }
+
+test "a sale's whole sum goes to the purse and comes off what's spent, just once" {
+  var game = after_relay()
+  expect give(edit game, :build_hoist(1)) and give(edit game, :sell_hoist(1, :windlass))
+  expect not give(edit game, :sell_hoist(1, :windlass))
+  ledger = game.stair.ledger
+  expect (ledger.purse, ledger.spent, ledger.earned, ledger.slate) == (1_366, 396, 3_020, 54)
+}
+
+test "a hoist is sold a grade at a time for half, and costs the full price to build again" {
+  set_time_limit(2m)
+  var game = finished_game()
+  expect not give(edit game, :sell_hoist(9, :treadwheel))
+  for (sold, crowns) in [(Winch.crane, 4_000), (Winch.treadwheel, 750), (Winch.windlass, 150)] {
+    purse = game.stair.ledger.purse
+    expect give(edit game, :sell_hoist(9, sold)) and game.stair.ledger.purse == purse + crowns
+  }
+
+  expect winches(game)[1..] == List.filled(8, Winch.crane) + [:unbuilt]
+  sold_up = game.stair.ledger.purse
+  while give(edit game, :build_hoist(9)) {}
+  expect game.stair.ledger.purse == sold_up - 9_800
+}
+
+test "a windlass isn't sold until its basket has been emptied" {
+  var game = with_busy_windlass()
+  while not game.stair.landings[4].hoist.basket.is_empty() {
+    expect not give(edit game, :sell_hoist(4, :windlass))
+    game.tick()
+  }
+
+  expect give(edit game, :sell_hoist(4, :windlass))
+}
+
+test "a hoist that was never paid for can't take what's spent below nothing" {
+  var game = Game()
+  game.stair.improve_hoist(1, :windlass)
+  expect not give(edit game, :sell_hoist(1, :windlass))
+}
+
+test "hoists at work are sold just when their loads fit, and the hoard can still be cleared" {
+  set_time_limit(3m)
+  var rng = random.new(each(0..3)), game = Game()
+  var sold_laden = 0, refused = 0
+  while sold_laden < 2 or refused < 2 {
+    expect not game.is_cleared()
+    follow_foreman(edit game)
+    for depth in 1..=hoard {
+      hoist = copy game.stair.landings[depth].hoist
+      if not hoist.is_built() or rng.chance(0.7) { continue }
+      fits = hoist.basket.weight() <= [0, 0, 12, 50][Int(hoist.winch)]
+      expect give(edit game, :sell_hoist(depth, hoist.winch)) == fits
+      if not fits { refused += 1 } else if not hoist.basket.is_empty() { sold_laden += 1 }
+    }
+
+    expect json.try_decode<Game>(json.encode(game)) == game
+  }
+
+  for _ in 0..60 { follow_foreman(edit game) }
+  expect game.is_cleared()
 }
 
 type SmallLoad = Int where 3 <= it <= 8

@@ -70,6 +70,7 @@ pub fn Step.for_order(order: Order, shown: Game) -> Step? {
     :buy_packs => :buy(:packs(try shown.stair.pack.next()))
     :buy_boots => :buy(:boots(try shown.boots.next()))
     :buy_kitchen => :buy(:kitchen(try shown.kitchen.next()))
+    :sell_hoist(_, _) => none
   }
 }
 

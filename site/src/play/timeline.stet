@@ -36,7 +36,7 @@ pub fn Timeline.give(edit self, order: Order, now: Moment) -> Bool {
   // An order never reaches back to a tick that was due before it was given.
   spec is_up_to_date = now - old @as_of < tick_time
   spec is_drafting = old @plan.mode == :drafting
-  claim result == (is_up_to_date and not is_drafting and orders.can_afford(old @game, order))
+  claim result == (is_up_to_date and not is_drafting and orders.can_give(old @game, order))
   claim result or identical(self, old self)
 
   @ticks_due(now) <= 0 and @plan.mode != :drafting and orders.give(edit @game, order)

@@ -55,6 +55,12 @@ pub fn Kitchen.next(self) -> Kitchen? { Kitchen.all.get(Int(self) + 1) }
 pub fn Camp.next(self) -> Camp? { Camp.all.get(Int(self) + 1) }
 pub fn Winch.next(self) -> Winch? { Winch.all.get(Int(self) + 1) }
 
+pub type BuiltWinch = Winch where it != :unbuilt
+
+// A sale takes off one grade, for half that grade's price.
+pub fn left_by_sale(sold: BuiltWinch) -> Winch { Winch.all[Int(sold) - 1] }
+pub fn sale_sum(sold: BuiltWinch) -> Count { sold.price / 2 }
+
 pub table Pace | flight_ticks: Count {
   brisk        | 12
   steady       | 15

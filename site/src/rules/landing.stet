@@ -48,6 +48,8 @@ pub spec fn is_honest_winding(before: Hoist, after: Hoist, rations: Int) -> Bool
 
 pub fn Hoist.is_built(self) -> Bool { @winch != :unbuilt }
 
+pub fn Hoist.would_overload(self, winch: Winch) -> Bool { @basket.weight() > winch.limit }
+
 // Returns the height that the basket would have after another tick.
 pub fn Hoist.next_height(self) -> Height {
   if @basket.is_empty() { return max(@height - fall_speed, 0) }

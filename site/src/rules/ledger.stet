@@ -62,3 +62,13 @@ pub fn Ledger.spend(edit self, crowns: Count) -> Bool {
   @spent += crowns
   true
 }
+
+// This undoes some spending. It isn't a load, so the baker has no share in it.
+pub fn Ledger.refund(edit self, crowns: Count) {
+  proved require crowns <= @spent
+  claim @purse == old @purse + crowns and @spent == old @spent - crowns
+  claim (@earned, @food_bill, @slate) == (old @earned, old @food_bill, old @slate)
+
+  @purse += crowns
+  @spent -= crowns
+}

@@ -81,12 +81,12 @@ pub type Stair {
       (@porters[who].rations, @porters[who].haul) == (before.rations, before.haul)
     }
   }
-  // Only baking is billed, only spending is spent, and only a load adds to the purse.
+  // Only baking is billed, only spending is spent, and only a load or a refund adds to the purse.
   claim every method except [bake] {
     @baked == old @baked and @ledger.food_bill == old @ledger.food_bill
   }
-  claim every method except [spend] { @ledger.spent == old @ledger.spent }
-  claim every pub method except [spend, put_down, work_hoist] { @ledger.purse == old @ledger.purse }
+  claim every method except [spend, refund] { @ledger.spent == old @ledger.spent }
+  claim every pub method except [spend, refund, put_down, work_hoist] { @ledger.purse == old @ledger.purse }
   // A basket only moves when its hoist is worked, and only mules and walkers eat.
   claim every pub method except [work_hoist] {
     every depth, before in old @landings {
@@ -119,6 +119,12 @@ pub fn Stair.spend(edit self, crowns: Count) -> Bool {
   @ledger.spend(crowns)
 }
 
+pub fn Stair.refund(edit self, crowns: Count) {
+  proved require crowns <= @ledger.spent
+
+  @ledger.refund(crowns)
+}
+
 pub fn Stair.bake(edit self, rations: Count, price_each: Count) {
   claim @baked == old @baked + rations and only_changes(daylight, old @landings, @landings)
   claim @ledger.food_bill == old @ledger.food_bill + rations * price_each
@@ -137,6 +143,11 @@ pub fn Stair.improve_packs(edit self, pack: Pack) {
 pub fn Stair.improve_hoist(edit self, depth: Depth, winch: Winch) {
   edit hoist = @landings[depth].hoist
   if winch.limit > hoist.winch.limit { hoist.winch = winch }
+}
+
+pub fn Stair.reduce_hoist(edit self, depth: Depth, winch: Winch) {
+  edit hoist = @landings[depth].hoist
+  if winch.limit < hoist.winch.limit and not hoist.would_overload(winch) { hoist.winch = winch }
 }
 
 pub fn Stair.set_camp(edit self, depth: Depth, camp: Camp) { @landings[depth].camp = camp }
