@@ -100,6 +100,10 @@ fn purchase(it: Gear) -> Text {
   }
 }
 
+pub fn sale(depth: Depth, sold: Winch) -> Text {
+  "Sell the {sold.title.lower_ascii()} from {place(depth)}"
+}
+
 fn gear_name(it: Gear) -> Text {
   title = match it {
     :packs(grade) => grade.title
@@ -122,6 +126,7 @@ pub fn step_title(it: Step) -> Text {
     :change_crew(team, touched) => "{team_name(team)}: {settings(touched)}"
     :disband_crew(team) => "Disband the {team_name(team)}"
     :buy(bought) => purchase(bought)
+    :sell_hoist(depth, sold) => sale(depth, sold)
   }
 }
 
@@ -145,6 +150,8 @@ pub fn obstacle(it: Obstacle, blocked: Step) -> Text {
       verb = if needed is :packs(_) | :boots(_) { "need" } else { "needs a" }
       "The {gear_name(wanted)} {verb} {gear_name(needed)} first."
     }
+    :bigger_hoist(there) => "The hoist there is a {there.title.lower_ascii()}."
+    :never_paid_for => "The books don't show that it was ever paid for."
   }
 }
 
@@ -156,6 +163,8 @@ pub fn holdup(it: Plan, game: Game) -> Text? {
     (:running, :waiting_for_crowns(_, price)) =>
       "{title} is waiting for crowns: {(price - game.stair.ledger.purse).with_commas()} more."
     (:running, :waiting_for_landing(_)) => "{title} is waiting for its landing to be reached."
+    (:running, :waiting_for_basket) =>
+      "{title} is waiting for its basket to be wound up and emptied."
     (:running, _) => "{title} is next."
     (:stuck, :impossible(why)) => "The plan has paused at {title}. {obstacle(why, next)}"
     else => "The plan isn't running. It's waiting for you to press Start."

@@ -29,7 +29,7 @@ pub view DraftingSwitch() {
     </label>
     <p role="status" data-mode={mode.name}>
       match mode {
-        :drafting => "Drafting: {steps}, {session.draft.total().with_commas()} crowns"
+        :drafting => "Drafting: {steps}, {words.amount(session.draft.total())} crowns"
         _ if session.plan.items.is_empty() => ""
         :running => "Plan running: {steps} left"
         :paused => "Plan paused: {steps} left"

@@ -30,6 +30,7 @@ pub view OrderButton(order: Order, children: view(), ...button) {
   </button>
 }
 
+// A price below zero is money that comes in.
 pub view Price(crowns: Int) {
-  <span class="price"><Icon name={icons.coins}/>{crowns.with_commas()}</span>
+  <span class="price"><Icon name={icons.coins}/>{crowns.with_commas().replace("-", "+")}</span>
 }

@@ -87,6 +87,7 @@ view StepRow(line: Line) {
     match line.quote {
       :costs(crowns) => <Price crowns={crowns}/>
       :already_owned => <span class="price">"Owned"</span>
+      :nothing_to_sell => <span class="price">"Not there"</span>
       :impossible(_) => <span></span>
     }
     <button
@@ -115,6 +116,8 @@ pub view StepsDone(steps: List<Done>) {
         <span class="what">{words.step_title(done.item.step)}</span>
         if done.price is some(crowns) {
           <Price crowns={crowns}/>
+        } else if done.item.step is :sell_hoist(_, _) {
+          <span class="price">"Not there to sell"</span>
         } else {
           <span class="price">"Already owned"</span>
         }

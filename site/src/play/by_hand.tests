@@ -8,7 +8,7 @@ import ../rules/porter { Team }
 import ./crew { Crew }
 import ./draft { Draft }
 import ./game { Game }
-import ./helpers { one_of, outlook_of, random_crew, tangled_game }
+import ./helpers { one_of, outlook_of, random_crew, tangled_game, with_busy_windlass }
 import ./orders { Order }
 import ./step { Gear, Step }
 import ./timeline { Timeline }
@@ -19,10 +19,16 @@ data Player { game: Game, paper: List<Step>, ticks: List<Int> = [], has_given_up
 
 fn Player.give_orders(edit self) {
   while not @has_given_up and not @paper.is_empty() {
-    if not (@paper[0] is :buy(gear) and grades(@game, gear).0 <= grades(@game, gear).1) {
+    if not is_crossed_off(@game, @paper[0]) {
       order = order_for(@game, @paper[0])
       explored = Game { ..@game, deepest: hoard }
       @has_given_up = not (order is some(given) and orders.price(explored, given) is not none)
+
+      // A tangle's hoists were free.
+      if @paper[0] is :sell_hoist(_, sold) and sold.price > 2 * @game.stair.ledger.spent {
+        @has_given_up = true
+      }
+
       if not orders.give(edit @game, order else return) { return }
     }
 
@@ -35,6 +41,14 @@ fn Player.watch(edit self, ticks: Int) {
   for _ in 0..ticks {
     @game.tick()
     @give_orders()
+  }
+}
+
+fn is_crossed_off(game: Game, step: Step) -> Bool {
+  match step {
+    :buy(gear) => grades(game, gear).0 <= grades(game, gear).1
+    :sell_hoist(depth, sold) => Int(game.stair.landings[depth].hoist.winch) < Int(sold)
+    else => false
   }
 }
 
@@ -56,6 +70,7 @@ fn order_for(game: Game, step: Step) -> Order? {
     :release_porter(team) => :release_porter(team)
     :transfer_porter(from, to) => :transfer_porter(from, to)
     :disband_crew(team) => :disband_crew(team)
+    :sell_hoist(depth, sold) => :sell_hoist(depth, sold)
     :form_crew(team, ends) =>
       :form_crew(Crew { team, top: ends.top, bottom: ends.bottom, load: game.stair.pack.limit })
     :change_crew(team, settings) => {
@@ -78,7 +93,8 @@ fn order_for(game: Game, step: Step) -> Order? {
 fn random_order(edit rng: Rng, game: Game) -> Order {
   (team, depth) = (one_of(edit rng, Team.all), 1 + rng.below(4))
   crew = random_crew(edit rng, game, team)
-  match rng.below(14) {
+  winch = game.stair.landings[depth].hoist.winch
+  match rng.below(18) {
     0 => :buy_packs
     1 => :buy_boots
     2 => :buy_kitchen
@@ -88,13 +104,22 @@ fn random_order(edit rng: Rng, game: Game) -> Order {
     6 => :release_porter(team)
     7 => :transfer_porter(team, one_of(edit rng, Team.all))
     8 | 9 => if game.crew(team) is none { :form_crew(crew) } else { :change_crew(crew) }
+    10..=13 if winch != :unbuilt => :sell_hoist(depth, winch)
     else => :add_porter(team)
+  }
+}
+
+fn random_game(edit rng: Rng) -> Game {
+  match rng.below(4) {
+    0 => Game()
+    1 => with_busy_windlass()
+    else => tangled_game(edit rng)
   }
 }
 
 // The steps are drafted as the controls would allow, and then one is moved, which may spoil others.
 fn random_plan(edit rng: Rng) -> Timeline {
-  var timeline = Timeline(if rng.chance(0.3) { Game() } else { tangled_game(edit rng) }, start)
+  var timeline = Timeline(random_game(edit rng), start)
   for _ in 0..rng.below(25) {
     company = Draft(timeline.game, timeline.plan).company
     order = random_order(edit rng, company)
@@ -161,7 +186,7 @@ test "left alone, any plan does what its forecast said, at the prices that were 
 
 test "random plans come to every kind of end" {
   set_time_limit(3m)
-  var finished = 0, waiting = 0, stuck = 0
+  var finished = 0, waiting = 0, stuck = 0, with_sales = 0
   for seed in 0..60 {
     var rng = random.new(seed)
     var timeline = random_plan(edit rng)
@@ -170,7 +195,8 @@ test "random plans come to every kind of end" {
     if timeline.plan.items.is_empty() and timeline.plan.done.size > 3 { finished += 1 }
     if timeline.plan.mode == :running { waiting += 1 }
     if timeline.plan.mode == :stuck { stuck += 1 }
+    if timeline.plan.done.any(done => done.price == -150) { with_sales += 1 }
   }
 
-  expect finished > 0 and waiting > 0 and stuck > 0
+  expect finished > 0 and waiting > 0 and stuck > 0 and with_sales > 0
 }

@@ -1,13 +1,13 @@
 // What a plan's steps would cost, and the company as they'd leave it, however long they had to
 // wait.
 import ../rules/places { hoard }
-import ../rules/treasure { Count }
 import ./game { Game }
 import ./orders
 import ./plan { Item, Plan }
-import ./step { Obstacle }
+import ./step { Obstacle, Step }
 
-pub type Quote = costs(Count) | already_owned | impossible(Obstacle)
+// A sale costs less than nothing.
+pub type Quote = costs(Int) | already_owned | nothing_to_sell | impossible(Obstacle)
 
 pub data Line { item: Item, quote: Quote }
 
@@ -17,20 +17,20 @@ pub fn Draft.new(game: Game, plan: Plan) -> Draft {
   var company = Game { ..game, deepest: hoard }
   var lines = List<Line>()
   for item in plan.items {
-    quote: Quote = match item.step.standing(company) {
-      :ready(order, price) | :waiting_for_crowns(order, price) => {
-        company = orders.as_if_given(company, order)
-        :costs(price)
-      }
-      :already_owned => :already_owned
-      :impossible(obstacle) => :impossible(obstacle)
-      :waiting_for_landing(_) => panic("a draft has reached every landing")
-    }
-
-    lines.push(Line { item, quote })
+    lines.push(Line { item, quote: pencil_in(edit company, item.step) })
   }
 
   Draft { company, lines }
+}
+
+// A draft pays for nothing and waits for nothing, so the books and the baskets don't come into it.
+fn pencil_in(edit company: Game, step: Step) -> Quote {
+  if step.is_already_owned(company) { return :already_owned }
+  if step.has_nothing_to_sell(company) { return :nothing_to_sell }
+  order = step.order(company) catch obstacle { return :impossible(obstacle) }
+  price = orders.price(company, order) else panic("a draft has reached every landing")
+  company = orders.as_if_given(company, order)
+  :costs(price)
 }
 
 pub fn Draft.total(self) -> Int {

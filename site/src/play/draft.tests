@@ -1,4 +1,4 @@
-import ./helpers { plan_of, relay_steps }
+import ./helpers { plan_of, relay_steps, with_busy_windlass }
 
 fn quotes(draft: Draft) -> List<Quote> { draft.lines.map(line => line.quote) }
 
@@ -22,4 +22,15 @@ test "a draft builds where nobody has been, and leaves out what's impossible or 
   expect quotes(draft)
     == [:impossible(:needs_first(:hoist(9, :windlass))), :costs(300), :already_owned]
   expect draft.total() == 300 and draft.company.stair.landings[9].hoist.winch == :windlass
+}
+
+test "a draft sells a hoist that it hasn't paid for yet, and its total is its costs less its sales" {
+  sale = Step.sell_hoist(9, :windlass)
+  draft = Draft(Game(), plan_of([:buy(:hoist(9, :windlass)), sale, sale]))
+  expect quotes(draft) == [:costs(300), :costs(-150), :nothing_to_sell] and draft.total() == 150
+}
+
+test "a draft doesn't wait for a basket to be emptied" {
+  plan = plan_of([:sell_hoist(4, :windlass), :buy(:hoist(4, :windlass))])
+  expect quotes(Draft(with_busy_windlass(), plan)) == [:costs(-150), :costs(300)]
 }

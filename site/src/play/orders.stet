@@ -3,7 +3,7 @@ import ../rules/gear { BuiltWinch, Pack, Winch, left_by_sale, sale_sum }
 import ../rules/landing { Landing }
 import ../rules/places { Depth, daylight, hoard }
 import ../rules/porter { Job, Porter, Team }
-import ../rules/stair { Stair }
+import ../rules/stair { Stair, as_if_unloaded }
 import ../rules/treasure { Count, weight_of }
 import ./crew { Crew }
 import ./game { Game, first_porters, has_sound_crews, is_sound }
@@ -178,6 +178,7 @@ pub fn give(edit game: Game, order: Order) -> Bool {
 
 // Returns the company as the order would leave it, with nothing paid. It's only for showing.
 pub fn as_if_given(take game: Game, order: Order) -> Game {
+  if order is :sell_hoist(depth, _) { game.stair = as_if_unloaded(game.stair, depth) }
   carry_out(edit game, order)
   game
 }

@@ -10,8 +10,9 @@ pub const most_steps = 100
 // Two steps may be alike, and the list shifts as it runs, so each is known by an id.
 pub data Item { id: Int, step: Step }
 
-// The price is none if the step was crossed off because its gear was already owned.
-pub data Done { item: Item, tick: Count, price: Count? }
+// The price is below zero for a sale. It's none if the step was crossed off because its gear was
+// already owned, or wasn't there to sell.
+pub data Done { item: Item, tick: Count, price: Int? }
 
 // A plan that's stuck has paused itself, at a step that was impossible.
 pub type Mode = paused | drafting | running | stuck
@@ -116,7 +117,8 @@ pub fn Plan.follow(edit self, edit game: Game) {
 
 spec fn is_held_up(plan: Plan, game: Game) -> Bool {
   match plan.items.first()?.step.standing(game) {
-    some(:waiting_for_crowns(_, _) | :waiting_for_landing(_)) => plan.mode == :running
+    some(:waiting_for_crowns(_, _) | :waiting_for_landing(_) | :waiting_for_basket) =>
+      plan.mode == :running
     some(:impossible(_)) => plan.mode == :stuck
     else => false
   }
@@ -144,13 +146,13 @@ fn Plan.take_step(edit self, edit game: Game) -> Bool {
     return false
   }
 
-  price: Count? = match @items[0].step.standing(game) {
+  price: Int? = match @items[0].step.standing(game) {
     :ready(order, crowns) => {
       if not orders.give(edit game, order) { panic("an order that's affordable is carried out") }
       crowns
     }
-    :already_owned => none
-    :waiting_for_crowns(_, _) | :waiting_for_landing(_) => return false
+    :already_owned | :nothing_to_sell => none
+    :waiting_for_crowns(_, _) | :waiting_for_landing(_) | :waiting_for_basket => return false
     :impossible(_) => {
       @mode = :stuck
       return false

@@ -1,10 +1,10 @@
 // A step is an order that's to be given later. The company may have changed by then, so it names
-// the gear that it buys, and holds only the settings that the player touched.
+// the gear that it buys or sells, and holds only the settings that the player touched.
 import json { Json }
-import ../rules/gear { Boots, Camp, Kitchen, Pack, Winch }
+import ../rules/gear { Boots, BuiltWinch, Camp, Kitchen, Pack, Winch }
 import ../rules/places { Depth, daylight, hoard }
 import ../rules/porter { Team }
-import ../rules/treasure { Count }
+import ../rules/treasure { Count, weight_of }
 import ./crew { Cargo, Crew, Load }
 import ./game { Game }
 import ./orders { Order, most_porters }
@@ -31,6 +31,7 @@ pub type Step =
   | change_crew(Team, Settings)
   | disband_crew(Team)
   | buy(Gear)
+  | sell_hoist(Underground, BuiltWinch)
 
 pub Gear is Json
 pub Stretch is Json
@@ -45,13 +46,17 @@ pub type Obstacle =
   | village_hired
   | packs_too_small(Load)
   | needs_first(Gear)
+  | bigger_hoist(Winch)
+  | never_paid_for
 
 // This is how a step stands in a game, if it's the next.
 pub type Standing =
-  | ready(Order, price: Count)
+  | ready(Order, price: Int)
   | already_owned
+  | nothing_to_sell
   | waiting_for_crowns(Order, price: Count)
   | waiting_for_landing(Depth)
+  | waiting_for_basket
   | impossible(Obstacle)
 
 // Returns the step for an order that's given while looking at `shown`, or none if it does nothing.
@@ -70,13 +75,21 @@ pub fn Step.for_order(order: Order, shown: Game) -> Step? {
     :buy_packs => :buy(:packs(try shown.stair.pack.next()))
     :buy_boots => :buy(:boots(try shown.boots.next()))
     :buy_kitchen => :buy(:kitchen(try shown.kitchen.next()))
-    :sell_hoist(_, _) => none
+    :sell_hoist(depth, sold) => :sell_hoist(try Underground.of(depth), sold)
   }
 }
 
 pub fn Step.standing(self, game: Game) -> Standing {
   claim never panics
   claim (result == :already_owned) == (self is :buy(gear) and has_that_or_better(game, gear))
+  claim (result == :nothing_to_sell)
+    == (self is :sell_hoist(depth, sold)
+      and game.stair.landings[depth].hoist.winch.limit < sold.limit)
+  claim if self is :sell_hoist(depth, sold) {
+    there = game.stair.landings[depth].hoist.winch
+    if there.limit > sold.limit { result == :impossible(:bigger_hoist(there)) }
+  }
+
   claim if result is :ready(order, crowns) {
     orders.price(game, order) == crowns and crowns <= game.stair.ledger.purse
   }
@@ -86,20 +99,36 @@ pub fn Step.standing(self, game: Game) -> Standing {
   }
 
   claim if result is :waiting_for_landing(depth) { depth > game.deepest }
+  claim if result == :waiting_for_basket {
+    self is :sell_hoist(depth, sold)
+      and weight_of(game.stair.landings[depth].hoist.basket) > Winch.all[Int(sold) - 1].limit
+  }
+
   claim if result is :ready(order, _) { does_only_as_told(self, order, game) }
 
-  if self is :buy(gear) and gear.grades_ahead(game) <= 0 { return :already_owned }
+  if @is_already_owned(game) { return :already_owned }
+  if @has_nothing_to_sell(game) { return :nothing_to_sell }
   order = @order(game) catch obstacle { return :impossible(obstacle) }
   if order is :build_camp(depth) | :build_hoist(depth) and depth > game.deepest {
     return :waiting_for_landing(depth)
   }
 
   price = orders.price(game, order) else panic("an order with no obstacle has a price")
+  if price < -game.stair.ledger.spent { return :impossible(:never_paid_for) }
+  if orders.waits_for_basket(game, order) { return :waiting_for_basket }
   if price <= game.stair.ledger.purse {
     :ready(order, price)
   } else {
     :waiting_for_crowns(order, price)
   }
+}
+
+pub fn Step.is_already_owned(self, game: Game) -> Bool {
+  self is :buy(gear) and gear.grades_ahead(game) <= 0
+}
+
+pub fn Step.has_nothing_to_sell(self, game: Game) -> Bool {
+  self is :sell_hoist(depth, sold) and Gear.hoist(depth, sold).grades_ahead(game) > 0
 }
 
 spec fn has_that_or_better(game: Game, wanted: Gear) -> Bool {
@@ -112,8 +141,8 @@ spec fn has_that_or_better(game: Game, wanted: Gear) -> Bool {
   }
 }
 
-// Says whether the order buys no other gear than the step names, and touches no other crew or
-// setting.
+// Says whether the order buys or sells no other gear than the step names, and touches no other
+// crew or setting.
 spec fn does_only_as_told(step: Step, order: Order, game: Game) -> Bool {
   landings = game.stair.landings
   match step {
@@ -136,6 +165,8 @@ spec fn does_only_as_told(step: Step, order: Order, game: Game) -> Bool {
     :buy(:camp(depth, camp)) => order == :build_camp(depth) and landings[depth].camp.next() == camp
     :buy(:hoist(depth, winch)) =>
       order == :build_hoist(depth) and landings[depth].hoist.winch.next() == winch
+    :sell_hoist(depth, sold) =>
+      order == :sell_hoist(depth, sold) and landings[depth].hoist.winch == sold
   }
 }
 
@@ -160,7 +191,7 @@ fn touched(from: Crew, to: Crew) -> Settings? {
 }
 
 // Returns the order that would do the same by hand, or fails with what's in the way.
-fn Step.order(self, game: Game) -> Order {
+pub fn Step.order(self, game: Game) -> Order {
   match self {
     :add_porter(team) => {
       if game.crew(team) is none { fail Obstacle.crew_gone(team) }
@@ -198,6 +229,11 @@ fn Step.order(self, game: Game) -> Order {
     :buy(gear) => {
       if gear.grades_ahead(game) > 1 { fail Obstacle.needs_first(gear.grade_below()) }
       gear.order()
+    }
+    :sell_hoist(depth, sold) => {
+      there = game.stair.landings[depth].hoist.winch
+      if Int(there) > Int(sold) { fail Obstacle.bigger_hoist(there) }
+      :sell_hoist(depth, sold)
     }
   }
 }

@@ -1,4 +1,5 @@
 import ../rules/porter { Job }
+import ./helpers { after_relay }
 
 const second_flight = Stretch { top: 1, bottom: 2 }
 
@@ -79,4 +80,18 @@ test "an impossible step says what's in its way" {
     (:buy(:camp(2, :canteen)), :needs_first(:camp(2, :tent))),
   ]
   for (step, obstacle) in cases { expect step.standing(game) == :impossible(obstacle) }
+}
+
+test "a sale is crossed off if the hoist is smaller than it names, and impossible if it's bigger" {
+  var game = after_relay()
+  game.stair.improve_hoist(1, :treadwheel)
+  sales = Winch.all[1..].map(sold => Step.sell_hoist(1, sold))
+  expect sales[1].standing(game) == :impossible(:never_paid_for)
+  expect game.stair.spend(1_500)
+  expect sales.map(sale => sale.standing(game)) == [
+    :impossible(:bigger_hoist(:treadwheel)),
+    :ready(:sell_hoist(1, :treadwheel), -750),
+    :nothing_to_sell,
+  ]
+  expect Step.sell_hoist(9, :windlass).standing(game) == :nothing_to_sell
 }

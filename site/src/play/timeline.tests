@@ -218,6 +218,14 @@ test "a camp waits for its landing to be reached" {
   expect reached.plan.done.filter_map(done => done.price) == [0, 90, 20]
 }
 
+test "a sale waits for the basket to be emptied, and nothing overtakes it" {
+  var game = helpers.with_busy_windlass()
+  timeline = reopened(running([:sell_hoist(4, :windlass), :add_porter(:foxes)], game: game), 1h)
+  while not game.stair.landings[4].hoist.basket.is_empty() { game.tick() }
+  expect timeline.plan.done.map(done => (done.tick, done.price))
+    == [(game.ticks, some(-150)), (game.ticks, some(26))]
+}
+
 test "a plan that's waiting doesn't make ten years away take longer" {
   var timeline = running([:buy(:camp(2, :tent))])
   for _ in 0..2 { timeline.advance(start + 87_600h) }
@@ -239,6 +247,23 @@ test "a plan can't be started, paused or edited in the past" {
 
 test "an old save has an empty plan" {
   expect json.decode<Timeline>(first_version_save).plan == Plan()
+}
+
+const save_before_sales: [u8] = embed "golden/before_sales.json"
+
+test "a plan that was saved before there were sales is read, and its hoist can be sold" {
+  var timeline = json.decode<Timeline>(save_before_sales)
+  expect timeline.plan.done.map(done => done.price) == [20, 22, 0, 180, 0, 24, none, 300]
+  expect timeline.plan.items.map(item => item.step) == [:buy(:hoist(1, :treadwheel))]
+  expect timeline.give(:sell_hoist(1, :windlass), timeline.as_of)
+  expect timeline.game.stair.ledger.purse == 1_366
+}
+
+test "a save isn't read if a sale in its plan names no hoist, or one from daylight" {
+  saved = json.encode(helpers.with_plan(Game(), [:sell_hoist(1, :windlass)], start))
+  expect json.decode<Timeline>(saved) succeeds
+  forged = saved.replace(`[1,"windlass"]`, each(`[1,"unbuilt"]`, `[0,"windlass"]`))
+  expect json.try_decode<Timeline>(forged) is none
 }
 
 test "a save isn't read if its plan is too long, repeats a step or has one that makes no sense" {

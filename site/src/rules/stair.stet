@@ -86,7 +86,9 @@ pub type Stair {
     @baked == old @baked and @ledger.food_bill == old @ledger.food_bill
   }
   claim every method except [spend, refund] { @ledger.spent == old @ledger.spent }
-  claim every pub method except [spend, refund, put_down, work_hoist] { @ledger.purse == old @ledger.purse }
+  claim every pub method except [spend, refund, put_down, work_hoist] {
+    @ledger.purse == old @ledger.purse
+  }
   // A basket only moves when its hoist is worked, and only mules and walkers eat.
   claim every pub method except [work_hoist] {
     every depth, before in old @landings {
@@ -104,6 +106,15 @@ pub type Stair {
 pub Stair is Json
 
 pub fn Stair.new() -> Stair { Stair { landings: first_landings } }
+
+// Returns the stair as if that basket had never been filled. It's only for showing a draft.
+pub fn as_if_unloaded(take stair: Stair, depth: Depth) -> Stair {
+  var landings = copy stair.landings
+  edit landing = landings[depth]
+  landing.pile = landing.pile.plus(landing.hoist.basket)
+  landing.hoist.basket = Pile {}
+  Stair { ..stair, landings }
+}
 
 pub fn Stair.rations_stored(self) -> Int {
   @landings.sum(landing => landing.larder + landing.put_by)
