@@ -247,6 +247,36 @@ test "the welcome adds up when the purse has shrunk, and another tab has spent f
   expect tab.texts(css("dialog dd")) == ["0", "0", "−120", "−20", "−140", "68", "0", "0"]
 }
 
+test "the welcome gives the plan's sales a line of their own, and still adds up" {
+  steps = playing.relay_steps + [:buy(:hoist(1, :windlass)), :sell_hoist(1, :windlass)]
+  tab = open_game(Game())
+  tab.store(:local, "all-those-stairs", json.encode(started(Game(), steps, ago: 8h)))
+  wait(1s)
+  expect tab.texts(css("dialog dt, dialog dd"))[..12] == [
+    "Crowns brought up", "3,020",
+    "Paid for food", "−1,298",
+    "Spent on 6 steps of the plan", "−526",
+    "From 1 sale in the plan", "150",
+    "Change in the purse", "1,346",
+    "In the purse", "1,366",
+  ]
+  expect tab.texts(css("dialog li .price"))[5..] == ["300", "+150"]
+}
+
+test "the welcome adds up when another tab has sold a hoist by hand" {
+  var theirs = playing.after_relay()
+  expect orders.give(edit theirs, :build_hoist(1))
+  tab = open_game(theirs, ago: 3h)
+  wait(1s)
+  var later = Timeline(theirs, Clock.now() - 3h - 1s)
+  later.skip_to(Clock.now() - 1h)
+  expect later.give(:sell_hoist(1, :windlass), later.as_of)
+  tab.store(:local, "all-those-stairs", json.encode(later))
+  wait(1s)
+  expect tab.texts(css("dialog dd")) == ["0", "0", "150", "150", "1,366", "54", "0"]
+  expect tab.is_visible("Gained by selling in another tab")
+}
+
 test "the welcome keeps to the time away, while the plan runs on behind it" {
   tab = open_game(Game())
   saved_before = started(Game(), playing.relay_steps + [:buy(:packs(:frames))], ago: 230s)

@@ -10,6 +10,8 @@ pub view WelcomeBack(absence: Absence) {
   is_played = absence.unplayed == 0s
   time_away = absence.played + absence.unplayed
   ledger = absence.found.game.stair.ledger
+  sales = absence.steps.count(done => done.price is some(price) and price < 0)
+  other_steps = absence.steps.size - sales
 
   <dialog.Dialog
     class="welcome"
@@ -21,14 +23,22 @@ pub view WelcomeBack(absence: Absence) {
     <dl class="accounts">
       <Entry label="Crowns brought up" amount={absence.earned}/>
       <Entry label="Paid for food" amount={-absence.paid_for_food}/>
-      if not absence.steps.is_empty() {
+      if other_steps > 0 {
         <Entry
-          label="Spent on {absence.steps.size.with_noun("step", "steps")} of the plan"
+          label="Spent on {other_steps.with_noun("step", "steps")} of the plan"
           amount={-absence.spent_on_steps}
+        />
+      }
+      if sales > 0 {
+        <Entry
+          label="From {sales.with_noun("sale", "sales")} in the plan"
+          amount={absence.from_sales}
         />
       }
       if absence.spent_elsewhere > 0 {
         <Entry label="Spent in another tab" amount={-absence.spent_elsewhere}/>
+      } else if absence.spent_elsewhere < 0 {
+        <Entry label="Gained by selling in another tab" amount={-absence.spent_elsewhere}/>
       }
       <Entry label="Change in the purse" amount={absence.change_in_purse} is_total/>
     </dl>

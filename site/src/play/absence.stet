@@ -15,11 +15,13 @@ pub type Absence {
   pub readonly paid_for_food: Count,
   pub readonly steps: List<Done>,
   pub readonly spent_on_steps: Count,
-  // Orders may have been given in another tab meanwhile.
-  pub readonly spent_elsewhere: Count,
+  pub readonly from_sales: Count,
+  // Orders may have been given in another tab meanwhile. This is their cost, less any sales.
+  pub readonly spent_elsewhere: Int,
   pub readonly change_in_purse: Int,
 }
-  claim @earned - @paid_for_food - @spent_on_steps - @spent_elsewhere == @change_in_purse
+  claim @earned - @paid_for_food - @spent_on_steps + @from_sales - @spent_elsewhere
+    == @change_in_purse
 
 // Returns none if `current` didn't come from `left`, as when another tab has started over.
 pub fn Absence.between(left: Timeline, current: Timeline, time: Moment) -> Absence? {
@@ -32,7 +34,9 @@ pub fn Absence.between(left: Timeline, current: Timeline, time: Moment) -> Absen
 
   (was, now) = (left.game.stair, current.game.stair)
   steps = current.plan.done.filter(done => not left.plan.done.has(done))
-  spent_on_steps = steps.sum(done => done.price else 0)
+  prices = steps.filter_map(done => done.price)
+  spent_on_steps = prices.sum(price => max(price, 0))
+  from_sales = prices.sum(price => max(-price, 0))
   billed = now.ledger.food_bill - was.ledger.food_bill
   Absence {
     left,
@@ -44,7 +48,8 @@ pub fn Absence.between(left: Timeline, current: Timeline, time: Moment) -> Absen
     paid_for_food: try Count.of(was.ledger.slate + billed - now.ledger.slate),
     steps,
     spent_on_steps,
-    spent_elsewhere: try Count.of(now.ledger.spent - was.ledger.spent - spent_on_steps),
+    from_sales,
+    spent_elsewhere: now.ledger.spent - was.ledger.spent - spent_on_steps + from_sales,
     change_in_purse: now.ledger.purse - was.ledger.purse,
   }
 }
