@@ -4,6 +4,7 @@ import ./panels/bar { Bar }
 import ./panels/dialogs { Help, WelcomeBack }
 import ./panels/office { Office }
 import ./panels/plaques { Plaques }
+import ./panels/selling { SaleQuestion }
 import ./panels/story { Celebration, News, Prologue }
 import ./picture/cutaway { Cutaway }
 import ./picture/overview { Overview }
@@ -28,6 +29,8 @@ view Page() {
       <Help on.close={@shows_help = false}/>
     } else if session.absence is some(absence) {
       <WelcomeBack absence={absence}/>
+    } else if selling.asked is some(sale) {
+      <SaleQuestion depth={sale.depth} sold={sale.sold}/>
     } else if session.ending is some(ending) {
       <Celebration ending={ending}/>
     }

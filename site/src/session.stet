@@ -49,10 +49,23 @@ pub fn give(order: Order) {
   now = Clock.now()
   keep_up(now)
   meant = orders.as_meant(order, shown, @current.game) else return warn(dropped)
-  if not @current.give(meant, now) { return warn(dropped) }
-  @interventions += 1
-  look_ahead()
-  save()
+  give_by_hand(meant, now)
+}
+
+// This is for a sale that the player has agreed to, so it never becomes a step, even if another tab
+// has begun drafting. Returns false if it has to wait, and true if it was made or dropped.
+pub fn settle_sale(sale: Order) -> Bool {
+  hear_other_tabs()
+  now = Clock.now()
+  keep_up(now)
+  if has_to_wait(sale) { return false }
+  give_by_hand(sale, now)
+  true
+}
+
+// There's no use in waiting for a hoist that's gone.
+pub fn has_to_wait(sale: Order) -> Bool {
+  orders.price(@game, sale) is not none and orders.waits_for_basket(@game, sale)
 }
 
 pub fn change_plan(change: Change) {
@@ -98,6 +111,13 @@ pub fn start_over() {
 
 // Keeps the foreman's buttons from changing just as someone reaches for one.
 pub fn hold_advice() { @advice_held_until = Clock.now() + 1500ms }
+
+fn give_by_hand(order: Order, now: Moment) {
+  if not @current.give(order, now) { return warn(dropped) }
+  @interventions += 1
+  look_ahead()
+  save()
+}
 
 fn look_ahead() {
   @forecast = Forecast(@current.game)

@@ -13,7 +13,7 @@
   .toasts { --toasts-inset: auto 0.5rem 0.5rem 0.5rem }
 }
 
-dialog:is(.help, .celebration, .welcome) > * + * { margin-top: 0.75rem }
+dialog:is(.help, .celebration, .welcome, .sale) > * + * { margin-top: 0.75rem }
 .help ul { display: grid; gap: 0.5rem; padding-left: 1.1rem; color: var(--muted-foreground) }
 .help b { color: var(--foreground) }
 .celebration > svg { display: block; width: 100%; height: auto; border-radius: var(--radius); background: linear-gradient(#7fbde0, #fbeec9) }
@@ -22,3 +22,5 @@ dialog:is(.help, .celebration, .welcome) > * + * { margin-top: 0.75rem }
 .game .welcome :is(.accounts, .next) { margin-top: 0.75rem }
 .welcome .counting { margin-top: 0.75rem; color: var(--muted-foreground); outline: none }
 .counting progress { display: block; width: 100%; margin-top: 0.4rem }
+.game .sale p:not(:empty) { margin-top: 0.75rem }
+.sale [role=status] { color: var(--gold) }

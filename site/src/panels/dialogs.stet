@@ -116,7 +116,7 @@ pub view Help(on.close) {
       </li>
       <li>
         <b>"Camps hold more food, and hoists lift treasure cheaply."</b>
-        " Only porters take food down, and that includes the mules'."
+        " Only porters take food down, and that includes the mules'. A hoist sells back for half."
       </li>
       <li>
         <b>"Draft a plan, and your orders become its steps."</b>

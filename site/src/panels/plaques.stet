@@ -7,6 +7,7 @@ import ../rules/places { Depth, daylight, hoard }
 import ../session
 import ../words
 import ./order_button { OrderButton }
+import ./selling { SellButton }
 
 pub view Plaques() {
   live costs = routes.ration_costs(session.game)
@@ -56,7 +57,7 @@ fn food_tip(landing: Landing, cost: F64?) -> Text {
 }
 
 view Works(depth: Depth, landing: Landing) {
-  <div class="works">
+  <div class="works" tabindex="-1">
     if landing.camp.next() is some(camp) {
       <OrderButton
         order={:build_camp(depth)}
@@ -75,5 +76,6 @@ view Works(depth: Depth, landing: Landing) {
         <Icon name={icons.arrow_up_from_line}/><span class="wide-only">{winch.title}</span>
       </OrderButton>
     }
+    if landing.hoist.is_built() { <SellButton depth={depth} sold={landing.hoist.winch}/> }
   </div>
 }
