@@ -1,12 +1,16 @@
+import json
 import test_tabs { BrowserTab, becomes_true, css, open_blank_tab, open_tab, wait }
-import ../helpers { open_game }
+import ../helpers { buy_supply, open_game, start_plan }
 import ../play/game { Game }
 import ../play/helpers as playing
+import ../play/timeline { Timeline }
 
 with test_tabs
 
 const sell_windlass = "Sell the windlass from the Root Cellar"
 const sell_busy_windlass = "Sell the windlass from the Glowcap Grotto"
+const sell_crane = "Sell the great crane from the Hoard"
+const dropped = "That wasn't done, since the game had moved on from what this tab was showing."
 
 fn purse(tab: BrowserTab) -> Text { tab.texts(css(".purse dd")).join("") }
 
@@ -14,6 +18,14 @@ fn tab_with_windlass() -> BrowserTab {
   tab = open_game(playing.after_relay())
   tab.click("Windlass from the Root Cellar")
   tab
+}
+
+// Returns the tab, and what its purse holds.
+fn open_finished_game() -> (BrowserTab, Int) {
+  game = playing.finished_game()
+  tab = open_game(game)
+  tab.click("Sit down at last")
+  (tab, game.stair.ledger.purse)
 }
 
 test "Sell asks first, and then the windlass and its mule are gone for good" {
@@ -36,10 +48,8 @@ test "Sell asks first, and then the windlass and its mule are gone for good" {
 
 test "a great crane is sold a grade at a time" {
   set_time_limit(3m)
-  game = playing.finished_game()
-  tab = open_game(game)
-  tab.click("Sit down at last")
-  var crowns = game.stair.ledger.purse
+  (tab, before) = open_finished_game()
+  var crowns = before
   for (name, sum) in [("great crane", 4_000), ("treadwheel", 750), ("windlass", 150)] {
     tab.click("Sell the {name} from the Hoard")
     tab.click("Sell for {sum.with_commas()}")
@@ -105,4 +115,99 @@ test "a plaque has room for Sell beside the dearest camp and hoist, at any width
       expect not tab.overflows_horizontally(css("#landing-{depth} .works"))
     }
   }
+}
+
+test "a drafted sale isn't asked about, and counts in the total and the forecast" {
+  tab = open_game(playing.after_relay())
+  for button in ["Draft a plan", "Windlass from the Root Cellar", sell_windlass, "Supplies"] {
+    tab.click(button)
+  }
+
+  for title in ["Buy clogs", "Buy hobnail boots"] { buy_supply(tab, title) }
+  tab.click("Plan")
+  wait(200ms)
+  expect tab.texts(css(".step .price, .plan .total dd")) == ["300", "+150", "120", "1,200", "1,470"]
+  expect tab.texts(css(".ten-minutes td:nth-child(2)")) == ["0", "0", "46", "54"]
+  expect purse(tab) == "1,516"
+  tab.click("Start")
+  expect purse(tab) == "46"
+  expect tab.texts(css(".steps-done .price")) == ["1,200", "120", "+150", "300"]
+}
+
+test "a sale by hand pays for a step that's waiting, after the next tick" {
+  tab = tab_with_windlass()
+  tab.click("Supplies")
+  buy_supply(tab, "Buy clogs")
+  tab.click("Draft a plan")
+  buy_supply(tab, "Buy hobnail boots")
+  start_plan(tab)
+  expect tab.is_visible("“Buy hobnail boots” is waiting for crowns: 104 more.")
+  for button in [sell_windlass, "Sell for 150"] { tab.click(button) }
+  expect purse(tab) == "1,246"
+  wait(250ms)
+  expect purse(tab) == "46"
+}
+
+test "a step sells only the hoist that it names" {
+  set_time_limit(3m)
+  (tab, before) = open_finished_game()
+  for button in ["Draft a plan", sell_crane, "Draft a plan", sell_crane, "Sell for 4,000", "Plan"] {
+    tab.click(button)
+  }
+
+  expect tab.texts(css(".step .price, .plan .total dd")) == ["Not there", "0"]
+  tab.click("Start")
+  expect tab.texts(css(".steps-done span")) == [sell_crane, "Not there to sell"]
+  expect purse(tab) == (before + 4_000).with_commas()
+
+  for button in ["Draft a plan", "Sell the treadwheel from the Hoard"] { tab.click(button) }
+  expect tab.is_visible("Drafting: 1 step, −750 crowns")
+  for button in ["Draft a plan", "Great crane from the Hoard", "Start"] { tab.click(button) }
+  expect tab.texts(css(".plan .next")) == [
+    "The plan has paused at “Sell the treadwheel from the Hoard”. The hoist there is a great crane.",
+  ]
+  expect purse(tab) == (before - 4_000).with_commas() and tab.count(css("[data-winch=crane]")) == 9
+}
+
+test "the Plan tab says when a sale is waiting for its basket" {
+  tab = open_game(playing.with_busy_windlass())
+  for button in ["Draft a plan", sell_busy_windlass] { tab.click(button) }
+  expect tab.count(css(".sell")) == 0 and tab.count(css(".basket .heap")) == 1
+  start_plan(tab)
+  expect tab.texts(css(".plan .next"))
+    == ["“{sell_busy_windlass}” is waiting for its basket to be wound up and emptied."]
+}
+
+test "a frozen tab doesn't sell a great crane that another has sold, nor the treadwheel" {
+  set_time_limit(3m)
+  (tab, before) = open_finished_game()
+  var theirs = json.decode<Timeline>(tab.stored(:local, "all-those-stairs") else "")
+  expect theirs.give(:sell_hoist(9, :crane), Clock.now())
+  tab.store(:local, "all-those-stairs", json.encode(theirs), is_heard: false)
+  for button in [sell_crane, "Sell for 4,000"] { tab.click(button) }
+  expect tab.is_visible(dropped) and tab.count(css("[data-winch=treadwheel]")) == 1
+  expect purse(tab) == (before + 4_000).with_commas()
+}
+
+test "a sale is dropped if another tab makes it or begins drafting while it's being asked about" {
+  (tab, other) = (tab_with_windlass(), open_tab("/"))
+  tab.click(sell_windlass)
+  (buttons, crowns): (List<Text>, Text) =
+    each((["Draft a plan"], "1,216"), ([sell_windlass, "Sell for 150"], "1,366"))
+  for button in buttons { other.click(button) }
+  tab.click("Sell for 150")
+  tab.click("Plan")
+  expect tab.is_visible(dropped) and tab.texts(css(".purse dd, .step")) == [crowns]
+}
+
+test "two tabs that are both waiting to sell one hoist are paid once" {
+  set_time_limit(2m)
+  (tab, other) = (open_game(playing.with_busy_windlass()), open_tab("/"))
+  for page in [tab, other] {
+    for button in ["Books", sell_busy_windlass, "Sell for 150"] { page.click(button) }
+  }
+
+  expect becomes_true(1m, () => tab.count(css("dialog")) + other.count(css("dialog")) == 0)
+  for page in [tab, other] { expect page.texts(css(".crowns dd"))[3] == "−396" }
+  expect tab.is_visible(dropped) != other.is_visible(dropped)
 }
