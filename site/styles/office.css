@@ -85,3 +85,15 @@ button.order[aria-disabled=true] {
 .remedies { display: grid; grid-auto-flow: column; grid-auto-columns: minmax(0, 1fr); gap: 0.35rem }
 .remedies button.order:only-child { font-size: 1rem }
 .remedies button.order { flex-direction: column; align-items: start; gap: 0.2rem; min-height: 5.2rem; padding: 0.4rem 0.5rem; font-size: 0.8rem; line-height: 1.2 }
+
+/* Under the picture, the note has to leave room for the open tab. His last one never changes, so
+   that keeps no room for remedies. */
+@media (max-width: 56rem) {
+  .foreman { grid-template-rows: 1rem auto auto 1fr; gap: 0.1rem; min-height: 7.5rem; padding: 0.25rem 0.5rem 0.35rem }
+  .foreman.finished { min-height: 0 }
+  .foreman h2 { font-size: 1rem }
+  .foreman p { font-size: 0.75rem; line-height: 1.2 }
+  .remedies { display: flex; gap: 0.25rem }
+  .remedies button.order { flex: auto; justify-content: center; gap: 0; min-height: 0; padding: 0.1rem 0.35rem; font-size: 0.72rem; line-height: 1.1 }
+  .remedies button.order:only-child { font-size: 0.9rem }
+}

@@ -14,6 +14,7 @@ pub view Foreman() {
 
   <section
     class="foreman"
+    class.finished={advice.bottleneck == :nothing_left}
     aria-label="The bottleneck"
     tabindex="-1"
     on.pointermove={session.hold_advice()}

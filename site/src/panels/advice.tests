@@ -1,5 +1,5 @@
 import test_tabs { BrowserTab, css, open_tab, wait }
-import ../helpers { first_landing_cleared, open_game, start_plan }
+import ../helpers { first_landing_cleared, open_game, played_for, start_plan }
 
 with test_tabs
 
@@ -54,4 +54,12 @@ test "he looks again as soon as a step of the plan is carried out" {
   start_plan(tab)
   wait(12300ms)
   expect headline(tab) == "The Herons have no porters"
+}
+
+test "on a phone his note is short, and keeps one height as the game goes on" {
+  set_time_limit(2m)
+  tab = open_game(played_for(each(0, 4, 17, 25)))
+  tab.resize(390, 800)
+  expect tab.bounding_box(css(".foreman")).height == 120.0
+  expect tab.bounding_box(css("[role=tabpanel]")).y <= 800.0 - 150.0
 }
