@@ -26,6 +26,7 @@
 .glint { fill: #fff; stroke: none; animation: fade 1.3s infinite alternate }
 
 .rail { fill: none; stroke: var(--team); stroke-width: 2.5; stroke-linejoin: round; opacity: 0.8 }
+.flat-out { fill: var(--alarm); fill-opacity: 0.2; stroke: var(--alarm); stroke-width: 2; vector-effect: non-scaling-stroke }
 .pennant { fill: var(--team) }
 .handrail text { font: 700 17px var(--font-heading); fill: var(--ink); text-anchor: middle }
 .hunger text { font: 700 17px var(--font-sans); fill: #c23a20 }

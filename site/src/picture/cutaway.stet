@@ -8,7 +8,7 @@ import ./hoists { HoistRig }
 import ./landings { Bakery, Furnishings }
 import ./layout
 import ./porters { Porters }
-import ./signs { Handrail, Hunger, Takings, Unexplored }
+import ./signs { FlatOut, Handrail, Hunger, Takings, Unexplored }
 
 pub view Cutaway(children: view()) {
   game = session.game
@@ -51,6 +51,7 @@ view Hoists() {
 view Stretches() {
   game = session.game
 
+  if session.advice.bottleneck is :short_handed(crew) { <FlatOut crew={crew}/> }
   for index, crew in game.crews {
     sharing =
       game.crews[..index].count(other => other.top < crew.reach() and crew.top < other.reach())

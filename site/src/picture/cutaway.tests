@@ -1,5 +1,5 @@
 import test_tabs { becomes_true, css, open_tab, wait }
-import ../helpers { idle_relay, open_game }
+import ../helpers { idle_relay, open_game, played_for }
 import ../play/game { Game }
 
 with test_tabs
@@ -41,6 +41,18 @@ test "a crew's rope runs as far as it works, in the cutaway and the overview" {
   tab = open_game(game)
   expect tab.attribute(css(".rail"), "d") == "M8 -20" + "l150 110l-150 110".repeat(3)
   expect tab.attribute(css(".overview line"), "y2") == "35%"
+}
+
+test "a crew's stretch is marked while the foreman says that it's flat out" {
+  set_time_limit(2m)
+  tab = open_game(played_for(8))
+  expect tab.is_visible("The Herons are flat out")
+
+  // They work from the Bat Gallery, whose floor is at 710, to the Glowcap Grotto, at 1,150.
+  expect tab.attribute(css(".flat-out"), "y") == "660"
+  expect tab.attribute(css(".flat-out"), "height") == "500"
+  tab.click("Disband the Foxes")
+  expect tab.is_visible("No food reaches the Herons") and tab.count(css(".flat-out")) == 0
 }
 
 test "porters dream of bread only while they're kept waiting for it" {

@@ -22,6 +22,20 @@ pub view Handrail(crew: Crew, place: Int) {
   </g>
 }
 
+// This frames the flights that a crew walks, when it's the bottleneck for being flat out.
+pub view FlatOut(crew: Crew) {
+  headroom = 50
+
+  <rect
+    class="flat-out"
+    x={stair_left - 10}
+    y={floor_y(crew.top) - headroom}
+    width={stair_run + 36}
+    height={floor_y(crew.reach()) - floor_y(crew.top) + headroom + 10}
+    rx="14"
+  />
+}
+
 pub view Hunger(x: Int, depth: Depth) {
   <g class="hunger" transform="translate({x} {floor_y(depth) - 72})">
     <circle cx="-3" cy="22" r="3" fill="#fff"/>
