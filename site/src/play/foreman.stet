@@ -45,6 +45,8 @@ pub fn advise(game: Game, forecast: Forecast) -> Advice {
 }
 
 pub fn advice_on(game: Game, bottleneck: Bottleneck) -> Advice {
+  claim every order in result.remedies { order is not :sell_hoist(_, _) }
+
   possible = remedies(game, bottleneck).filter(order => orders.price(game, order) is not none)
   Advice { bottleneck, remedies: possible.sorted_by(order => orders.price(game, order) else 0) }
 }

@@ -90,10 +90,9 @@ spec fn cost_of_works(depth: Int, was: Landing, now: Landing) -> Int {
   camp + built - sold
 }
 
-// This is what the purse would hold if every hoist were sold, down to the last windlass.
-spec fn purse_if_sold_up(stair: Stair) -> Int {
-  stair.ledger.purse
-    + [0, 1, 2, 3, 4, 5, 6, 7, 8, 9].sum(depth => resale_value(stair.landings[depth].hoist.winch))
+// This is what selling every hoist would fetch, down to the last windlass.
+spec fn worth_of_hoists(stair: Stair) -> Int {
+  [0, 1, 2, 3, 4, 5, 6, 7, 8, 9].sum(depth => resale_value(stair.landings[depth].hoist.winch))
 }
 
 spec fn resale_value(winch: Winch) -> Int {
@@ -156,13 +155,14 @@ pub fn give(edit game: Game, order: Order) -> Bool {
   claim game.stair.ledger.slate == before.slate
   claim (game.stair.ledger.earned, game.stair.ledger.food_bill) == (before.earned, before.food_bill)
 
-  // A hoist that's been paid for is gone, and no run of orders can end with a gain.
+  // A sale takes off just one grade, for half its price, and no run of orders can end with a gain.
   claim if result and order is :sell_hoist(depth, sold) {
     Int(game.stair.landings[depth].hoist.winch) == Int(sold) - 1
       and 2 * (game.stair.ledger.purse - before.purse) == sold.price
   }
 
-  claim purse_if_sold_up(game.stair) <= purse_if_sold_up(old game.stair)
+  claim game.stair.ledger.purse + worth_of_hoists(game.stair)
+    <= before.purse + worth_of_hoists(old game.stair)
 
   // Whatever `price` says, you pay for all that you get, and for nothing else.
   claim game.stair.ledger.purse == before.purse - cost_of_gains(old game, game)
@@ -252,6 +252,10 @@ fn carry_out(edit game: Game, order: Order) {
     cost_of_gains(old game, game) == crowns
   }
 
+  claim if price(old game, order) is some(crowns) and not waits_for_basket(old game, order) {
+    worth_of_hoists(game.stair) <= worth_of_hoists(old game.stair) + crowns
+  }
+
   claim if price(old game, order) is not none and has_sound_crews(old game) {
     has_sound_crews(game)
   }
@@ -279,8 +283,7 @@ fn carry_out(edit game: Game, order: Order) {
     :buy_packs => if game.stair.pack.next() is some(pack) { hand_out(edit game, pack) }
     :buy_boots => if game.boots.next() is some(boots) { game.boots = boots }
     :buy_kitchen => if game.kitchen.next() is some(kitchen) { game.kitchen = kitchen }
-    :sell_hoist(depth, _) => if BuiltWinch.of(game.stair.landings[depth].hoist.winch)
-        is some(sold) {
+    :sell_hoist(depth, sold) => if game.stair.landings[depth].hoist.winch == sold {
       game.stair.reduce_hoist(depth, left_by_sale(sold))
     }
   }

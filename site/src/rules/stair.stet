@@ -109,6 +109,8 @@ pub fn Stair.new() -> Stair { Stair { landings: first_landings } }
 
 // Returns the stair as if that basket had never been filled. It's only for showing a draft.
 pub fn as_if_unloaded(take stair: Stair, depth: Depth) -> Stair {
+  require depth > daylight
+
   var landings = copy stair.landings
   edit landing = landings[depth]
   landing.pile = landing.pile.plus(landing.hoist.basket)
