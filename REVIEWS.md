@@ -39,3 +39,47 @@ README.md names each of these, and each could hurt a player.
 ### What the claims still permit
 
 I planted three slips in a copy, and the claims of the functions that held them were all still proved. A change to a crew also set it to bring up nothing, `Timeline.give` carried out each order twice, and removing one step emptied the plan. README.md now lists those jobs as only tested.
+
+## 2027-01-08, a second look, at 956f2cc
+
+Five more bugs, all in the controls, the forecasts or the advice. None loses a crown, and I saw no panic. The code hasn't changed since the review above, so its three bugs are still open.
+
+### What I tried
+
+- **The built page in Chromium,** where the last review didn't go: swipes and interrupted touches; 200 random drags of a stretch, by mouse and by finger; dragging steps while the plan carries them out; every button at widths from 320 to 1,500, and a phone on its side; a slow processor; a clock that's put back; blocked storage; the Back button; Start over with two windows open; a killed browser. The touches, the slow processor and the clock were emulated, so none was tried on a real phone.
+- **54 random plans in nine stages of a game,** each started and then left for ten minutes with the page closed. All four figures of every forecast came true, and each save kept the spec's four rules.
+- **Some 1,500 muddled companies of up to 60 porters,** in a test that isn't committed, to find one that eats for ever. All ran out of work, the slowest after ten days.
+- **A week away.** It took under two seconds to count for companies that had taken the advice, and 40 seconds for one of 38 porters with very light loads.
+
+### Bugs, worst first
+
+Unless it says otherwise, each starts after the relay's ten minutes, as in TICKET.md.
+
+1. **On a phone, scrolling through the crews changes their orders.**
+   - Input: at 390 by 800, swipe straight up to get to the Herons, starting with your finger on the track of the Foxes' Load or Stretch. The sliders lie on the right, where a thumb scrolls.
+   - Right: the list scrolls, and the crews stay as they were, since you gave no order.
+   - Seen: the list scrolls, and the setting jumps to where the finger landed and is saved. One swipe took the load from 8 to 6, and another sent the Foxes down to the Glowcap Grotto. One near the left end set a load of 3, with which no food reaches the Herons.
+2. **While you draft, the foreman's advice goes in a circle.**
+   - Input: switch on drafting, and press his first remedy twelve times.
+   - Right: once the Herons have been sent to the Glowcap Grotto, he asks for porters for them, as he does by hand, or offers nothing more. README.md says that his remedies are for the company as planned, and that the advice doesn't go in circles.
+   - Seen: after sending the Herons, he offers "New crew at the Ossuary" four times, and then disbands one of those crews and forms it again, over and over. The plan has twelve steps, and eleven form or disband a crew with no porters.
+   - Also seen: shorten the Foxes' stretch to the Root Cellar by hand, and then draft his cure for "No food reaches the Herons". He goes on offering "Disband the Herons", though in the plan they're fed.
+3. **On a slow processor, a large company's plan has no forecast for much or all of the time.**
+   - Input: take the advice for 40 minutes from a new game, which hires all 60 porters. With a paused plan of two steps, open the Plan tab at 390 by 800, and slow the processor by Chromium's own throttle. Then touch nothing.
+   - Right: once the forecast is ready it stays in view, and is renewed within ten seconds, as README.md says.
+   - Seen: slowed four times, it came after 7 seconds and kept going back to "…", for 18 seconds of 40 in all. Slowed six times, it showed for under a second in 90. It stayed in view at full speed, and when slowed three times. This machine draws without a GPU, so a real phone may do better.
+4. **If a drag is interrupted, the card shows a stretch that the crew doesn't have.**
+   - Input: drag the Foxes' bottom thumb to the Ossuary with a finger, and have the touch canceled before it lifts, as a call or a gesture of the phone's own would.
+   - Right: either the Foxes go to the Ossuary, or the thumb goes back.
+   - Seen: a minute later, and after another order, the card still says "Daylight to Ossuary". The Foxes still end at the Bat Gallery, and nothing says that the order wasn't given.
+5. **If the clock is put back, the bar's next minute and the bottleneck can freeze.**
+   - Input: in a new game, pass the pointer over the foreman's card and away. Put the computer's clock back an hour, and watch for 100 seconds.
+   - Right: the Root Cellar is bare by then, so the bar says "+0" and the foreman says "Nothing comes up from the Bat Gallery". That's what happens if the pointer never crossed his card.
+   - Seen: the purse goes up to 208 as it should, but the bar still promises "+240" and the foreman still says "The Foxes are flat out".
+
+### For the owner to decide
+
+- **Should an order outlast a browser that's killed?** README.md names this gap. I built a windlass, killed Chromium ten seconds later and opened it again. The windlass was gone and its 300 crowns were back, with no message.
+- **Should a double click on Start leave the plan paused?** The second click lands on Pause. The tab says so, but someone who then leaves for the night comes back to a plan that hasn't run.
+
+The review above asks whether the save should have a lock. The ticket on plans (b8e5094) has already answered no, and has accepted forged saves and larders with no queue, so I left those alone.
