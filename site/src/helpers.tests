@@ -14,6 +14,16 @@ pub fn open_game(game: Game, ago: Duration = 0s) -> BrowserTab {
   tab
 }
 
+// The same on a touch screen of 390 by 800.
+pub fn open_on_phone(game: Game) -> BrowserTab {
+  tab = open_blank_tab()
+  tab.add_touch_screen()
+  tab.resize(390, 800)
+  tab.store(:local, "all-those-stairs", json.encode(Timeline(game, Clock.now())))
+  tab.visit("/")
+  tab
+}
+
 pub fn played_for(minutes: Int) -> Game {
   var game = Game()
   for _ in 0..minutes { playing.follow_foreman(edit game) }

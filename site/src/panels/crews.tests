@@ -1,5 +1,6 @@
-import test_tabs { css, open_tab, wait }
-import ../helpers { slide }
+import test_tabs { BrowserTab, css, open_tab, wait }
+import ../helpers { open_on_phone, slide }
+import ../play/helpers as playing
 
 with test_tabs
 
@@ -60,4 +61,59 @@ test "orders last through a reload, and two tabs can't spend the same crowns" {
   first.reload()
   expect first.texts(css(".purse dd, .headcount, .load small"))
     == ["20", "4 porters", "5 of 6, trudging"]
+}
+
+const load = "Load of the Foxes"
+const stretch = css("[aria-label='Stretch of the Foxes']")
+const as_in_relay: List<Text> = ["Daylight to Bat Gallery", "8 of 8, trudging"]
+
+fn foxes_card(tab: BrowserTab) -> List<Text> { tab.texts(css(".crew[data-team=foxes] small")) }
+
+// Puts a finger on a slider, `along` of the way from its left end, and returns where that is.
+fn touch(tab: BrowserTab, slider: Str, along: F64) -> (F64, F64) {
+  box = tab.bounding_box(slider)
+  (x, y) = (box.width * along, box.height / 2.0)
+  tab.finger_down(slider, x, y)
+  (x, y)
+}
+
+test "a swipe up from a slider scrolls the list, and gives no order and adds no step" {
+  set_time_limit(2m)
+  tab = open_on_phone(playing.after_relay())
+  is_drafting = each(false, true)
+  if is_drafting { tab.tap("Draft a plan") }
+  for (slider, along) in [(load, 0.5), (load, 0.02), (stretch, 0.5)] {
+    (x, y) = touch(tab, slider, along)
+    top = tab.bounding_box(slider).y
+    tab.finger_move(slider, x, y - 120.0)
+    tab.finger_up()
+    expect tab.bounding_box(slider).y < top - 60.0
+    expect foxes_card(tab) == as_in_relay
+  }
+
+  tab.reload()
+  expect foxes_card(tab) == as_in_relay
+  expect tab.is_visible("Drafting: 0 steps, 0 crowns") == is_drafting
+}
+
+test "a finger's drag or tap gives its order on lifting, and none if it's interrupted" {
+  set_time_limit(2m)
+  tab = open_on_phone(playing.after_relay())
+  for is_lifted in [false, true] {
+    (x, y) = touch(tab, stretch, 0.33)
+    tab.finger_move(stretch, x + 17.0, y)
+    expect foxes_card(tab)[0] == "Daylight to Ossuary"
+    if is_lifted { tab.finger_up() } else { tab.cancel_touch() }
+    (words, bottom) = if is_lifted { ("Ossuary", "3") } else { ("Bat Gallery", "2") }
+    for _ in 0..2 {
+      expect foxes_card(tab)[0] == "Daylight to {words}"
+      expect tab.value("Bottom landing of the Foxes") == bottom
+      tab.reload()
+    }
+  }
+
+  _ = touch(tab, load, 0.6)
+  tab.finger_up()
+  tab.reload()
+  expect foxes_card(tab) == ["Daylight to Ossuary", "6 of 8, steady"]
 }
