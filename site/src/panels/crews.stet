@@ -11,6 +11,7 @@ import ../rules/places { daylight, hoard }
 import ../session
 import ../words
 import ./order_button { OrderButton }
+import ./slider_row { SliderRow }
 
 pub view Crews() {
   crews = session.company.crews
@@ -91,7 +92,12 @@ view Stretch(crew: Crew) {
   task follow_crew {
     restart on crew.top, crew.bottom
 
-    @range = Range { low: crew.top, high: crew.bottom }
+    show_true_stretch()
+  }
+
+  fn show_true_stretch() {
+    latest = session.company.crew(crew.team) else return
+    @range = Range { low: latest.top, high: latest.bottom }
   }
 
   fn give_order() {
@@ -102,14 +108,13 @@ view Stretch(crew: Crew) {
       @range = Range { low: top, high: top + 1 }
     }
 
-    session.give(:change_crew(Crew { ..crew, top: @range.low, bottom: @range.high }))
+    change_crew(Crew { ..crew, top: @range.low, bottom: @range.high })
 
     // The thumbs go back if the order was refused.
-    latest = session.company.crew(crew.team) else return
-    @range = Range { low: latest.top, high: latest.bottom }
+    show_true_stretch()
   }
 
-  <div class="setting stretch" on.change={give_order()}>
+  <SliderRow class="setting stretch" on.let_go={give_order()} on.stray={show_true_stretch()}>
     <span>"Stretch" <small>"{places.name(@range.low)} to {places.name(@range.high)}"</small></span>
     <range_slider.Slider
       aria-label="Stretch of the {crew.name()}"
@@ -119,25 +124,47 @@ view Stretch(crew: Crew) {
       max={hoard}
       value={edit @range}
     />
-  </div>
+  </SliderRow>
+}
+
+// A thumb that's let go where it was gives no order.
+fn change_crew(wanted: Crew) {
+  if session.company.crew(wanted.team) != wanted { session.give(:change_crew(wanted)) }
 }
 
 view Loading(crew: Crew) {
+  var load = crew.load
+
+  task follow_crew {
+    restart on crew.load
+
+    show_true_load()
+  }
+
+  fn show_true_load() { @load = session.company.crew(crew.team)?.load else return }
+
+  fn give_order() {
+    change_crew(Crew { ..crew, load: @load })
+    show_true_load()
+  }
+
   pack = session.company.stair.pack
 
-  <div class="setting load">
-    <span>
-      "Load" <small>"{crew.load} of {pack.limit}, {gear.pace(crew.load, pack).name}"</small>
-    </span>
+  <SliderRow
+    class="setting load"
+    on.slide={give_order()}
+    on.let_go={give_order()}
+    on.stray={show_true_load()}
+  >
+    <span>"Load" <small>"{@load} of {pack.limit}, {gear.pace(@load, pack).name}"</small></span>
     <input
       type="range"
       aria-label="Load of the {crew.name()}"
       min={lightest_load}
       max={pack.limit}
-      value={crew.load}
-      on.input={session.give(:change_crew(Crew { ..crew, load: value }))}
+      value={edit @load}
     />
-  </div>
+  </SliderRow>
   <div class="setting">
     <span>"Bring up"</span>
     <select
