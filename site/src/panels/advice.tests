@@ -1,5 +1,6 @@
 import test_tabs { BrowserTab, css, open_tab, wait }
-import ../helpers { first_landing_cleared, open_game, played_for, start_plan }
+import ../helpers { first_landing_cleared, open_game, played_for, slide, start_plan }
+import ../play/helpers as playing
 
 with test_tabs
 
@@ -62,4 +63,53 @@ test "on a phone his note is short, and keeps one height as the game goes on" {
   tab.resize(390, 800)
   expect tab.bounding_box(css(".foreman")).height == 120.0
   expect tab.bounding_box(css("[role=tabpanel]")).y <= 800.0 - 150.0
+}
+
+const seen_to = "The plan sees to it."
+
+// These are his buttons, or what he says in their place.
+fn offered(tab: BrowserTab) -> List<Text> { tab.texts(css(".remedies .what, .remedies p")) }
+
+test "while you draft, he offers what's still missing, until the plan reaches the landing" {
+  tab = open_game(playing.after_relay())
+  tab.click("Draft a plan")
+  at_first = offered(tab)
+  expect at_first == ["Send the Herons to the Glowcap Grotto Free", "New crew at the Ossuary Free"]
+  tab.click("Send the Herons to the Glowcap Grotto")
+  expect headline(tab) == "Nothing comes up from the Glowcap Grotto" and offered(tab) == [seen_to]
+  expect tab.is_visible("Drafting: 1 step, 0 crowns")
+
+  tab.click("Plan")
+  tab.click("Remove: Herons: from the Bat Gallery to the Glowcap Grotto")
+  expect offered(tab) == at_first
+  tab.click("New crew at the Ossuary")
+  expect offered(tab) == ["Borrow one of the Foxes Free", "One more for the Newts"]
+  tab.click("One more for the Newts")
+  wait(4s)
+  expect offered(tab) == [seen_to]
+
+  tab.click("Draft a plan")
+  expect offered(tab) == at_first
+}
+
+test "he offers nothing for a crew that the plan has staffed" {
+  tab = open_game(playing.after_relay())
+  for button in ["Form a crew at the Ossuary", "Draft a plan"] { tab.click(button) }
+  for _ in 0..6 { tab.click("Add a porter to the Newts") }
+  expect headline(tab) == "The Newts have no porters" and offered(tab) == [seen_to]
+}
+
+test "he offers nothing for a crew that the plan has fed" {
+  tab = open_game(playing.after_relay())
+  slide(tab, "Bottom landing of the Foxes", 1)
+  for button in ["Draft a plan", "Send the Foxes to the Bat Gallery"] { tab.click(button) }
+  expect headline(tab) == "No food reaches the Herons" and offered(tab) == [seen_to]
+}
+
+test "he doesn't offer a change that would only be lost in an impossible step" {
+  tab = open_game(playing.after_relay())
+  for button in ["Draft a plan", "Supplies", "Buy ash frames", "Crews"] { tab.click(button) }
+  tab.type("Load of the Herons", "9")
+  for button in ["Plan", "Remove: Buy ash frames"] { tab.click(button) }
+  expect offered(tab) == ["New crew at the Ossuary Free"]
 }
