@@ -47,6 +47,11 @@ pub fn advise(game: Game, forecast: Forecast) -> Advice {
 pub fn advice_on(game: Game, bottleneck: Bottleneck) -> Advice {
   claim every order in result.remedies { order is not :sell_hoist(_, _) }
 
+  // Each porter that he asks for goes to a crew that she isn't in already.
+  claim every order in result.remedies {
+    if order is :transfer_porter(from, to) { from != to }
+  }
+
   possible = remedies(game, bottleneck).filter(order => orders.price(game, order) is not none)
   Advice { bottleneck, remedies: possible.sorted_by(order => orders.price(game, order) else 0) }
 }
