@@ -126,7 +126,13 @@ fn look_ahead() {
 }
 
 // The bottleneck is the real game's, but its remedies are controls like any other.
-fn choose_remedies() { @advice = foreman.advice_on(@company, @advice.bottleneck) }
+fn choose_remedies() {
+  @advice = if @is_drafting {
+    foreman.advice_on_draft(@game, @plan, @advice.bottleneck)
+  } else {
+    foreman.advice_on(@game, @advice.bottleneck)
+  }
+}
 
 fn save() { @saved.set(@current) }
 

@@ -83,6 +83,7 @@ button.order[aria-disabled=true] {
 .foreman h2 { font-size: 1.15rem; line-height: 1.15 }
 .foreman p { font-size: 0.82rem; line-height: 1.3 }
 .remedies { display: grid; grid-auto-flow: column; grid-auto-columns: minmax(0, 1fr); gap: 0.35rem }
+.foreman .seen-to { display: flex; align-items: center; gap: 0.35rem; font-size: 0.95rem; font-weight: 650; color: #15304d }
 .remedies button.order:only-child { font-size: 1rem }
 .remedies button.order { flex-direction: column; align-items: start; gap: 0.2rem; min-height: 5.2rem; padding: 0.4rem 0.5rem; font-size: 0.8rem; line-height: 1.2 }
 

@@ -31,6 +31,9 @@ pub view Foreman() {
     <h2>{headline}</h2>
     <p>{detail}</p>
     <div class="remedies">
+      if advice.is_seen_to {
+        <p class="seen-to"><Icon name={icons.check}/>"The plan sees to it."</p>
+      }
       for order in advice.remedies[..min(advice.remedies.size, most_remedies)] key order {
         offer = words.offer(session.company, order) else continue
         <OrderButton order={order} aria-label={offer.title} data-tip={offer.effect}>

@@ -3,10 +3,13 @@ import ../rules/places { Depth, daylight, hoard }
 import ../rules/porter { Team }
 import ../rules/treasure { Pile, Treasure }
 import ./crew { Crew }
+import ./draft { Draft }
 import ./forecast { Forecast }
 import ./game { Game }
 import ./orders { Order }
+import ./plan { Plan }
 import ./routes
+import ./step { Step }
 
 pub type Bottleneck =
   | empty_crew(Crew)
@@ -32,8 +35,8 @@ pub fn Bottleneck.depth(self) -> Depth? {
   }
 }
 
-// The cheapest remedy comes first.
-pub data Advice { bottleneck: Bottleneck, remedies: List<Order> }
+// The cheapest remedy comes first. There are none if the plan already sees to the bottleneck.
+pub data Advice { bottleneck: Bottleneck, remedies: List<Order>, is_seen_to: Bool = false }
 
 pub fn advise(game: Game, forecast: Forecast) -> Advice {
   if game.is_cleared() { return advice_on(game, :nothing_left) }
@@ -52,8 +55,48 @@ pub fn advice_on(game: Game, bottleneck: Bottleneck) -> Advice {
     if order is :transfer_porter(from, to) { from != to }
   }
 
+  if is_mended(game, bottleneck) { return Advice { bottleneck, remedies: [], is_seen_to: true } }
   possible = remedies(game, bottleneck).filter(order => orders.price(game, order) is not none)
   Advice { bottleneck, remedies: possible.sorted_by(order => orders.price(game, order) else 0) }
+}
+
+// The bottleneck is the real game's, and the remedies are for the company as planned.
+pub fn advice_on_draft(game: Game, plan: Plan, bottleneck: Bottleneck) -> Advice {
+  claim every order in result.remedies { order is not :sell_hoist(_, _) }
+  claim every order in result.remedies {
+    if order is :transfer_porter(from, to) { from != to }
+  }
+
+  company = Draft(game, plan).company
+  advice = advice_on(company, bottleneck)
+  Advice {
+    ..advice,
+    remedies: advice.remedies.filter(order => not would_be_lost(game, plan, company, order)),
+  }
+}
+
+// A change to a crew joins that crew's last step, and comes to nothing if that stays impossible.
+fn would_be_lost(game: Game, plan: Plan, company: Game, order: Order) -> Bool {
+  if order is not :change_crew(_) { return false }
+  step = Step.for_order(order, company) else return true
+  var longer = copy plan
+  longer.apply(:add(step)) and Draft(game, longer).company == company
+}
+
+// This is never so of the game that the bottleneck was found in.
+fn is_mended(game: Game, bottleneck: Bottleneck) -> Bool {
+  match bottleneck {
+    :empty_crew(crew) => game.crew(crew.team) is none or game.headcount(crew.team) > 0
+    :cut_off(crew) =>
+      routes.ration_costs(game)[game.crew(crew.team)?.top else return true] is not none
+    :out_of_reach(depth) => routes.ways_up(game, :gold)[depth]
+    :unfed_mule(depth) => routes.ration_costs(game)[depth] is not none
+    :too_heavy(kind, depth) => game.stair.landings[depth].hoist.winch.limit >= kind.weight
+
+    // More would always help.
+    :slow_kitchen | :short_handed(_) | :small_larder(_) | :slow_hoist(_) => false
+    :running_smoothly | :nothing_left => false
+  }
 }
 
 fn lowest_price(game: Game, advice: Advice) -> Int {
@@ -129,11 +172,28 @@ fn first_unfed(game: Game) -> Depth? {
   try routes.ration_costs(game).find_where(cost => cost is none)
 }
 
+fn first_out_of_reach(game: Game) -> Depth? { try routes.ways_up(game, :gold).find(false) }
+
+// Returns a crew that would take the relay a flight nearer to the bottleneck, if it had a porter.
+// Only a draft has one, since in the real game that crew would be the bottleneck itself.
+fn unstaffed_link(game: Game, bottleneck: Bottleneck) -> Crew? {
+  if bottleneck is not :cut_off(_) | :out_of_reach(_) | :unfed_mule(_) { return none }
+  unfed = first_unfed(game) else hoard
+  empty = game.crews.filter(crew => game.headcount(crew.team) == 0)
+  if bottleneck is :out_of_reach(_) and first_out_of_reach(game) is some(depth) and depth <= unfed {
+    empty.first_where(crew => crew.can_lift(:gold, depth))
+  } else {
+    empty.first_where(crew => crew.can_stock(unfed))
+  }
+}
+
 fn remedies(game: Game, bottleneck: Bottleneck) -> List<Order> {
+  if unstaffed_link(game, bottleneck) is some(crew) { return ways_to_staff(game, crew) }
   match bottleneck {
-    :empty_crew(crew) => ways_to_staff(game, crew)
+    :empty_crew(crew) => ways_to_staff(game, game.crew(crew.team) else crew)
     :cut_off(crew) => ways_to_reach(game, first_unfed(game) else hoard) + [:disband_crew(crew.team)]
-    :out_of_reach(depth) | :unfed_mule(depth) => ways_to_go_deeper(game, depth)
+    :out_of_reach(depth) => ways_to_go_deeper(game, first_out_of_reach(game) else depth)
+    :unfed_mule(depth) => ways_to_go_deeper(game, depth)
     :slow_kitchen => [:buy_kitchen, :buy_packs]
     :short_handed(crew) => ways_to_hurry(game, crew)
     :small_larder(depth) => [:build_camp(depth), :buy_boots]
@@ -147,7 +207,7 @@ fn ways_to_staff(game: Game, empty: Crew) -> List<Order> {
   is_fed = routes.ration_costs(game).map(cost => cost is not none)
   lenders = game.crews.filter(crew => {
     kept = if is_fed[empty.top] and not is_fed[crew.top] { 0 } else { 1 }
-    game.headcount(crew.team) > kept
+    crew.team != empty.team and game.headcount(crew.team) > kept
   })
 
   largest = lenders.max_by(crew => game.headcount(crew.team)) else return [:add_porter(empty.team)]
@@ -191,6 +251,8 @@ fn ways_to_reach(game: Game, depth: Depth) -> List<Order> {
 }
 
 fn ways_to_hurry(game: Game, crew: Crew) -> List<Order> {
+  claim every order in result { order is not :sell_hoist(_, _) | :transfer_porter(_, _) }
+
   var ways: List<Order> = [
     :add_porter(crew.team),
     :buy_packs,

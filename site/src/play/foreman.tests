@@ -2,11 +2,8 @@ import random
 import ../rules/porter { Job }
 import ../rules/stair { all_treasure }
 import ./crew { Cargo }
-import ./draft { Draft }
 import ./game { ticks_a_minute }
 import ./helpers { follow_foreman, one_of, random_crew, tangled_game, with_crews }
-import ./plan { Plan }
-import ./step { Step }
 
 const foxes = Crew { team: :foxes, top: 0, bottom: 2, load: 6 }
 
@@ -215,8 +212,9 @@ test "in any draft, whichever remedies you press, he never goes in a circle and 
       expect not seen.has(company)
       seen.push(company)
 
-      advice = advice_on(company, complaint)
+      advice = advice_on_draft(game, plan, complaint)
       is_done = is_put_right(complaint, company)
+      expect advice.is_seen_to == (is_done == true)
       if is_done == true { expect advice.remedies.is_empty() }
       if advice.remedies.is_empty() {
         expect is_done != false or company.crews.size == Team.all.size
@@ -227,5 +225,21 @@ test "in any draft, whichever remedies you press, he never goes in a circle and 
         Step.for_order(one_of(edit rng, advice.remedies), company) else panic("it does nothing")
       expect plan.apply(:add(step))
     }
+  }
+}
+
+test "by hand too, whichever remedies you press, he never goes in a circle" (seed: u32) {
+  set_time_limit(2m)
+  var rng = random.new(seed)
+  var game = random_complaint(edit rng).0, seen = List<Game>()
+  loop {
+    expect not seen.has(game)
+    seen.push(game)
+
+    advice = advice_for(game)
+    expect not advice.is_seen_to
+    affordable = advice.remedies.filter(order => orders.can_give(game, order))
+    if affordable.is_empty() { break }
+    expect orders.give(edit game, one_of(edit rng, affordable))
   }
 }
