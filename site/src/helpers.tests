@@ -1,5 +1,5 @@
 import json
-import test_tabs { BrowserTab, css, open_blank_tab }
+import test_tabs { BrowserTab, css, open_blank_tab, wait }
 import ./play/crew { Crew }
 import ./play/game { Game }
 import ./play/helpers as playing
@@ -22,6 +22,24 @@ pub fn open_on_phone(game: Game) -> BrowserTab {
   tab.store(:local, "all-those-stairs", json.encode(Timeline(game, Clock.now())))
   tab.visit("/")
   tab
+}
+
+pub fn saved_in(tab: BrowserTab) -> Timeline {
+  json.decode<Timeline>(tab.stored(:local, "all-those-stairs") else "")
+}
+
+// A test can't stop a tab's timers, as a locked phone does, so this dates its save that much
+// earlier instead.
+pub fn backdate(tab: BrowserTab, length: Duration) {
+  saved = saved_in(tab)
+  text = json.encode(saved).replace(json.encode(saved.as_of), json.encode(saved.as_of - length))
+  tab.store(:local, "all-those-stairs", text)
+}
+
+// The tab sleeps for `length`, and then has a second to catch up.
+pub fn sleep_for(tab: BrowserTab, length: Duration) {
+  backdate(tab, length)
+  wait(1s)
 }
 
 pub fn played_for(minutes: Int) -> Game {

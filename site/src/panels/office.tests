@@ -1,11 +1,9 @@
-import json
 import random { Rng }
 import test_tabs { BrowserTab, css }
-import ../helpers { open_on_phone }
+import ../helpers { open_on_phone, saved_in }
 import ../play/game { Game }
 import ../play/helpers as playing
 import ../play/plan { Plan }
-import ../play/timeline { Timeline }
 
 with test_tabs
 
@@ -48,7 +46,7 @@ fn make(tab: BrowserTab, gesture: Gesture, target: Str, edit rng: Rng) {
 
 // The relay has run out of work, so nothing but its clock changes by itself.
 fn what_is_saved(tab: BrowserTab) -> (Game, Plan) {
-  saved = json.decode<Timeline>(tab.stored(:local, "all-those-stairs") else "")
+  saved = saved_in(tab)
   (Game { ..saved.game, ticks: 0 }, saved.plan)
 }
 

@@ -1,8 +1,9 @@
 import json
 import test_tabs { BrowserTab, becomes_true, css, open_blank_tab, open_tab, wait }
-import ../helpers { buy_supply, open_game, start_plan }
+import ../helpers { buy_supply, open_game, saved_in, sleep_for, start_plan }
 import ../play/game { Game }
 import ../play/helpers as playing
+import ../play/orders
 import ../play/timeline { Timeline }
 
 with test_tabs
@@ -210,4 +211,52 @@ test "two tabs that are both waiting to sell one hoist are paid once" {
   expect becomes_true(1m, () => tab.count(css("dialog")) + other.count(css("dialog")) == 0)
   for page in [tab, other] { expect page.texts(css(".crowns dd"))[3] == "−396" }
   expect tab.is_visible(dropped) != other.is_visible(dropped)
+}
+
+const mule_is_hungry = "The mule is waiting for food at the Ossuary."
+
+fn accept_busy_sale(tab: BrowserTab) {
+  for button in [sell_busy_windlass, "Sell for 150"] { tab.click(button) }
+}
+
+fn welcome(tab: BrowserTab) -> List<Text> {
+  tab.texts(css(".welcome .accounts:first-of-type :is(dt, dd)"))
+}
+
+test "a sale that's accepted is made while the tab sleeps, just when it would have been" {
+  var watched = playing.with_busy_windlass()
+  tab = open_game(watched)
+  accept_busy_sale(tab)
+  (length, figures) = each((125s, ["336", "−252", "234"]), (10m, ["2,016", "−1,254", "912"]))
+  sleep_for(tab, length)
+  expect welcome(tab) == [
+    "Crowns brought up", figures[0],
+    "Paid for food", figures[1],
+    "From 1 sale", "150",
+    "Change in the purse", figures[2],
+  ]
+  tab.click("Back to work")
+  expect tab.count(css(".hoist, dialog, .toast[data-kind=warning]")) == 0
+
+  wait(5s)
+  slept = saved_in(tab).game
+  while not orders.give(edit watched, :sell_hoist(4, :windlass)) { watched.tick() }
+  watched.run(slept.ticks - watched.ticks)
+  expect slept == watched and slept.stair.ledger.spent == 396
+}
+
+test "a sale that couldn't be made while the tab slept goes on waiting, and can be called off" {
+  tab = open_game(playing.with_busy_windlass())
+  tab.click("Disband the Herons")
+  accept_busy_sale(tab)
+  sleep_for(tab, 10m)
+  expect welcome(tab)
+    == ["Crowns brought up", "84", "Paid for food", "−63", "Change in the purse", "21"]
+  tab.click("Back to work")
+  expect purse(tab) == "1,237" and tab.has_text(css("dialog"), mule_is_hungry)
+  expect tab.is_visible("Waiting…")
+  tab.click("Keep it")
+  tab.click("Send the Foxes to the Ossuary")
+  wait(1m)
+  expect tab.count(css("dialog")) == 0 and tab.count(css(".hoist")) == 1
 }
