@@ -1,9 +1,11 @@
 import json
+import random
 import test_tabs { BrowserTab, becomes_true, css, open_blank_tab, open_tab, wait }
 import ../helpers { buy_supply, open_game, saved_in, sleep_for, start_plan }
 import ../play/game { Game }
 import ../play/helpers as playing
 import ../play/orders
+import ../play/step { Step }
 import ../play/timeline { Timeline }
 
 with test_tabs
@@ -259,4 +261,60 @@ test "a sale that couldn't be made while the tab slept goes on waiting, and can 
   tab.click("Send the Foxes to the Ossuary")
   wait(1m)
   expect tab.count(css("dialog")) == 0 and tab.count(css(".hoist")) == 1
+}
+
+type Fate = waiting | made | dropped
+
+// This is a player who never looks away. She gives the order by hand as soon as the basket allows,
+// unless the hoist has changed first.
+fn watch(edit timeline: Timeline, ticks: Int) -> Fate {
+  var fate = Fate.waiting
+  for _ in 0..ticks {
+    timeline.advance(timeline.as_of + 250ms)
+    hoist = timeline.game.stair.landings[4].hoist
+    if fate == :waiting and (hoist.winch != :windlass or hoist.basket.is_empty()) {
+      fate = if timeline.give(:sell_hoist(4, :windlass), timeline.as_of) { :made } else { :dropped }
+    }
+  }
+
+  fate
+}
+
+// The plans leave the sale alone, wait for its crowns, starve its mule, beat it to the hoist, or
+// put another windlass in its place.
+const plans: List<List<Step>> = [
+  [],
+  [:buy(:boots(:clogs)), :buy(:boots(:hobnails))],
+  [:disband_crew(:herons)],
+  [:sell_hoist(4, :windlass)],
+  [:sell_hoist(4, :windlass), :buy(:hoist(4, :windlass))],
+]
+
+test "however the tab sleeps, an accepted sale is made, waits or is reported just as if watched" (
+  seed: u32,
+) {
+  set_time_limit(3m)
+  var rng = random.new(seed)
+  game = playing.with_busy_windlass()
+  var watched = playing.with_plan(game, playing.one_of(edit rng, plans), Clock.now())
+  expect watched.change_plan(:start, watched.as_of)
+  tab = open_blank_tab()
+  tab.store(:local, "all-those-stairs", json.encode(watched))
+  tab.visit("/")
+  accept_busy_sale(tab)
+  for _ in 0..=rng.below(3) {
+    sleep_for(tab, 250ms * rng.below(playing.one_of(edit rng, [120, 480, 5_000])))
+    if rng.chance(0.5) and tab.is_visible("Back to work") { tab.click("Back to work") }
+  }
+
+  // She doesn't look at once.
+  wait(6s)
+  if tab.is_visible("Back to work") { tab.click("Back to work") }
+  slept = saved_in(tab)
+  fate = watch(edit watched, slept.game.ticks - game.ticks)
+  expect slept.game == watched.game and slept.plan == watched.plan
+  if fate != :waiting { expect tab.count(css("dialog")) == 0 }
+  if fate == :dropped { expect tab.is_visible(dropped) }
+  if fate == :made { expect not tab.is_visible(dropped) }
+  if tab.count(css("dialog")) > 0 { expect tab.is_visible("Waiting…") }
 }
