@@ -11,12 +11,18 @@ import ./play/outlook { Outlook }
 import ./play/plan { Change, most_steps }
 import ./play/step { Step }
 import ./play/timeline { Timeline }
+import ./rules/gear { BuiltWinch }
+import ./rules/places { Depth }
 
 // A hidden tab may be woken only once a minute, which doesn't count as being away.
 const shortest_absence = 2m
 
 const dropped = "That wasn't done, since the game had moved on from what this tab was showing."
 const plan_full = "A plan holds {most_steps} steps, so that one wasn't added."
+
+pub data Sale { depth: Depth, sold: BuiltWinch }
+
+fn Sale.order(self) -> Order { :sell_hoist(@depth, @sold) }
 
 live saved = storage.slot<Timeline?>("all-those-stairs", none, on.outside_change: load())
 
@@ -25,6 +31,10 @@ pub var forecast = Forecast(@current.game)
 pub var advice = foreman.advise(@current.game, @forecast)
 var advice_held_until = Moment.epoch()
 pub var absence: Absence? = none
+
+// A sale is here for as long as it waits for its basket. It isn't saved, so a reload calls it off.
+pub var accepted_sale: Sale? = none
+var sold_since_leaving: BuiltWinch? = none
 
 // This counts the times that the game wasn't left alone, each of which spoils the plan's forecast.
 pub var interventions = 0
@@ -52,21 +62,20 @@ pub fn give(order: Order) {
   give_by_hand(meant, now)
 }
 
-// This is for a sale that the player has agreed to, so it never becomes a step, even if another tab
-// has begun drafting. Returns false if it has to wait, and true if it was made or dropped.
-pub fn settle_sale(sale: Order) -> Bool {
+// The sale never becomes a step, even if another tab has begun drafting.
+pub fn accept_sale(sale: Sale) {
   hear_other_tabs()
   now = Clock.now()
   keep_up(now)
-  if has_to_wait(sale) { return false }
-  give_by_hand(sale, now)
-  true
+  if has_been_away(now) { return warn(dropped) }
+
+  // Then no tab has an earlier game to hand back, in which the sale would come too soon.
+  save()
+  @accepted_sale = sale
+  settle_sale()
 }
 
-// There's no use in waiting for a hoist that's gone.
-pub fn has_to_wait(sale: Order) -> Bool {
-  orders.price(@game, sale) is not none and orders.waits_for_basket(@game, sale)
-}
+pub fn call_off_sale() { @accepted_sale = none }
 
 pub fn change_plan(change: Change) {
   shown = copy @current.plan
@@ -114,6 +123,28 @@ pub fn hold_advice() { @advice_held_until = Clock.now() + 1500ms }
 
 fn give_by_hand(order: Order, now: Moment) {
   if not @current.give(order, now) { return warn(dropped) }
+  @interventions += 1
+  look_ahead()
+  save()
+}
+
+// The game stops on the tick that an accepted sale is due, until this has made it or dropped it.
+fn settle_sale() {
+  sale = @accepted_sale else return
+  if not @current.is_due(sale.order()) { return }
+
+  // Another tab may have played past that tick already.
+  hear_other_tabs()
+  if not @current.is_due(sale.order()) { return }
+
+  @accepted_sale = none
+  is_made = @current.give(sale.order(), @current.as_of)
+  keep_up(Clock.now())
+
+  // She may not be looking, so this stays until it's dismissed.
+  if not is_made { return toasts.show(dropped, kind: :warning, duration: 0s) }
+
+  @sold_since_leaving = sale.sold
   @interventions += 1
   look_ahead()
   save()
@@ -178,6 +209,7 @@ task keep_time {
   loop {
     if has_been_away(Clock.now()) { await catch_up() }
     keep_up(Clock.now())
+    settle_sale()
     await sleep(@current.as_of + tick_time - Clock.now())
   }
 }
@@ -208,7 +240,7 @@ fn has_been_away(now: Moment) -> Bool { now - @current.as_of >= shortest_absence
 
 // An absence is left for `catch_up`, since it may take minutes to play.
 fn keep_up(now: Moment) {
-  if not has_been_away(now) { @current.advance(now) }
+  if not has_been_away(now) { @current.advance(now, sale: @accepted_sale?.order()) }
 }
 
 fn catch_up() {
@@ -217,10 +249,12 @@ fn catch_up() {
 
   // If the last welcome is still open, this is more of the same absence.
   left = copy (@absence?.left else @current)
+  if @absence is none { @sold_since_leaving = none }
   loop {
     now = Clock.now()
-    @current.advance(now)
-    @absence = Absence.between(left, @current, now)
+    @current.advance(now, sale: @accepted_sale?.order())
+    settle_sale()
+    @absence = Absence.between(left, @current, now, sold_by_hand: @sold_since_leaving)
     if @current.ticks_due(now) == 0 { return look_ahead() }
     await sleep(1ms)
 

@@ -10,8 +10,13 @@ pub view WelcomeBack(absence: Absence) {
   is_played = absence.unplayed == 0s
   time_away = absence.played + absence.unplayed
   ledger = absence.found.game.stair.ledger
-  sales = absence.steps.count(done => done.price is some(price) and price < 0)
-  other_steps = absence.steps.size - sales
+  planned_sales = absence.steps.count(done => done.price is some(price) and price < 0)
+  other_steps = absence.steps.size - planned_sales
+  (sales, whose) = if absence.sold_by_hand is none {
+    (planned_sales, " in the plan")
+  } else {
+    (planned_sales + 1, "")
+  }
 
   <dialog.Dialog
     class="welcome"
@@ -31,7 +36,7 @@ pub view WelcomeBack(absence: Absence) {
       }
       if sales > 0 {
         <Entry
-          label="From {sales.with_noun("sale", "sales")} in the plan"
+          label="From {sales.with_noun("sale", "sales")}{whose}"
           amount={absence.from_sales}
         />
       }

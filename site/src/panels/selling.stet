@@ -2,22 +2,22 @@
 import icons { Icon }
 import widgets/dialog
 import ../play/forecast
-import ../play/orders { Order }
 import ../rules/gear { BuiltWinch, left_by_sale, sale_sum }
 import ../rules/places { Depth }
-import ../session
+import ../session { Sale }
 import ../words
-
-pub data Sale { depth: Depth, sold: BuiltWinch }
 
 // The question stays about the hoist that it named, whatever another tab or the plan does
 // meanwhile.
-pub var asked: Sale? = none
+var unanswered: Sale? = none
+
+// It stays open while a sale that she has accepted is waiting.
+pub live asked = session.accepted_sale else @unanswered
 
 pub view SellButton(depth: Depth, sold: BuiltWinch) {
   fn sell() {
     if session.is_drafting { return session.give(:sell_hoist(depth, sold)) }
-    @asked = Sale { depth, sold }
+    @unanswered = Sale { depth, sold }
   }
 
   // With no better hoist on offer beside it, the button has to show what it sells.
@@ -44,35 +44,33 @@ pub view SellButton(depth: Depth, sold: BuiltWinch) {
   </button>
 }
 
-// A busy basket is only empty for a moment, so once she has agreed, this watches for it.
 pub view SaleQuestion(depth: Depth, sold: BuiltWinch) {
-  var is_agreed = false
-  live order = Order.sell_hoist(depth, sold)
-  live has_to_wait = session.has_to_wait(@order)
+  live is_waiting = session.accepted_sale is not none
 
-  task settle {
-    run while @is_agreed and not @has_to_wait
+  fn accept() { session.accept_sale(@unanswered.take() else return) }
 
-    if session.settle_sale(@order) { @asked = none }
+  fn keep() {
+    @unanswered = none
+    session.call_off_sale()
   }
 
   title = "{words.sale(depth, sold)}?"
   crowns = sale_sum(sold).with_commas()
   left = if sold == :windlass { "no hoist" } else { "a {left_by_sale(sold).title.lower_ascii()}" }
 
-  <dialog.AlertDialog class="sale" aria-label={title} on.close={@asked = none}>
+  <dialog.AlertDialog class="sale" aria-label={title} on.close={keep()}>
     <h2>{title}</h2>
     <p class="terms">
       "You'll get {crowns} crowns, and have {left} there. "
       "Building it again costs {sold.price.with_commas()}."
     </p>
     <p role="status">
-      if @is_agreed and @has_to_wait { {delay(depth)} }
+      if @is_waiting { {delay(depth)} }
     </p>
     <footer>
-      <button autofocus on.click={@asked = none}>"Keep it"</button>
-      <button class="primary" aria-disabled={@is_agreed} on.click={@is_agreed = true}>
-        if @is_agreed { "Waiting…" } else { "Sell for {crowns}" }
+      <button autofocus on.click={keep()}>"Keep it"</button>
+      <button class="primary" aria-disabled={@is_waiting} on.click={accept()}>
+        if @is_waiting { "Waiting…" } else { "Sell for {crowns}" }
       </button>
     </footer>
   </dialog.AlertDialog>

@@ -1,7 +1,7 @@
 import json
 import random
 import test_tabs { BrowserTab, becomes_true, css, open_blank_tab, open_tab, wait }
-import ../helpers { buy_supply, open_game, saved_in, sleep_for, start_plan }
+import ../helpers { backdate, buy_supply, open_game, played_for, saved_in, sleep_for, start_plan }
 import ../play/game { Game }
 import ../play/helpers as playing
 import ../play/orders
@@ -221,6 +221,15 @@ fn accept_busy_sale(tab: BrowserTab) {
   for button in [sell_busy_windlass, "Sell for 150"] { tab.click(button) }
 }
 
+fn open_running(game: Game, steps: [Step]) -> BrowserTab {
+  var timeline = playing.with_plan(game, steps, Clock.now())
+  expect timeline.change_plan(:start, timeline.as_of)
+  tab = open_blank_tab()
+  tab.store(:local, "all-those-stairs", json.encode(timeline))
+  tab.visit("/")
+  tab
+}
+
 fn welcome(tab: BrowserTab) -> List<Text> {
   tab.texts(css(".welcome .accounts:first-of-type :is(dt, dd)"))
 }
@@ -263,6 +272,77 @@ test "a sale that couldn't be made while the tab slept goes on waiting, and can 
   expect tab.count(css("dialog")) == 0 and tab.count(css(".hoist")) == 1
 }
 
+test "a sale goes on waiting if another tab has played its time, and is made at the next chance" {
+  set_time_limit(2m)
+  tab = open_game(playing.with_busy_windlass())
+  accept_busy_sale(tab)
+
+  // Its basket has just been filled again, and will next be empty in six and a half seconds.
+  var theirs = Timeline(playing.with_busy_windlass(), Clock.now() - 137.75s)
+  theirs.advance(Clock.now())
+  tab.store(:local, "all-those-stairs", json.encode(theirs), is_heard: each(true, false))
+  wait(6s)
+  expect tab.is_visible("Waiting…") and saved_in(tab).game.stair.ledger.spent == 546
+  wait(600ms)
+  expect tab.count(css("dialog")) == 0
+  expect saved_in(tab).game.stair.ledger.spent == 396 and not tab.is_visible(dropped)
+}
+
+test "a sale goes on waiting if the time away is skipped" {
+  set_time_limit(2m)
+  var game = Game { ..played_for(12), deepest: 9 }
+  game.stair.improve_hoist(9, :windlass)
+  game.tick()
+  tab = open_game(game)
+  for button in ["Sell the windlass from the Hoard", "Sell for 150"] { tab.click(button) }
+  backdate(tab, 24h)
+  wait(250ms)
+  tab.click("Skip the rest")
+  wait(2ms)
+  tab.click("Back to work")
+  expect tab.is_visible("Waiting…") and tab.is_visible("Sell the windlass from the Hoard?")
+}
+
+test "a reload calls off a sale that's waiting" {
+  tab = open_game(playing.with_busy_windlass())
+  accept_busy_sale(tab)
+  tab.reload()
+  sleep_for(tab, 10m)
+  tab.click("Back to work")
+  expect tab.count(css("dialog")) == 0 and tab.count(css(".hoist")) == 1
+}
+
+test "two tabs that sleep while waiting to sell one hoist are paid once" {
+  (tab, other) = (open_game(playing.with_busy_windlass()), open_tab("/"))
+  for page in [tab, other] { accept_busy_sale(page) }
+  sleep_for(tab, 10m)
+  expect saved_in(tab).game.stair.ledger.spent == 396 and purse(tab) == purse(other)
+  expect tab.is_visible(dropped) != other.is_visible(dropped)
+}
+
+test "a welcome counts the sale with the plan's, and a later welcome doesn't count it again" {
+  var game = playing.with_busy_windlass()
+  game.stair.improve_hoist(1, :windlass)
+  steps: List<Step> = [:buy(:boots(:clogs)), :buy(:boots(:hobnails)), :sell_hoist(1, :windlass)]
+  tab = open_running(game, steps)
+  accept_busy_sale(tab)
+  sleep_for(tab, 10m)
+  expect welcome(tab)[4..8] == ["Spent on 1 step of the plan", "−1,200", "From 2 sales", "300"]
+
+  // A second absence is added to the first, whose welcome is still open.
+  wait(5s)
+  before_sleep = tab.stored(:local, "all-those-stairs")
+  wait(3m)
+  tab.store(:local, "all-those-stairs", before_sleep)
+  wait(1s)
+  expect tab.is_visible("You were gone for 13 minutes.")
+  expect welcome(tab)[6..8] == ["From 2 sales", "300"] and welcome(tab).size == 10
+
+  tab.click("Back to work")
+  sleep_for(tab, 10m)
+  expect welcome(tab).size == 6
+}
+
 type Fate = waiting | made | dropped
 
 // This is a player who never looks away. She gives the order by hand as soon as the basket allows,
@@ -296,11 +376,8 @@ test "however the tab sleeps, an accepted sale is made, waits or is reported jus
   set_time_limit(3m)
   var rng = random.new(seed)
   game = playing.with_busy_windlass()
-  var watched = playing.with_plan(game, playing.one_of(edit rng, plans), Clock.now())
-  expect watched.change_plan(:start, watched.as_of)
-  tab = open_blank_tab()
-  tab.store(:local, "all-those-stairs", json.encode(watched))
-  tab.visit("/")
+  tab = open_running(game, playing.one_of(edit rng, plans))
+  var watched = saved_in(tab)
   accept_busy_sale(tab)
   for _ in 0..=rng.below(3) {
     sleep_for(tab, 250ms * rng.below(playing.one_of(edit rng, [120, 480, 5_000])))

@@ -1,4 +1,5 @@
 // What the company has done while the player was away.
+import ../rules/gear { BuiltWinch, sale_sum }
 import ../rules/treasure { Count }
 import ./game { tick_time }
 import ./plan { Done }
@@ -15,6 +16,8 @@ pub type Absence {
   pub readonly paid_for_food: Count,
   pub readonly steps: List<Done>,
   pub readonly spent_on_steps: Count,
+  // She may have left a sale of her own waiting for its basket. It counts with the plan's sales.
+  pub readonly sold_by_hand: BuiltWinch?,
   pub readonly from_sales: Count,
   // Orders may have been given in another tab meanwhile. This is their cost, less any sales.
   pub readonly spent_elsewhere: Int,
@@ -24,7 +27,7 @@ pub type Absence {
     == @change_in_purse
 
 // Returns none if `current` didn't come from `left`, as when another tab has started over.
-pub fn Absence.between(left: Timeline, current: Timeline, time: Moment) -> Absence? {
+pub fn Absence.between(left: Timeline, current: Timeline, time: Moment, sold_by_hand: BuiltWinch? = none) -> Absence? {
   claim if result is some(absence) {
     absence.change_in_purse == current.game.stair.ledger.purse - left.game.stair.ledger.purse
   }
@@ -36,7 +39,7 @@ pub fn Absence.between(left: Timeline, current: Timeline, time: Moment) -> Absen
   steps = current.plan.done.filter(done => not left.plan.done.has(done))
   prices = steps.filter_map(done => done.price)
   spent_on_steps = prices.sum(price => max(price, 0))
-  from_sales = prices.sum(price => max(-price, 0))
+  from_sales = prices.sum(price => max(-price, 0)) + (sold_by_hand.map(sale_sum) else 0)
   billed = now.ledger.food_bill - was.ledger.food_bill
   Absence {
     left,
@@ -48,6 +51,7 @@ pub fn Absence.between(left: Timeline, current: Timeline, time: Moment) -> Absen
     paid_for_food: try Count.of(was.ledger.slate + billed - now.ledger.slate),
     steps,
     spent_on_steps,
+    sold_by_hand,
     from_sales,
     spent_elsewhere: now.ledger.spent - was.ledger.spent - spent_on_steps + from_sales,
     change_in_purse: now.ledger.purse - was.ledger.purse,

@@ -66,16 +66,27 @@ pub fn Timeline.mark_seen(edit self, ending: Ending) {
 
 pub fn Timeline.ticks_due(self, now: Moment) -> Int { (now - @as_of).ms() / tick_time.ms() }
 
-// Plays up to `now`, or for one slice if that's less.
-pub fn Timeline.advance(edit self, now: Moment) {
+// Says whether a sale that's been accepted has to be made or dropped now. It waits only for its
+// basket, and there's no use in waiting for a hoist that's gone.
+pub fn Timeline.is_due(self, sale: Order?) -> Bool {
+  order = sale else return false
+  orders.price(@game, order) is none or not orders.waits_for_basket(@game, order)
+}
+
+// Plays up to `now`, or for one slice if that's less. A busy basket is only empty for a moment, so
+// this stops on the tick that `sale` is due.
+pub fn Timeline.advance(edit self, now: Moment, sale: Order? = none) {
+  claim if (old self).is_due(sale) { identical(@game, old @game) }
+
   // If the clock was put back, the game carries on and doesn't wait for it.
   @as_of = min(@as_of, now)
   due = @ticks_due(now)
-  if due <= slice { return @play(due) }
+  if due <= slice { return @play(due, sale) }
 
   before = copy @game.stair
   steps_left = @plan.items.size
-  @play(slice)
+  @play(slice, sale)
+  if @is_due(sale) { return }
 
   // If everyone has run out of work, the rest of the time would change nothing.
   if @game.stair == before and @plan.items.size == steps_left { @skip_to(now) }
@@ -91,11 +102,13 @@ pub fn Timeline.skip_to(edit self, now: Moment) {
   @as_of += tick_time * due
 }
 
-fn Timeline.play(edit self, ticks: Int) {
-  for _ in 0..ticks {
+fn Timeline.play(edit self, ticks: Int, sale: Order?) {
+  var played = 0
+  while played < ticks and not @is_due(sale) {
     @game.tick()
     @plan.follow(edit @game)
+    played += 1
   }
 
-  @as_of += tick_time * ticks
+  @as_of += tick_time * played
 }
