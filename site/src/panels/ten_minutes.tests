@@ -3,6 +3,8 @@ import ../helpers { draft_relay, open_game, played_for }
 
 with test_tabs
 
+const too_old = "Over ten seconds old"
+
 // Each row has the figure with the plan, and then without it.
 fn figures(page: BrowserTab) -> List<Text> { page.texts(css(".ten-minutes td:not(:first-child)")) }
 
@@ -46,7 +48,7 @@ test "it follows an order by hand, in this browser tab or another" {
   expect figures(page)[5] == "188"
 }
 
-test "it's never over ten seconds old, even in a browser tab that was hidden" {
+test "it's renewed within ten seconds, and one that's older stays in view and says so" {
   set_time_limit(2m)
   var game = played_for(25)
   page = open_game(game)
@@ -62,12 +64,16 @@ test "it's never over ten seconds old, even in a browser tab that was hidden" {
   for second in 1..=25 {
     wait(1s)
     expect ends[max(4 * second - 40, 0)..=4 * second].has((figures(page)[5], figures(page)[7]))
+    expect not page.is_visible(too_old)
   }
 
+  // None is worked out in a hidden tab, just as if the processor were too slow to finish one.
+  last_seen = figures(page)
   page.hide()
   wait(30s)
   page.show()
-  expect figures(page)[5] == "…"
+  expect figures(page) == last_seen and page.is_visible(too_old)
   wait(1s)
   expect (figures(page)[5], figures(page)[7]) == ends[220] and not ends[..100].has(ends[220])
+  expect not page.is_visible(too_old)
 }
