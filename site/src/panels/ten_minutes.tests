@@ -1,5 +1,7 @@
+import random
 import test_tabs { BrowserTab, css, open_tab, wait }
 import ../helpers { draft_relay, open_game, played_for }
+import ../play/helpers as playing
 
 with test_tabs
 
@@ -76,4 +78,49 @@ test "it's renewed within ten seconds, and one that's older stays in view and sa
   wait(1s)
   expect (figures(page)[5], figures(page)[7]) == ends[220] and not ends[..100].has(ends[220])
   expect not page.is_visible(too_old)
+}
+
+type Event = watch | hide | visit_books | start_or_pause | order_by_hand
+
+fn all_shown(page: BrowserTab) -> List<Text> { figures(page) + times(page) }
+
+test "only an edit or an order ever clears it, and the tab says just when it's old" (seed: u32) {
+  set_time_limit(3m)
+  var rng = random.new(seed)
+  page = open_tab("/")
+  for button in ["Draft a plan", "Buy clogs", "Buy wicker baskets", "Draft a plan", "Plan"] {
+    page.click(button)
+  }
+
+  for _ in 0..4 {
+    wait(100ms)
+    (event, length) =
+      (playing.one_of(edit rng, Event.all), playing.one_of(edit rng, [1s, 5s, 10s, 14s]))
+    match event {
+      :watch => wait(length)
+      :hide => {
+        page.hide()
+        wait(length)
+        page.show()
+      }
+      :visit_books => {
+        page.click("Books")
+        wait(length)
+        page.click("Plan")
+      }
+      :start_or_pause => page.click(css(".plan > header button"))
+      :order_by_hand => {
+        page.click("Crews")
+        page.type(
+          "Load of the Foxes",
+          if page.value("Load of the Foxes") == "6" { "5" } else { "6" },
+        )
+        page.click("Plan")
+      }
+    }
+
+    is_cleared = event is :start_or_pause | :order_by_hand
+    expect all_shown(page).all(text => (text == "…") == is_cleared and not text.contains("-"))
+    expect page.is_visible(too_old) == (event is :hide | :visit_books and length >= 10s)
+  }
 }
