@@ -99,6 +99,7 @@ pub fn dismiss_absence() { @absence = none }
 pub fn skip_rest_of_absence() {
   hear_other_tabs()
   @current.skip_to(Clock.now())
+  @interventions += 1
   save()
 }
 

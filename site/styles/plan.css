@@ -24,7 +24,7 @@
 .drafting button.order[aria-disabled=false] { border: 1px dashed var(--blueprint); background-color: #15304d; color: #e8f3ff }
 .drafting button.order[aria-disabled=false]:hover { background-color: #20466e }
 
-.plan > header { display: flex; align-items: center; justify-content: space-between }
+:is(.plan, .ten-minutes) > header { display: flex; align-items: center; justify-content: space-between }
 .plan > header button { min-width: 6rem }
 .plan p.next { color: var(--foreground) }
 .game p.next[data-mode=stuck] { color: var(--alarm) }

@@ -9,13 +9,14 @@ import ../session
 import ../words
 
 const renewal_age = 4s
-const greatest_age = 10s
+const old_age = 10s
 
+// It stays until the next replaces it, however long that takes, unless an intervention spoils it.
 var latest: Outlook? = none
+var interventions_before = 0
 
-live age = @latest.map(outlook => tick_time * (session.game.ticks - outlook.made_at))
-live is_fresh = @age is some(age) and age < greatest_age
-live shown = if @is_fresh { @latest } else { none }
+live shown = if @interventions_before == session.interventions { @latest } else { none }
+live age = @shown.map(outlook => tick_time * (session.game.ticks - outlook.made_at))
 
 data Figure { name: Text, planned: Text, unplanned: Text }
 
@@ -26,15 +27,15 @@ pub view TenMinutes() {
     run while tab.visible and session.absence is none
     restart on session.interventions
 
-    @latest = none
     loop {
+      interventions = session.interventions
       var outlook = session.begin_outlook()
       while not outlook.is_finished() {
         await sleep(1ms)
         outlook.play_on()
       }
 
-      @latest = outlook
+      (@latest, @interventions_before) = (outlook, interventions)
       while @age is some(age) and age < renewal_age { await sleep(tick_time) }
     }
   }
@@ -53,8 +54,13 @@ pub view TenMinutes() {
   ]
   live table = data_table.table(@figures, row => row.name, @columns)
 
-  <article class="book ten-minutes" aria-busy={not @is_fresh}>
-    <h3>"The next ten minutes"</h3>
+  <article class="book ten-minutes" aria-busy={@shown is none}>
+    <header>
+      <h3>"The next ten minutes"</h3>
+      if @age is some(age) and age >= old_age {
+        <small class="caution">"Over ten seconds old"</small>
+      }
+    </header>
     <data_table.Table table={@table} label="The next ten minutes" cards={false}/>
   </article>
 }
@@ -77,7 +83,7 @@ pub view When(item: Item) {
   <small class="when">
     if @due is some(tick) and @time_zero is some(now) {
       if tick == now { "At once" } else { "In {words.stopwatch(tick_time * (tick - now))}" }
-    } else if @is_fresh {
+    } else if @shown is not none {
       "Not in the next ten minutes"
     } else {
       "…"

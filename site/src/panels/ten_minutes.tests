@@ -84,18 +84,18 @@ type Event = watch | hide | visit_books | start_or_pause | order_by_hand
 
 fn all_shown(page: BrowserTab) -> List<Text> { figures(page) + times(page) }
 
-test "only an edit or an order ever clears it, and the tab says just when it's old" (seed: u32) {
+test "only an edit or an order ever clears it, and the tab says just when it's old" {
   set_time_limit(3m)
-  var rng = random.new(seed)
+  var rng = random.new(each(0..3))
+  var events = Event.all.flat_map(event => [(event, 5s), (event, 10s)])
+  rng.shuffle(edit events)
   page = open_tab("/")
   for button in ["Draft a plan", "Buy clogs", "Buy wicker baskets", "Draft a plan", "Plan"] {
     page.click(button)
   }
 
-  for _ in 0..4 {
+  for (event, length) in events {
     wait(100ms)
-    (event, length) =
-      (playing.one_of(edit rng, Event.all), playing.one_of(edit rng, [1s, 5s, 10s, 14s]))
     match event {
       :watch => wait(length)
       :hide => {
