@@ -1,7 +1,9 @@
 import json
 import random
 import test_tabs { BrowserTab, becomes_true, css, open_blank_tab, open_tab, wait }
-import ../helpers { backdate, buy_supply, open_game, played_for, saved_in, sleep_for, start_plan }
+import ../helpers {
+  backdate, buy_supply, open_game, played_for, saved_in, sleep_for, slide, start_plan,
+}
 import ../play/game { Game }
 import ../play/helpers as playing
 import ../play/orders
@@ -394,4 +396,30 @@ test "however the tab sleeps, an accepted sale is made, waits or is reported jus
   if fate == :dropped { expect tab.is_visible(dropped) }
   if fate == :made { expect not tab.is_visible(dropped) }
   if tab.count(css("dialog")) > 0 { expect tab.is_visible("Waiting…") }
+}
+
+test "a plan whose sale is waiting for a hungry mule says where it needs food" {
+  set_time_limit(2m)
+  first = open_game(playing.with_busy_windlass())
+  for button in ["Disband the Herons", "Draft a plan", sell_busy_windlass, "Supplies"] {
+    first.click(button)
+  }
+
+  buy_supply(first, "Buy clogs")
+  start_plan(first)
+  backdate(first, 8h)
+  first.close()
+  tab = open_tab("/")
+  wait(1s)
+  holdup = "“{sell_busy_windlass}” is waiting for its basket to be wound up and emptied."
+  expect tab.texts(css("dialog .next")) == ["{holdup} {mule_is_hungry}"]
+  for button in ["Back to work", "Plan"] { tab.click(button) }
+  expect tab.texts(css(".plan .next")) == ["{holdup} {mule_is_hungry}"]
+  expect purse(tab) == "1,237" and tab.count(css(".step")) == 2
+
+  tab.click("Crews")
+  slide(tab, "Bottom landing of the Foxes", 3)
+  wait(1m)
+  tab.click("Books")
+  expect tab.count(css(".hoist")) == 0 and tab.texts(css(".crowns dd"))[3] == "−516"
 }
