@@ -1,5 +1,6 @@
 // How the page words its figures, its places, the things on offer and the steps of a plan.
 import ./play/crew { team_name }
+import ./play/forecast
 import ./play/game { Game }
 import ./play/orders { Order }
 import ./play/plan { Plan }
@@ -155,6 +156,12 @@ pub fn obstacle(it: Obstacle, blocked: Step) -> Text {
   }
 }
 
+// Adds to the news of a sale that's waiting, if the hoist's mule has to be fed first.
+pub fn with_mule(news: Str, game: Game, depth: Depth) -> Text {
+  if forecast.hoist_holdup(game, depth) != :no_food { return news }
+  "{news} The mule is waiting for food at {place(depth - 1)}."
+}
+
 // Says what holds up the plan's next step. Returns none if it has no steps.
 pub fn holdup(it: Plan, game: Game) -> Text? {
   next = try it.items.first()?.step
@@ -163,8 +170,10 @@ pub fn holdup(it: Plan, game: Game) -> Text? {
     (:running, :waiting_for_crowns(_, price)) =>
       "{title} is waiting for crowns: {(price - game.stair.ledger.purse).with_commas()} more."
     (:running, :waiting_for_landing(_)) => "{title} is waiting for its landing to be reached."
-    (:running, :waiting_for_basket) =>
-      "{title} is waiting for its basket to be wound up and emptied."
+    (:running, :waiting_for_basket) => {
+      :sell_hoist(depth, _) = next else panic("only a sale waits for a basket")
+      with_mule("{title} is waiting for its basket to be wound up and emptied.", game, depth)
+    }
     (:running, _) => "{title} is next."
     (:stuck, :impossible(why)) => "The plan has paused at {title}. {obstacle(why, next)}"
     else => "The plan isn't running. It's waiting for you to press Start."

@@ -1,7 +1,6 @@
 // The button that sells a hoist, and the question that it asks first.
 import icons { Icon }
 import widgets/dialog
-import ../play/forecast
 import ../rules/gear { BuiltWinch, left_by_sale, sale_sum }
 import ../rules/places { Depth }
 import ../session { Sale }
@@ -78,6 +77,5 @@ pub view SaleQuestion(depth: Depth, sold: BuiltWinch) {
 
 fn delay(depth: Depth) -> Text {
   promise = "The sale will be made as soon as the basket has been wound up and emptied."
-  if forecast.hoist_holdup(session.game, depth) != :no_food { return promise }
-  "{promise} The mule is waiting for food at {words.place(depth - 1)}."
+  words.with_mule(promise, session.game, depth)
 }

@@ -15,6 +15,7 @@ with test_tabs
 const sell_windlass = "Sell the windlass from the Root Cellar"
 const sell_busy_windlass = "Sell the windlass from the Glowcap Grotto"
 const sell_crane = "Sell the great crane from the Hoard"
+const mule_is_hungry = "The mule is waiting for food at the Ossuary."
 const dropped = "That wasn't done, since the game had moved on from what this tab was showing."
 
 fn purse(tab: BrowserTab) -> Text { tab.texts(css(".purse dd")).join("") }
@@ -179,6 +180,10 @@ test "the Plan tab says when a sale is waiting for its basket" {
   for button in ["Draft a plan", sell_busy_windlass] { tab.click(button) }
   expect tab.count(css(".sell")) == 0 and tab.count(css(".basket .heap")) == 1
   start_plan(tab)
+  expect tab.has_text(css(".plan .next"), mule_is_hungry)
+
+  // The Herons have brought it food by then, and the basket is on its way up.
+  wait(27s)
   expect tab.texts(css(".plan .next"))
     == ["“{sell_busy_windlass}” is waiting for its basket to be wound up and emptied."]
 }
@@ -216,8 +221,6 @@ test "two tabs that are both waiting to sell one hoist are paid once" {
   for page in [tab, other] { expect page.texts(css(".crowns dd"))[3] == "−396" }
   expect tab.is_visible(dropped) != other.is_visible(dropped)
 }
-
-const mule_is_hungry = "The mule is waiting for food at the Ossuary."
 
 fn accept_busy_sale(tab: BrowserTab) {
   for button in [sell_busy_windlass, "Sell for 150"] { tab.click(button) }
