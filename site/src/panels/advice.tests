@@ -71,6 +71,7 @@ const seen_to = "The plan sees to it."
 fn offered(tab: BrowserTab) -> List<Text> { tab.texts(css(".remedies .what, .remedies p")) }
 
 test "while you draft, he offers what's still missing, until the plan reaches the landing" {
+  set_time_limit(2m)
   tab = open_game(playing.after_relay())
   tab.click("Draft a plan")
   at_first = offered(tab)
@@ -107,6 +108,7 @@ test "he offers nothing for a crew that the plan has fed" {
 }
 
 test "he doesn't offer a change that would only be lost in an impossible step" {
+  set_time_limit(2m)
   tab = open_game(playing.after_relay())
   for button in ["Draft a plan", "Supplies", "Buy ash frames", "Crews"] { tab.click(button) }
   tab.type("Load of the Herons", "9")

@@ -35,10 +35,7 @@ pub view WelcomeBack(absence: Absence) {
         />
       }
       if sales > 0 {
-        <Entry
-          label="From {sales.with_noun("sale", "sales")}{whose}"
-          amount={absence.from_sales}
-        />
+        <Entry label="From {sales.with_noun("sale", "sales")}{whose}" amount={absence.from_sales}/>
       }
       if absence.spent_elsewhere > 0 {
         <Entry label="Spent in another tab" amount={-absence.spent_elsewhere}/>

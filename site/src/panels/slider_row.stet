@@ -16,7 +16,7 @@ pub view SliderRow(children: view(), on.slide, on.let_go, on.stray, ...div) {
   fn land(touch: TouchEvent) {
     first = touch.touches[0]
 
-    // A touch can't be canceled if it lands on a list that's still gliding, to stop it.
+    // The only touch that isn't `cancelable` is one that lands on a gliding list, to stop it.
     @finger = if touch.cancelable { :tapping(first.client_x, first.client_y) } else { :stray }
   }
 

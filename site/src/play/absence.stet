@@ -27,7 +27,12 @@ pub type Absence {
     == @change_in_purse
 
 // Returns none if `current` didn't come from `left`, as when another tab has started over.
-pub fn Absence.between(left: Timeline, current: Timeline, time: Moment, sold_by_hand: BuiltWinch? = none) -> Absence? {
+pub fn Absence.between(
+  left: Timeline,
+  current: Timeline,
+  time: Moment,
+  sold_by_hand: BuiltWinch? = none,
+) -> Absence? {
   claim if result is some(absence) {
     absence.change_in_purse == current.game.stair.ledger.purse - left.game.stair.ledger.purse
   }
