@@ -1,5 +1,6 @@
 import test_tabs { css, open_blank_tab, open_tab, wait }
-import ./helpers { buy_supply, draft_relay, open_game, played_for, start_plan }
+import ./helpers { buy_supply, draft_relay, open_game, start_plan }
+import ./play/ready_made { played_for }
 
 with test_tabs
 

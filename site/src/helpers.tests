@@ -1,10 +1,8 @@
+// What the tests do to a page and its save.
 import json
 import test_tabs { BrowserTab, css, open_blank_tab, wait }
-import ./play/crew { Crew }
 import ./play/game { Game }
-import ./play/helpers as playing
 import ./play/timeline { Timeline }
-import ./rules/porter { Team }
 
 // Opens the page with `game` as its save, which was made `ago`.
 pub fn open_game(game: Game, ago: Duration = 0s) -> BrowserTab {
@@ -40,39 +38,6 @@ pub fn backdate(tab: BrowserTab, length: Duration) {
 pub fn sleep_for(tab: BrowserTab, length: Duration) {
   backdate(tab, length)
   wait(1s)
-}
-
-pub fn played_for(minutes: Int) -> Game {
-  var game = Game()
-  for _ in 0..minutes { playing.follow_foreman(edit game) }
-  game
-}
-
-// This leaves 208 crowns in the purse: 40 saved and 360 earned, less 48 rations at 4 crowns.
-pub fn first_landing_cleared() -> Game {
-  var game = Game()
-  game.run(1000)
-  game
-}
-
-// Three Foxes have fed three Herons at the second landing, and together they've run out of work.
-pub fn idle_relay() -> Game {
-  var game = playing.with_crews([
-    Crew { team: :foxes, top: 0, bottom: 2, load: 6 },
-    Crew { team: :herons, top: 2, bottom: 3, load: 6 },
-  ])
-  game.run(10_000)
-  game
-}
-
-// It has bought nothing, and has 5,000 crowns or more.
-pub fn rich_company() -> Game {
-  var game = playing.with_crews(Team.all[..4].map(team => {
-    Crew { team, top: 2 * Int(team), bottom: 2 * Int(team) + 2, load: 6 }
-  }))
-
-  while game.stair.ledger.purse < 5_000 { game.run(1000) }
-  game
 }
 
 // Drafts the six steps that take a new game to a relay of two crews.

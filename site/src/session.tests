@@ -1,8 +1,9 @@
 import json
 import test_tabs { BrowserTab, css, open_tab, wait }
-import ./helpers { draft_relay, first_landing_cleared, open_game, played_for, start_plan }
+import ./helpers { draft_relay, open_game, start_plan }
 import ./play/crew { Crew }
 import ./play/helpers as playing
+import ./play/ready_made { after_relay, first_landing_cleared, played_for }
 
 with test_tabs
 
@@ -264,7 +265,7 @@ test "the welcome gives the plan's sales a line of their own, and still adds up"
 }
 
 test "the welcome adds up when another tab has sold a hoist by hand" {
-  var theirs = playing.after_relay()
+  var theirs = after_relay()
   expect orders.give(edit theirs, :build_hoist(1))
   tab = open_game(theirs, ago: 3h)
   wait(1s)

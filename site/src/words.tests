@@ -1,5 +1,6 @@
 import random
-import ./play/helpers { after_relay, meddle, with_plan }
+import ./play/helpers { meddle, with_plan }
+import ./play/ready_made { after_relay }
 
 test "a sale that stands still names the landing to feed, and one that's moving doesn't" (
   seed: u32,

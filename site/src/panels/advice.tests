@@ -1,6 +1,6 @@
 import test_tabs { BrowserTab, css, open_tab, wait }
-import ../helpers { first_landing_cleared, open_game, played_for, slide, start_plan }
-import ../play/helpers as playing
+import ../helpers { open_game, slide, start_plan }
+import ../play/ready_made { after_relay, first_landing_cleared, played_for }
 
 with test_tabs
 
@@ -72,7 +72,7 @@ fn offered(tab: BrowserTab) -> List<Text> { tab.texts(css(".remedies .what, .rem
 
 test "while you draft, he offers what's still missing, until the plan reaches the landing" {
   set_time_limit(2m)
-  tab = open_game(playing.after_relay())
+  tab = open_game(after_relay())
   tab.click("Draft a plan")
   at_first = offered(tab)
   expect at_first == ["Send the Herons to the Glowcap Grotto Free", "New crew at the Ossuary Free"]
@@ -94,14 +94,14 @@ test "while you draft, he offers what's still missing, until the plan reaches th
 }
 
 test "he offers nothing for a crew that the plan has staffed" {
-  tab = open_game(playing.after_relay())
+  tab = open_game(after_relay())
   for button in ["Form a crew at the Ossuary", "Draft a plan"] { tab.click(button) }
   for _ in 0..6 { tab.click("Add a porter to the Newts") }
   expect headline(tab) == "The Newts have no porters" and offered(tab) == [seen_to]
 }
 
 test "he offers nothing for a crew that the plan has fed" {
-  tab = open_game(playing.after_relay())
+  tab = open_game(after_relay())
   slide(tab, "Bottom landing of the Foxes", 1)
   for button in ["Draft a plan", "Send the Foxes to the Bat Gallery"] { tab.click(button) }
   expect headline(tab) == "No food reaches the Herons" and offered(tab) == [seen_to]
@@ -109,7 +109,7 @@ test "he offers nothing for a crew that the plan has fed" {
 
 test "he doesn't offer a change that would only be lost in an impossible step" {
   set_time_limit(2m)
-  tab = open_game(playing.after_relay())
+  tab = open_game(after_relay())
   for button in ["Draft a plan", "Supplies", "Buy ash frames", "Crews"] { tab.click(button) }
   tab.type("Load of the Herons", "9")
   for button in ["Plan", "Remove: Buy ash frames"] { tab.click(button) }

@@ -1,5 +1,6 @@
 import test_tabs { css, open_tab, wait }
-import ../helpers { first_landing_cleared, open_game, played_for }
+import ../helpers { open_game }
+import ../play/ready_made { first_landing_cleared, played_for }
 
 with test_tabs
 

@@ -1,7 +1,6 @@
 import test_tabs { BrowserTab, css, open_blank_tab, open_tab, wait }
-import ../helpers {
-  buy_supply, draft_relay, first_landing_cleared, open_game, rich_company, slide, start_plan,
-}
+import ../helpers { buy_supply, draft_relay, open_game, slide, start_plan }
+import ../play/ready_made { first_landing_cleared, rich_company }
 
 with test_tabs
 

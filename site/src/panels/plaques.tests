@@ -1,5 +1,6 @@
 import test_tabs { css, open_tab, role, wait }
-import ../helpers { first_landing_cleared, idle_relay, open_game }
+import ../helpers { open_game }
+import ../play/ready_made { first_landing_cleared, idle_relay }
 
 with test_tabs
 

@@ -1,12 +1,11 @@
 import json
 import random
 import test_tabs { BrowserTab, becomes_true, css, open_blank_tab, open_tab, wait }
-import ../helpers {
-  backdate, buy_supply, open_game, played_for, saved_in, sleep_for, slide, start_plan,
-}
+import ../helpers { backdate, buy_supply, open_game, saved_in, sleep_for, slide, start_plan }
 import ../play/game { Game }
 import ../play/helpers as playing
 import ../play/orders
+import ../play/ready_made { after_relay, finished_game, played_for, with_busy_windlass }
 import ../play/step { Step }
 import ../play/timeline { Timeline }
 
@@ -21,14 +20,14 @@ const dropped = "That wasn't done, since the game had moved on from what this ta
 fn purse(tab: BrowserTab) -> Text { tab.texts(css(".purse dd")).join("") }
 
 fn tab_with_windlass() -> BrowserTab {
-  tab = open_game(playing.after_relay())
+  tab = open_game(after_relay())
   tab.click("Windlass from the Root Cellar")
   tab
 }
 
 // Returns the tab, and what its purse holds.
 fn open_finished_game() -> (BrowserTab, Int) {
-  game = playing.finished_game()
+  game = finished_game()
   tab = open_game(game)
   tab.click("Sit down at last")
   (tab, game.stair.ledger.purse)
@@ -68,7 +67,7 @@ test "a great crane is sold a grade at a time" {
 
 test "a sale that's agreed waits for the basket to be emptied, and can be called off until then" {
   set_time_limit(2m)
-  tab = open_game(playing.with_busy_windlass())
+  tab = open_game(with_busy_windlass())
   tab.click("Books")
   tab.click(sell_busy_windlass)
   tab.click("Sell for 150")
@@ -124,7 +123,7 @@ test "a plaque has room for Sell beside the dearest camp and hoist, at any width
 }
 
 test "a drafted sale isn't asked about, and counts in the total and the forecast" {
-  tab = open_game(playing.after_relay())
+  tab = open_game(after_relay())
   for button in ["Draft a plan", "Windlass from the Root Cellar", sell_windlass, "Supplies"] {
     tab.click(button)
   }
@@ -176,7 +175,7 @@ test "a step sells only the hoist that it names" {
 }
 
 test "the Plan tab says when a sale is waiting for its basket" {
-  tab = open_game(playing.with_busy_windlass())
+  tab = open_game(with_busy_windlass())
   for button in ["Draft a plan", sell_busy_windlass] { tab.click(button) }
   expect tab.count(css(".sell")) == 0 and tab.count(css(".basket .heap")) == 1
   start_plan(tab)
@@ -212,7 +211,7 @@ test "a sale is dropped if another tab makes it or begins drafting while it's be
 
 test "two tabs that are both waiting to sell one hoist are paid once" {
   set_time_limit(2m)
-  (tab, other) = (open_game(playing.with_busy_windlass()), open_tab("/"))
+  (tab, other) = (open_game(with_busy_windlass()), open_tab("/"))
   for page in [tab, other] {
     for button in ["Books", sell_busy_windlass, "Sell for 150"] { page.click(button) }
   }
@@ -240,7 +239,7 @@ fn welcome(tab: BrowserTab) -> List<Text> {
 }
 
 test "a sale that's accepted is made while the tab sleeps, just when it would have been" {
-  var watched = playing.with_busy_windlass()
+  var watched = with_busy_windlass()
   tab = open_game(watched)
   accept_busy_sale(tab)
   (length, figures) = each((125s, ["336", "−252", "234"]), (10m, ["2,016", "−1,254", "912"]))
@@ -262,7 +261,7 @@ test "a sale that's accepted is made while the tab sleeps, just when it would ha
 }
 
 test "a sale that couldn't be made while the tab slept goes on waiting, and can be called off" {
-  tab = open_game(playing.with_busy_windlass())
+  tab = open_game(with_busy_windlass())
   tab.click("Disband the Herons")
   accept_busy_sale(tab)
   sleep_for(tab, 10m)
@@ -279,11 +278,11 @@ test "a sale that couldn't be made while the tab slept goes on waiting, and can 
 
 test "a sale goes on waiting if another tab has played its time, and is made at the next chance" {
   set_time_limit(2m)
-  tab = open_game(playing.with_busy_windlass())
+  tab = open_game(with_busy_windlass())
   accept_busy_sale(tab)
 
   // Its basket has just been filled again, and will next be empty in six and a half seconds.
-  var theirs = Timeline(playing.with_busy_windlass(), Clock.now() - 137.75s)
+  var theirs = Timeline(with_busy_windlass(), Clock.now() - 137.75s)
   theirs.advance(Clock.now())
   tab.store(:local, "all-those-stairs", json.encode(theirs), is_heard: each(true, false))
   wait(6s)
@@ -309,7 +308,7 @@ test "a sale goes on waiting if the time away is skipped" {
 }
 
 test "a reload calls off a sale that's waiting" {
-  tab = open_game(playing.with_busy_windlass())
+  tab = open_game(with_busy_windlass())
   accept_busy_sale(tab)
   tab.reload()
   sleep_for(tab, 10m)
@@ -318,7 +317,7 @@ test "a reload calls off a sale that's waiting" {
 }
 
 test "two tabs that sleep while waiting to sell one hoist are paid once" {
-  (tab, other) = (open_game(playing.with_busy_windlass()), open_tab("/"))
+  (tab, other) = (open_game(with_busy_windlass()), open_tab("/"))
   for page in [tab, other] { accept_busy_sale(page) }
   sleep_for(tab, 10m)
   expect saved_in(tab).game.stair.ledger.spent == 396 and purse(tab) == purse(other)
@@ -326,7 +325,7 @@ test "two tabs that sleep while waiting to sell one hoist are paid once" {
 }
 
 test "a welcome counts the sale with the plan's, and a later welcome doesn't count it again" {
-  var game = playing.with_busy_windlass()
+  var game = with_busy_windlass()
   game.stair.improve_hoist(1, :windlass)
   steps: List<Step> = [:buy(:boots(:clogs)), :buy(:boots(:hobnails)), :sell_hoist(1, :windlass)]
   tab = open_running(game, steps)
@@ -380,7 +379,7 @@ test "however the tab sleeps, an accepted sale is made, waits or is reported jus
 ) {
   set_time_limit(3m)
   var rng = random.new(seed)
-  game = playing.with_busy_windlass()
+  game = with_busy_windlass()
   tab = open_running(game, playing.one_of(edit rng, plans))
   var watched = saved_in(tab)
   accept_busy_sale(tab)
@@ -403,7 +402,7 @@ test "however the tab sleeps, an accepted sale is made, waits or is reported jus
 
 test "a plan whose sale is waiting for a hungry mule says where it needs food" {
   set_time_limit(2m)
-  first = open_game(playing.with_busy_windlass())
+  first = open_game(with_busy_windlass())
   for button in ["Disband the Herons", "Draft a plan", sell_busy_windlass, "Supplies"] {
     first.click(button)
   }

@@ -1,7 +1,8 @@
 import test_tabs { css, open_tab, wait }
-import ../helpers { open_game, played_for }
+import ../helpers { open_game }
 import ../play/game { Game }
 import ../play/helpers as playing
+import ../play/ready_made { played_for }
 
 with test_tabs
 

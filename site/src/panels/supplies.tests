@@ -1,5 +1,6 @@
 import test_tabs { css }
-import ../helpers { first_landing_cleared, open_game }
+import ../helpers { open_game }
+import ../play/ready_made { first_landing_cleared }
 
 test "bigger packs are paid for, and raise the crew's load" with test_tabs {
   tab = open_game(first_landing_cleared())

@@ -1,7 +1,7 @@
 import random
 import test_tabs { BrowserTab, css, open_tab, wait }
-import ../helpers { draft_relay, open_game, played_for }
-import ../play/helpers as playing
+import ../helpers { draft_relay, open_game }
+import ../play/ready_made { played_for }
 
 with test_tabs
 

@@ -1,6 +1,7 @@
 import test_tabs { becomes_true, css, open_tab, wait }
-import ../helpers { idle_relay, open_game, played_for }
+import ../helpers { open_game }
 import ../play/game { Game }
+import ../play/ready_made { idle_relay, played_for }
 
 with test_tabs
 

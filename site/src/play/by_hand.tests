@@ -8,8 +8,9 @@ import ../rules/porter { Team }
 import ./crew { Crew }
 import ./draft { Draft }
 import ./game { Game }
-import ./helpers { one_of, outlook_of, random_crew, tangled_game, with_busy_windlass }
+import ./helpers { one_of, outlook_of, random_crew }
 import ./orders { Order }
+import ./ready_made { tangled_game, with_busy_windlass }
 import ./step { Gear, Step }
 import ./timeline { Timeline }
 

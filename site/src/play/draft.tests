@@ -1,4 +1,5 @@
-import ./helpers { plan_of, relay_steps, with_busy_windlass }
+import ./helpers { plan_of, relay_steps }
+import ./ready_made { with_busy_windlass }
 
 fn quotes(draft: Draft) -> List<Quote> { draft.lines.map(line => line.quote) }
 

@@ -1,5 +1,5 @@
 import ./crew { Crew }
-import ./helpers { with_crews }
+import ./ready_made { with_crews }
 
 test "a crew is short of hands while there's work, and idle after it" {
   var game = Game()

@@ -3,7 +3,8 @@ import ../rules/porter { Job }
 import ../rules/stair { all_treasure }
 import ./crew { Cargo }
 import ./game { ticks_a_minute }
-import ./helpers { follow_foreman, one_of, random_crew, tangled_game, with_crews }
+import ./helpers { follow_foreman, one_of, random_crew }
+import ./ready_made { tangled_game, with_crews }
 
 const foxes = Crew { team: :foxes, top: 0, bottom: 2, load: 6 }
 

@@ -1,5 +1,5 @@
 import ../rules/treasure { Pile }
-import ./helpers { with_crews }
+import ./ready_made { with_crews }
 
 fn Game.run_minutes(edit self, minutes: Int) { @run(minutes * ticks_a_minute) }
 

@@ -2,7 +2,8 @@ import json
 import random
 import ./crew { Cargo }
 import ./game { ticks_a_minute }
-import ./helpers { after_relay, finished_game, follow_foreman, with_busy_windlass, with_crews }
+import ./helpers { follow_foreman }
+import ./ready_made { after_relay, finished_game, with_busy_windlass, with_crews }
 
 test "each porter costs more than the last, and a spare one is free" {
   var game = Game()

@@ -1,8 +1,9 @@
 import random
 import ./crew { Crew }
 import ./game { ticks_a_minute }
-import ./helpers { meddle, tangled_game, with_crews }
+import ./helpers { meddle }
 import ./orders
+import ./ready_made { tangled_game, with_crews }
 import ./routes
 
 const foxes = Crew { team: :foxes, top: 0, bottom: 2, load: 6 }

@@ -1,4 +1,4 @@
-import ./helpers { with_crews }
+import ./ready_made { with_crews }
 
 const foxes = Crew { team: :foxes, top: 0, bottom: 2, load: 6 }
 const herons = Crew { team: :herons, top: 2, bottom: 5, load: 6 }

@@ -1,5 +1,5 @@
 import ../rules/porter { Job }
-import ./helpers { after_relay }
+import ./ready_made { after_relay }
 
 const second_flight = Stretch { top: 1, bottom: 2 }
 

@@ -3,7 +3,8 @@ import random
 import ../rules/porter { Team }
 import ./forecast { Forecast }
 import ./foreman
-import ./helpers { follow_foreman, foxes_to_bat_gallery, relay_steps, tangled_game, with_crews }
+import ./helpers { follow_foreman, foxes_to_bat_gallery, relay_steps }
+import ./ready_made { tangled_game, with_busy_windlass, with_crews }
 import ./step { Step }
 
 const start = Moment.epoch() + 1000h
@@ -219,7 +220,7 @@ test "a camp waits for its landing to be reached" {
 }
 
 test "a sale waits for the basket to be emptied, and nothing overtakes it" {
-  var game = helpers.with_busy_windlass()
+  var game = with_busy_windlass()
   timeline = reopened(running([:sell_hoist(4, :windlass), :add_porter(:foxes)], game: game), 1h)
   while not game.stair.landings[4].hoist.basket.is_empty() { game.tick() }
   expect timeline.plan.done.map(done => (done.tick, done.price))
