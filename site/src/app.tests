@@ -1,5 +1,5 @@
 import test_tabs { css, open_blank_tab, open_tab, wait }
-import ./helpers { buy_supply, draft_relay, open_game, start_plan }
+import ./helpers { buy_supply, draft_relay, open_game, open_text, saved_text, start_plan }
 import ./play/ready_made { played_for }
 
 with test_tabs
@@ -83,11 +83,9 @@ test "the page fits a phone, and no plaque covers the next, or a room or a hoist
 test "a save with a forged purse is refused, and the player is told" {
   first = open_tab("/")
   first.click("Add a porter to the Foxes")
-  saved = first.stored(:local, "all-those-stairs") else ""
+  saved = saved_text(first) else ""
   first.close()
-  tab = open_blank_tab()
-  tab.store(:local, "all-those-stairs", saved.replace(`"purse":20`, `"purse":9000`))
-  tab.visit("/")
+  tab = open_text(saved.replace(`"purse":20`, `"purse":9000`))
   expect tab.texts(css(".purse dd")) == ["40"]
   expect tab.is_visible("Your saved game couldn't be read, so this is a new one.")
 }
@@ -95,16 +93,14 @@ test "a save with a forged purse is refused, and the player is told" {
 test "a save whose game doesn't add up is refused, and the player is told" {
   first = open_tab("/")
   first.click("Add a porter to the Foxes")
-  saved = first.stored(:local, "all-those-stairs") else ""
+  saved = saved_text(first) else ""
   first.close()
   (honest, forged) = each(
     (`"crews":[`, `"crews":[{"team":"foxes","top":0,"bottom":1,"load":6},`),
     (`"load":6`, `"load":16`),
     (`"deepest":0`, `"deepest":0,"statue_raised_at":0`),
   )
-  tab = open_blank_tab()
-  tab.store(:local, "all-those-stairs", saved.replace(honest, forged))
-  tab.visit("/")
+  tab = open_text(saved.replace(honest, forged))
   expect tab.texts(css(".purse dd, .headcount")) == ["40", "3 porters"]
   expect tab.is_visible("Your saved game couldn't be read, so this is a new one.")
 }

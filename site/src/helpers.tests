@@ -4,34 +4,50 @@ import test_tabs { BrowserTab, css, open_blank_tab, wait }
 import ./play/game { Game }
 import ./play/timeline { Timeline }
 
-// Opens the page with `game` as its save, which was made `ago`.
-pub fn open_game(game: Game, ago: Duration = 0s) -> BrowserTab {
+// It's written out, and not taken from the page, since a new key would lose everyone's game.
+const save_key = "all-those-stairs"
+
+pub fn saved_text(tab: BrowserTab) -> Text? { tab.stored(:local, save_key) }
+
+pub fn saved_in(tab: BrowserTab) -> Timeline { json.decode<Timeline>(saved_text(tab) else "") }
+
+// The page takes this for another tab's save. If it isn't heard, it's as if the page were frozen.
+pub fn write_text(tab: BrowserTab, text: Str?, is_heard: Bool = true) {
+  tab.store(:local, save_key, text, is_heard: is_heard)
+}
+
+pub fn write_save(tab: BrowserTab, timeline: Timeline, is_heard: Bool = true) {
+  write_text(tab, json.encode(timeline), is_heard: is_heard)
+}
+
+// Returns a save of `game`, with no plan, that was made `ago`.
+pub fn save_of(game: Game, ago: Duration = 0s) -> Timeline { Timeline(game, Clock.now() - ago) }
+
+// Opens the page with `text` as its save. A phone has a touch screen of 390 by 800.
+pub fn open_text(text: Str, on_phone: Bool = false) -> BrowserTab {
   tab = open_blank_tab()
-  tab.store(:local, "all-those-stairs", json.encode(Timeline(game, Clock.now() - ago)))
+  if on_phone {
+    tab.add_touch_screen()
+    tab.resize(390, 800)
+  }
+
+  write_text(tab, text)
   tab.visit("/")
   tab
 }
 
-// The same on a touch screen of 390 by 800.
-pub fn open_on_phone(game: Game) -> BrowserTab {
-  tab = open_blank_tab()
-  tab.add_touch_screen()
-  tab.resize(390, 800)
-  tab.store(:local, "all-those-stairs", json.encode(Timeline(game, Clock.now())))
-  tab.visit("/")
-  tab
-}
+pub fn open_save(timeline: Timeline) -> BrowserTab { open_text(json.encode(timeline)) }
 
-pub fn saved_in(tab: BrowserTab) -> Timeline {
-  json.decode<Timeline>(tab.stored(:local, "all-those-stairs") else "")
+pub fn open_game(game: Game, ago: Duration = 0s, on_phone: Bool = false) -> BrowserTab {
+  open_text(json.encode(save_of(game, ago: ago)), on_phone: on_phone)
 }
 
 // A test can't stop a tab's timers, as a locked phone does, so this dates its save that much
 // earlier instead.
 pub fn backdate(tab: BrowserTab, length: Duration) {
   saved = saved_in(tab)
-  text = json.encode(saved).replace(json.encode(saved.as_of), json.encode(saved.as_of - length))
-  tab.store(:local, "all-those-stairs", text)
+  (actual, earlier) = (json.encode(saved.as_of), json.encode(saved.as_of - length))
+  write_text(tab, json.encode(saved).replace(actual, earlier))
 }
 
 // The tab sleeps for `length`, and then has a second to catch up.

@@ -1,28 +1,19 @@
-import json
 import test_tabs { BrowserTab, css, open_tab, wait }
-import ./helpers { draft_relay, open_game, start_plan }
+import ./helpers {
+  draft_relay, open_game, save_of, saved_in, saved_text, start_plan, write_save, write_text,
+}
 import ./play/crew { Crew }
-import ./play/helpers as playing
+import ./play/helpers as playing { relay_steps, with_plan, with_running_plan }
 import ./play/ready_made { after_relay, first_landing_cleared, played_for }
 
 with test_tabs
-
-// Another tab saves `theirs`, while this one is frozen and doesn't hear of it.
-fn save_unheard(tab: BrowserTab, theirs: Game, ago: Duration = 0s) {
-  timeline = Timeline(theirs, Clock.now() - ago)
-  tab.store(:local, "all-those-stairs", json.encode(timeline), is_heard: false)
-}
-
-fn save_heard(tab: BrowserTab, theirs: Game, ago: Duration = 0s) {
-  tab.store(:local, "all-those-stairs", json.encode(Timeline(theirs, Clock.now() - ago)))
-}
 
 // Returns a tab that shows 208 crowns, and has missed another tab's orders.
 fn tab_that_missed(missed: List<Order>) -> BrowserTab {
   var theirs = first_landing_cleared()
   tab = open_game(theirs)
   for order in missed { expect orders.give(edit theirs, order) }
-  save_unheard(tab, theirs)
+  write_save(tab, save_of(theirs), is_heard: false)
   expect tab.texts(css(".purse dd, .headcount")) == ["208", "3 porters"]
   tab
 }
@@ -63,7 +54,7 @@ test "a tab that has just woken says so when it drops an order, and only then" {
 
 test "an order that's dropped because there's time away to play is reported too" {
   tab = open_game(Game())
-  save_unheard(tab, Game(), ago: 3h)
+  write_save(tab, save_of(Game(), ago: 3h), is_heard: false)
   tab.click("Disband the Foxes")
   expect tab.is_visible(dropped)
 }
@@ -78,11 +69,11 @@ test "setting a load in a tab that has just woken keeps the stretch that another
 test "closing the ending in a tab that has just woken doesn't bring back the old game" {
   set_time_limit(3m)
   tab = open_game(played_for(55))
-  save_unheard(tab, first_landing_cleared())
+  write_save(tab, save_of(first_landing_cleared()), is_heard: false)
   tab.click("Sit down at last")
   tab.reload()
   expect tab.texts(css(".purse dd")) == ["208"]
-  expect tab.stored(:local, "all-those-stairs")?.contains("ending_seen") == false
+  expect saved_text(tab)?.contains("ending_seen") == false
 }
 
 test "when nothing more can be saved, reading the old save again doesn't undo any orders" {
@@ -97,7 +88,7 @@ test "when nothing more can be saved, reading the old save again doesn't undo an
 
 test "an order doesn't undo the work that was done before it was given" {
   tab = open_game(Game())
-  save_unheard(tab, Game(), ago: each(110s, 3h))
+  write_save(tab, save_of(Game(), ago: each(110s, 3h)), is_heard: false)
   tab.click("Disband the Foxes")
   wait(1s)
   expect tab.texts(css(".purse dd")) == ["208"]
@@ -105,7 +96,7 @@ test "an order doesn't undo the work that was done before it was given" {
 
 test "a setting goes back if its order comes before the time away has been played" {
   tab = open_game(Game())
-  save_unheard(tab, Game(), ago: 3h)
+  write_save(tab, save_of(Game(), ago: 3h), is_heard: false)
   (field, wanted, was) = each(
     ("Bottom landing of the Foxes", "2", "1"),
     ("Load of the Foxes", "4", "6"),
@@ -148,15 +139,15 @@ test "the rest of a long absence can be skipped for good, and orders are then ta
 test "starting over in another tab isn't reported as a loss while you were away" {
   set_time_limit(2m)
   tab = open_game(played_for(17), ago: 24h)
-  save_heard(tab, Game())
+  write_save(tab, save_of(Game()))
   wait(1s)
   expect tab.texts(css(".purse dd, dialog dd")) == ["40"]
 }
 
 test "a tab that wakes doesn't report time away for a game that another tab has replaced" {
   tab = open_game(Game())
-  save_heard(tab, Game(), ago: 3h)
-  save_unheard(tab, Game())
+  write_save(tab, save_of(Game(), ago: 3h))
+  write_save(tab, save_of(Game()), is_heard: false)
   wait(1s)
   expect tab.texts(css(".purse dd, dialog dd")) == ["40"]
 }
@@ -164,9 +155,9 @@ test "a tab that wakes doesn't report time away for a game that another tab has 
 test "a second absence is added to one whose welcome is still open" {
   tab = open_game(Game(), ago: 3h)
   wait(6s)
-  before_sleep = tab.stored(:local, "all-those-stairs")
+  before_sleep = saved_text(tab)
   wait(3m)
-  tab.store(:local, "all-those-stairs", before_sleep)
+  write_text(tab, before_sleep)
   wait(1s)
   expect tab.texts(css("dialog p, dialog dd"))
     == ["You were gone for 3 hours.", "360", "−192", "168", "208", "0", "36"]
@@ -177,7 +168,7 @@ test "the welcome is about the game that's being played, whenever another tab re
   var theirs = played_for(each(0, 2, 4))
   tab = open_game(played_for(2), ago: 1h)
   wait(each(0ms, 10ms))
-  save_heard(tab, theirs, ago: 30m)
+  write_save(tab, save_of(theirs, ago: 30m))
   wait(1s)
 
   was = copy theirs.stair
@@ -198,40 +189,34 @@ test "the welcome is about the game that's being played, whenever another tab re
 test "a save from a tab that lags doesn't take crowns back out of the purse" {
   tab = open_game(Game())
   wait(100s)
-  save_heard(tab, Game(), ago: 100s)
+  write_save(tab, save_of(Game(), ago: 100s))
   expect tab.texts(css(".purse dd")) == ["208"]
 }
 
 test "nothing on the screen changes when a tab hears an earlier save of its own game" {
   set_time_limit(2m)
   tab = open_game(Game())
-  earlier = tab.stored(:local, "all-those-stairs")
+  earlier = saved_text(tab)
 
   // The forecast is made again every three seconds, and on hearing a save.
   wait(3s * each(0..=8) + 100ms)
   before = tab.screen()
-  tab.store(:local, "all-those-stairs", earlier)
+  write_text(tab, earlier)
   expect tab.screen() == before
 }
 
 test "a hidden tab saves nothing, so it can't race an order, and still loses no work" {
   tab = open_game(Game())
-  saved_before = tab.stored(:local, "all-those-stairs")
+  saved_before = saved_text(tab)
   tab.hide()
   wait(100s)
-  expect tab.stored(:local, "all-those-stairs") == saved_before
+  expect saved_text(tab) == saved_before
   tab.close()
 
   next = open_tab("/")
   wait(6s)
   expect next.texts(css(".purse dd")) == ["208"]
-  expect next.stored(:local, "all-those-stairs") != saved_before
-}
-
-fn started(theirs: Game, steps: [Step], ago: Duration = 0s) -> Timeline {
-  var timeline = playing.with_plan(theirs, steps, Clock.now() - ago)
-  expect timeline.change_plan(:start, timeline.as_of)
-  timeline
+  expect saved_text(next) != saved_before
 }
 
 test "the welcome adds up when the purse has shrunk, and another tab has spent from it too" {
@@ -242,16 +227,16 @@ test "the welcome adds up when the purse has shrunk, and another tab has spent f
   var theirs = Timeline(first_landing_cleared(), Clock.now() - 3h - 1s)
   theirs.skip_to(Clock.now() - 1h)
   expect theirs.give(:add_porter(:foxes), theirs.as_of)
-  later = started(theirs.game, [:buy(:boots(:clogs))], ago: 1h)
-  tab.store(:local, "all-those-stairs", json.encode(later))
+  later = with_running_plan(theirs.game, [:buy(:boots(:clogs))], Clock.now() - 1h)
+  write_save(tab, later)
   wait(1s)
   expect tab.texts(css("dialog dd")) == ["0", "0", "−120", "−20", "−140", "68", "0", "0"]
 }
 
 test "the welcome gives the plan's sales a line of their own, and still adds up" {
-  steps = playing.relay_steps + [:buy(:hoist(1, :windlass)), :sell_hoist(1, :windlass)]
+  steps = relay_steps + [:buy(:hoist(1, :windlass)), :sell_hoist(1, :windlass)]
   tab = open_game(Game())
-  tab.store(:local, "all-those-stairs", json.encode(started(Game(), steps, ago: 8h)))
+  write_save(tab, with_running_plan(Game(), steps, Clock.now() - 8h))
   wait(1s)
   expect tab.texts(css("dialog dt, dialog dd"))[..12] == [
     "Crowns brought up", "3,020",
@@ -272,7 +257,7 @@ test "the welcome adds up when another tab has sold a hoist by hand" {
   var later = Timeline(theirs, Clock.now() - 3h - 1s)
   later.skip_to(Clock.now() - 1h)
   expect later.give(:sell_hoist(1, :windlass), later.as_of)
-  tab.store(:local, "all-those-stairs", json.encode(later))
+  write_save(tab, later)
   wait(1s)
   expect tab.texts(css("dialog dd")) == ["0", "0", "150", "150", "1,366", "54", "0"]
   expect tab.is_visible("Gained by selling in another tab")
@@ -280,8 +265,9 @@ test "the welcome adds up when another tab has sold a hoist by hand" {
 
 test "the welcome keeps to the time away, while the plan runs on behind it" {
   tab = open_game(Game())
-  saved_before = started(Game(), playing.relay_steps + [:buy(:packs(:frames))], ago: 230s)
-  tab.store(:local, "all-those-stairs", json.encode(saved_before))
+  steps = relay_steps + [:buy(:packs(:frames))]
+  saved_before = with_running_plan(Game(), steps, Clock.now() - 230s)
+  write_save(tab, saved_before)
   wait(1s)
   report = tab.texts(css("dialog dd, dialog .next"))
   wait(10s)
@@ -325,9 +311,9 @@ test "two tabs draft one plan, and either can start or pause it" {
 
 // Another tab makes these changes to the plan, while this one is frozen.
 fn change_unheard(tab: BrowserTab, changes: List<Change>) {
-  var theirs = json.decode<Timeline>(tab.stored(:local, "all-those-stairs") else "")
+  var theirs = saved_in(tab)
   for change in changes { expect theirs.change_plan(change, Clock.now()) }
-  tab.store(:local, "all-those-stairs", json.encode(theirs), is_heard: false)
+  write_save(tab, theirs, is_heard: false)
 }
 
 test "a tab that has just woken never takes a step for an order, or an order for a step" {
@@ -359,8 +345,8 @@ test "a plan isn't started in time away that hasn't been played yet" {
   tab = open_game(Game())
   tab.click("Draft a plan")
   tab.click("Buy clogs")
-  old_save = playing.with_plan(Game(), [:buy(:boots(:clogs))], Clock.now() - 3h)
-  tab.store(:local, "all-those-stairs", json.encode(old_save), is_heard: false)
+  old_save = with_plan(Game(), [:buy(:boots(:clogs))], Clock.now() - 3h)
+  write_save(tab, old_save, is_heard: false)
   start_plan(tab)
   wait(1s)
   expect tab.is_visible(dropped) and tab.texts(css(".purse dd")) == ["208"]

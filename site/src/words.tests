@@ -1,5 +1,5 @@
 import random
-import ./play/helpers { meddle, with_plan }
+import ./play/helpers { meddle, with_running_plan }
 import ./play/ready_made { after_relay }
 
 test "a sale that stands still names the landing to feed, and one that's moving doesn't" (
@@ -14,8 +14,7 @@ test "a sale that stands still names the landing to feed, and one that's moving 
   for _ in 0..rng.below(4) { meddle(edit rng, edit game) }
   game.run(1 + rng.below(1_000))
 
-  var timeline = with_plan(game, [:sell_hoist(depth, :windlass)], Moment.epoch())
-  expect timeline.change_plan(:start, timeline.as_of)
+  var timeline = with_running_plan(game, [:sell_hoist(depth, :windlass)], Moment.epoch())
   while timeline.as_of < Moment.epoch() + 30s and not timeline.plan.items.is_empty() {
     said = holdup(timeline.plan, timeline.game) else ""
     (before, above) = (copy timeline.game.stair.landings[depth].hoist, depth - 1)

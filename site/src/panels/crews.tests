@@ -1,5 +1,5 @@
 import test_tabs { BrowserTab, css, open_tab, wait }
-import ../helpers { open_on_phone, slide }
+import ../helpers { open_game, slide }
 import ../play/ready_made { after_relay }
 
 with test_tabs
@@ -79,7 +79,7 @@ fn touch(tab: BrowserTab, slider: Str, along: F64) -> (F64, F64) {
 
 test "a swipe up from a slider scrolls the list, and gives no order and adds no step" {
   set_time_limit(2m)
-  tab = open_on_phone(after_relay())
+  tab = open_game(after_relay(), on_phone: true)
   is_drafting = each(false, true)
   if is_drafting { tab.tap("Draft a plan") }
   for (slider, along) in [(load, 0.5), (load, 0.02), (stretch, 0.5)] {
@@ -98,7 +98,7 @@ test "a swipe up from a slider scrolls the list, and gives no order and adds no 
 
 test "a finger's drag or tap gives its order on lifting, and none if it's interrupted" {
   set_time_limit(2m)
-  tab = open_on_phone(after_relay())
+  tab = open_game(after_relay(), on_phone: true)
   for is_lifted in [false, true] {
     (x, y) = touch(tab, stretch, 0.33)
     tab.finger_move(stretch, x + 17.0, y)

@@ -1,6 +1,6 @@
 import random { Rng }
 import test_tabs { BrowserTab, css }
-import ../helpers { open_on_phone, saved_in }
+import ../helpers { open_game, saved_in }
 import ../play/game { Game }
 import ../play/helpers as playing
 import ../play/plan { Plan }
@@ -65,7 +65,7 @@ test "no scroll or interrupted touch changes the game, the plan or a card, where
   set_time_limit(3m)
   (is_drafting, seed) = each((false, 1), (true, 2))
   var rng = random.new(seed)
-  tab = open_on_phone(after_relay())
+  tab = open_game(after_relay(), on_phone: true)
   for button in ["Draft a plan", "Release a porter from the Herons"] { tab.click(button) }
   if not is_drafting { tab.click("Draft a plan") }
   for slider in sliders {

@@ -1,9 +1,11 @@
-import json
 import random
 import test_tabs { BrowserTab, becomes_true, css, open_blank_tab, open_tab, wait }
-import ../helpers { backdate, buy_supply, open_game, saved_in, sleep_for, slide, start_plan }
+import ../helpers {
+  backdate, buy_supply, open_game, open_save, saved_in, saved_text, sleep_for, slide, start_plan,
+  write_save, write_text,
+}
 import ../play/game { Game }
-import ../play/helpers as playing
+import ../play/helpers as playing { one_of, with_running_plan }
 import ../play/orders
 import ../play/ready_made { after_relay, finished_game, played_for, with_busy_windlass }
 import ../play/step { Step }
@@ -93,11 +95,9 @@ test "the keyboard sells a hoist, and keeps its place on the plaque" {
 
 test "a finger sells a hoist on a phone" {
   set_time_limit(2m)
-  tab_with_windlass().close()
-  tab = open_blank_tab()
-  tab.add_touch_screen()
-  tab.resize(390, 800)
-  tab.visit("/")
+  var game = after_relay()
+  expect orders.give(edit game, :build_hoist(1))
+  tab = open_game(game, on_phone: true)
   tab.tap(sell_windlass)
   tab.tap("Sell for 150")
   expect purse(tab) == "1,366"
@@ -190,9 +190,9 @@ test "the Plan tab says when a sale is waiting for its basket" {
 test "a frozen tab doesn't sell a great crane that another has sold, nor the treadwheel" {
   set_time_limit(3m)
   (tab, before) = open_finished_game()
-  var theirs = json.decode<Timeline>(tab.stored(:local, "all-those-stairs") else "")
+  var theirs = saved_in(tab)
   expect theirs.give(:sell_hoist(9, :crane), Clock.now())
-  tab.store(:local, "all-those-stairs", json.encode(theirs), is_heard: false)
+  write_save(tab, theirs, is_heard: false)
   for button in [sell_crane, "Sell for 4,000"] { tab.click(button) }
   expect tab.is_visible(dropped) and tab.count(css("[data-winch=treadwheel]")) == 1
   expect purse(tab) == (before + 4_000).with_commas()
@@ -223,15 +223,6 @@ test "two tabs that are both waiting to sell one hoist are paid once" {
 
 fn accept_busy_sale(tab: BrowserTab) {
   for button in [sell_busy_windlass, "Sell for 150"] { tab.click(button) }
-}
-
-fn open_running(game: Game, steps: [Step]) -> BrowserTab {
-  var timeline = playing.with_plan(game, steps, Clock.now())
-  expect timeline.change_plan(:start, timeline.as_of)
-  tab = open_blank_tab()
-  tab.store(:local, "all-those-stairs", json.encode(timeline))
-  tab.visit("/")
-  tab
 }
 
 fn welcome(tab: BrowserTab) -> List<Text> {
@@ -284,7 +275,7 @@ test "a sale goes on waiting if another tab has played its time, and is made at 
   // Its basket has just been filled again, and will next be empty in six and a half seconds.
   var theirs = Timeline(with_busy_windlass(), Clock.now() - 137.75s)
   theirs.advance(Clock.now())
-  tab.store(:local, "all-those-stairs", json.encode(theirs), is_heard: each(true, false))
+  write_save(tab, theirs, is_heard: each(true, false))
   wait(6s)
   expect tab.is_visible("Waiting…") and saved_in(tab).game.stair.ledger.spent == 546
   wait(600ms)
@@ -328,16 +319,16 @@ test "a welcome counts the sale with the plan's, and a later welcome doesn't cou
   var game = with_busy_windlass()
   game.stair.improve_hoist(1, :windlass)
   steps: List<Step> = [:buy(:boots(:clogs)), :buy(:boots(:hobnails)), :sell_hoist(1, :windlass)]
-  tab = open_running(game, steps)
+  tab = open_save(with_running_plan(game, steps, Clock.now()))
   accept_busy_sale(tab)
   sleep_for(tab, 10m)
   expect welcome(tab)[4..8] == ["Spent on 1 step of the plan", "−1,200", "From 2 sales", "300"]
 
   // A second absence is added to the first, whose welcome is still open.
   wait(5s)
-  before_sleep = tab.stored(:local, "all-those-stairs")
+  before_sleep = saved_text(tab)
   wait(3m)
-  tab.store(:local, "all-those-stairs", before_sleep)
+  write_text(tab, before_sleep)
   wait(1s)
   expect tab.is_visible("You were gone for 13 minutes.")
   expect welcome(tab)[6..8] == ["From 2 sales", "300"] and welcome(tab).size == 10
@@ -380,11 +371,11 @@ test "however the tab sleeps, an accepted sale is made, waits or is reported jus
   set_time_limit(3m)
   var rng = random.new(seed)
   game = with_busy_windlass()
-  tab = open_running(game, playing.one_of(edit rng, plans))
+  tab = open_save(with_running_plan(game, one_of(edit rng, plans), Clock.now()))
   var watched = saved_in(tab)
   accept_busy_sale(tab)
   for _ in 0..=rng.below(3) {
-    sleep_for(tab, 250ms * rng.below(playing.one_of(edit rng, [120, 480, 5_000])))
+    sleep_for(tab, 250ms * rng.below(one_of(edit rng, [120, 480, 5_000])))
     if rng.chance(0.5) and tab.is_visible("Back to work") { tab.click("Back to work") }
   }
 

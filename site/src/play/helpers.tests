@@ -32,6 +32,12 @@ pub fn with_plan(game: Game, steps: [Step], now: Moment) -> Timeline {
   timeline
 }
 
+pub fn with_running_plan(game: Game, steps: [Step], now: Moment) -> Timeline {
+  var timeline = with_plan(game, steps, now)
+  expect timeline.change_plan(:start, now)
+  timeline
+}
+
 pub fn outlook_of(timeline: Timeline) -> Outlook {
   var outlook = Outlook(timeline)
   while not outlook.is_finished() { outlook.play_on() }

@@ -6,7 +6,7 @@ import ../rules/porter { Job, Team }
 import ../rules/stair { Stair }
 import ./crew { Crew }
 import ./game { Game }
-import ./helpers { follow_foreman, meddle, one_of, random_crew, relay_steps, with_plan }
+import ./helpers { follow_foreman, meddle, one_of, random_crew, relay_steps, with_running_plan }
 import ./orders
 
 // Returns a new game in which each of these crews has three porters.
@@ -39,8 +39,7 @@ pub fn idle_relay() -> Game {
 // Its work is over, with 3,020 brought up, 246 spent, 1,516 in the purse and 54 owed.
 pub fn after_relay() -> Game {
   start = Moment.epoch()
-  var timeline = with_plan(Game(), relay_steps, start)
-  expect timeline.change_plan(:start, start)
+  var timeline = with_running_plan(Game(), relay_steps, start)
   for length in [5m, 10m] { timeline.advance(start + length) }
   timeline.game
 }

@@ -3,18 +3,21 @@ import random
 import ../rules/porter { Team }
 import ./forecast { Forecast }
 import ./foreman
-import ./helpers { follow_foreman, foxes_to_bat_gallery, relay_steps }
+import ./helpers { follow_foreman, foxes_to_bat_gallery, relay_steps, with_plan, with_running_plan }
 import ./ready_made { tangled_game, with_busy_windlass, with_crews }
 import ./step { Step }
 
 const start = Moment.epoch() + 1000h
 
-// Saves the game, and returns what it has come to when it's opened again after `length`.
-fn after_absence(game: Game, length: Duration) -> Game {
-  saved = json.encode(Timeline(game, start))
-  var timeline = json.try_decode<Timeline>(saved) else panic("the save was refused")
+// Saves the timeline, and returns it as it is when it's opened again at `length` from the start.
+fn reopened(saved: Timeline, length: Duration) -> Timeline {
+  var timeline = json.try_decode<Timeline>(json.encode(saved)) else panic("the save was refused")
   while timeline.ticks_due(start + length) > 0 { timeline.advance(start + length) }
-  timeline.game
+  timeline
+}
+
+fn after_absence(game: Game, length: Duration) -> Game {
+  reopened(Timeline(game, start), length).game
 }
 
 // This plays every tick, four to the second, and never skips.
@@ -178,25 +181,12 @@ test "a save with any one number changed is refused, or else plays on and everyo
   }
 }
 
-fn running(steps: [Step], game: Game = Game()) -> Timeline {
-  var timeline = helpers.with_plan(game, steps, start)
-  expect timeline.change_plan(:start, start)
-  timeline
-}
-
-// Saves the timeline, and returns it as it is when it's opened again at `length` from the start.
-fn reopened(saved: Timeline, length: Duration) -> Timeline {
-  var timeline = json.try_decode<Timeline>(json.encode(saved)) else panic("the save was refused")
-  while timeline.ticks_due(start + length) > 0 { timeline.advance(start + length) }
-  timeline
-}
-
 fn times_done(timeline: Timeline) -> List<Duration> {
   timeline.plan.done.map(done => 250ms * done.tick)
 }
 
 test "each step is carried out on the first tick that it can be" {
-  timeline = reopened(reopened(running(relay_steps), 30s), 10m)
+  timeline = reopened(reopened(with_running_plan(Game(), relay_steps, start), 30s), 10m)
   stair = timeline.game.stair
   expect times_done(timeline) == [0s, 12.25s, 12.25s, 74.5s, 74.5s, 75.5s]
   expect timeline.plan.done.filter_map(done => done.price) == [20, 22, 0, 180, 0, 24]
@@ -204,46 +194,48 @@ test "each step is carried out on the first tick that it can be" {
 }
 
 test "a porter who could be paid for at once waits behind the clogs" {
-  timeline = reopened(running([:buy(:boots(:clogs)), :add_porter(:foxes)]), 2m)
+  steps: List<Step> = [:buy(:boots(:clogs)), :add_porter(:foxes)]
+  timeline = reopened(with_running_plan(Game(), steps, start), 2m)
   expect times_done(timeline) == [53.5s, 64.25s]
 }
 
 test "a camp waits for its landing to be reached" {
   steps: List<Step> = [:buy(:camp(2, :tent)), :add_porter(:foxes)]
-  waiting = reopened(running(steps), 1h)
+  waiting = reopened(with_running_plan(Game(), steps, start), 1h)
   expect waiting.plan.done.is_empty() and waiting.plan.mode == :running
   expect waiting.game.stair.ledger.purse == 208
 
-  reached = reopened(running([foxes_to_bat_gallery] + steps), 1h)
+  reached = reopened(with_running_plan(Game(), [foxes_to_bat_gallery] + steps, start), 1h)
   expect times_done(reached) == [0s, 86.5s, 86.5s]
   expect reached.plan.done.filter_map(done => done.price) == [0, 90, 20]
 }
 
 test "a sale waits for the basket to be emptied, and nothing overtakes it" {
   var game = with_busy_windlass()
-  timeline = reopened(running([:sell_hoist(4, :windlass), :add_porter(:foxes)], game: game), 1h)
+  steps: List<Step> = [:sell_hoist(4, :windlass), :add_porter(:foxes)]
+  timeline = reopened(with_running_plan(game, steps, start), 1h)
   while not game.stair.landings[4].hoist.basket.is_empty() { game.tick() }
   expect timeline.plan.done.map(done => (done.tick, done.price))
     == [(game.ticks, some(-150)), (game.ticks, some(26))]
 }
 
 test "a plan that's waiting doesn't make ten years away take longer" {
-  var timeline = running([:buy(:camp(2, :tent))])
+  var timeline = with_running_plan(Game(), [:buy(:camp(2, :tent))], start)
   for _ in 0..2 { timeline.advance(start + 87_600h) }
   expect timeline.as_of == start + 87_600h
 }
 
 test "no step is carried out in time that's skipped, and the plan runs on afterward" {
-  var timeline = running(relay_steps)
+  var timeline = with_running_plan(Game(), relay_steps, start)
   timeline.skip_to(start + 1h)
   expect times_done(timeline) == [0s]
   expect times_done(reopened(timeline, 1h + 13s)) == [0s, 1h + 12.25s, 1h + 12.25s]
 }
 
 test "a plan can't be started, paused or edited in the past" {
-  var timeline = running(relay_steps)
+  var timeline = with_running_plan(Game(), relay_steps, start)
   expect not timeline.change_plan(each(Change.start, Change.pause, Change.remove(1)), start + 250ms)
-  expect timeline == running(relay_steps)
+  expect timeline == with_running_plan(Game(), relay_steps, start)
 }
 
 test "an old save has an empty plan" {
@@ -261,14 +253,14 @@ test "a plan that was saved before there were sales is read, and its hoist can b
 }
 
 test "a save isn't read if a sale in its plan names no hoist, or one from daylight" {
-  saved = json.encode(helpers.with_plan(Game(), [:sell_hoist(1, :windlass)], start))
+  saved = json.encode(with_plan(Game(), [:sell_hoist(1, :windlass)], start))
   expect json.decode<Timeline>(saved) succeeds
   forged = saved.replace(`[1,"windlass"]`, each(`[1,"unbuilt"]`, `[0,"windlass"]`))
   expect json.try_decode<Timeline>(forged) is none
 }
 
 test "a save isn't read if its plan is too long, repeats a step or has one that makes no sense" {
-  saved = json.encode(running(relay_steps + [:buy(:camp(2, :tent))]))
+  saved = json.encode(with_running_plan(Game(), relay_steps + [:buy(:camp(2, :tent))], start))
   many = List.filled_by(95, at => `{"id":` + "{100 + at}" + `,"step":{"add_porter":"foxes"}},`)
   expect json.decode<Timeline>(
     saved.replace(`"items":[`, `"items":[` + many[1..].join(""))
