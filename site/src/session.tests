@@ -249,6 +249,29 @@ test "the welcome gives the plan's sales a line of their own, and still adds up"
   expect tab.texts(css("dialog li .price"))[5..] == ["300", "+150"]
 }
 
+test "the welcome counts the plan's sales apart from its other steps" {
+  first = open_tab("/")
+  draft_relay(first)
+  for _ in 0..2 {
+    first.click("Windlass from the Root Cellar")
+    first.click("Sell the windlass from the Root Cellar")
+  }
+
+  start_plan(first)
+  first.close()
+  wait(8h)
+  tab = open_tab("/")
+  wait(1s)
+  expect tab.texts(css("dialog dt, dialog dd"))[..12] == [
+    "Crowns brought up", "3,020",
+    "Paid for food", "−1,298",
+    "Spent on 7 steps of the plan", "−826",
+    "From 2 sales in the plan", "300",
+    "Change in the purse", "1,196",
+    "In the purse", "1,216",
+  ]
+}
+
 test "the welcome adds up when another tab has sold a hoist by hand" {
   var theirs = after_relay()
   expect orders.give(edit theirs, :build_hoist(1))

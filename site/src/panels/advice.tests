@@ -25,6 +25,20 @@ test "his advice leads from a bare landing to a relay of two crews" {
   expect headline(tab) == "No food reaches the Herons"
 }
 
+test "as his advice is taken, he names each bottleneck and its remedies" {
+  set_time_limit(2m)
+  (minutes, said): (Int, List<Text>) = each(
+    (1, ["The kitchen can't keep up", "Build a bakehouse", "Buy wicker baskets"]),
+    (2, ["Nothing is holding things up"]),
+    (15, ["Food runs out at the Crystal Vault", "Camp at the Crystal Vault", "Buy hobnail boots"]),
+    (16, ["Thrones need a hoist from the Cold Forge", "Windlass from the Cold Forge"]),
+    (20, ["The statue can't get past the Hoard", "Treadwheel from the Hoard"]),
+    (27, ["Treasure piles up at the Crystal Vault", "Treadwheel from the Crystal Vault"]),
+  )
+  tab = open_game(played_for(minutes))
+  expect tab.texts(css(".foreman h2, .remedies .what")) == said
+}
+
 test "a stretch that he changes moves the crew's slider" {
   tab = open_game(first_landing_cleared())
   tab.click("Send the Foxes to the Bat Gallery")
@@ -98,6 +112,24 @@ test "he offers nothing for a crew that the plan has staffed" {
   for button in ["Form a crew at the Ossuary", "Draft a plan"] { tab.click(button) }
   for _ in 0..6 { tab.click("Add a porter to the Newts") }
   expect headline(tab) == "The Newts have no porters" and offered(tab) == [seen_to]
+}
+
+test "if Start mends the bottleneck while he's keeping still, he doesn't ask for it again" {
+  tab = open_game(after_relay())
+  for button in [
+    "Form a crew at the Ossuary",
+    "Draft a plan",
+    "Add a porter to the Newts",
+    "Plan",
+  ] {
+    tab.click(button)
+  }
+
+  tab.hover(css(".foreman h2"))
+  tab.click("Start")
+  expect headline(tab) == "The Newts have no porters" and offered(tab) == [seen_to]
+  wait(3s)
+  expect headline(tab) != "The Newts have no porters" and not tab.is_visible(seen_to)
 }
 
 test "he offers nothing for a crew that the plan has fed" {

@@ -1,5 +1,5 @@
 import test_tabs { BrowserTab, css, open_tab, wait }
-import ../helpers { open_game, slide }
+import ../helpers { open_game, saved_in, slide }
 import ../play/ready_made { after_relay }
 
 with test_tabs
@@ -68,6 +68,27 @@ const stretch = css("[aria-label='Stretch of the Foxes']")
 const as_in_relay: List<Text> = ["Daylight to Bat Gallery", "8 of 8, trudging"]
 
 fn foxes_card(tab: BrowserTab) -> List<Text> { tab.texts(css(".crew[data-team=foxes] small")) }
+
+// Presses the mouse `from` of the way along a slider, and moves it `to` there without letting go.
+fn drag_and_hold(tab: BrowserTab, slider: Str, from: F64, to: F64) {
+  box = tab.bounding_box(slider)
+  tab.point_at(slider, box.width * from, box.height / 2.0)
+  tab.pointer_down()
+  tab.point_at(slider, box.width * to, box.height / 2.0)
+}
+
+test "by mouse, a load is set as it's dragged, and a stretch only when it's let go" {
+  set_time_limit(2m)
+  tab = open_game(after_relay())
+  drag_and_hold(tab, load, 0.97, 0.6)
+  expect saved_in(tab).game.crews[0].load == 6
+  tab.pointer_up()
+
+  drag_and_hold(tab, stretch, 0.32, 0.41)
+  expect foxes_card(tab)[0] == "Daylight to Ossuary" and saved_in(tab).game.crews[0].bottom == 2
+  tab.pointer_up()
+  expect saved_in(tab).game.crews[0].bottom == 3
+}
 
 // Puts a finger on a slider, `along` of the way from its left end, and returns where that is.
 fn touch(tab: BrowserTab, slider: Str, along: F64) -> (F64, F64) {

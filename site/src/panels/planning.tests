@@ -1,6 +1,6 @@
 import test_tabs { BrowserTab, css, open_blank_tab, open_tab, wait }
 import ../helpers { buy_supply, draft_relay, open_game, slide, start_plan }
-import ../play/ready_made { first_landing_cleared, rich_company }
+import ../play/ready_made { after_relay, first_landing_cleared, rich_company }
 
 with test_tabs
 
@@ -45,6 +45,18 @@ test "Start ends drafting, and Pause or drafting again stops the plan" {
   expect listed(tab).size == 5
   tab.click("Start")
   expect listed(tab).size == 3 and tab.texts(css(".steps-done .price")) == ["0", "22", "20"]
+}
+
+test "a double click on Start carries out what it can, and pauses the plan again" {
+  set_time_limit(2m)
+  tab = open_tab("/")
+  tab.click("Draft a plan")
+  for _ in 0..2 { tab.click("Add a porter to the Foxes") }
+  tab.click("Plan")
+  tab.double_click("Start")
+  expect tab.count(css(".porter")) == 4 and tab.texts(css(".purse dd")) == ["20"]
+  expect tab.is_visible("Plan paused: 1 step left")
+  expect holdup(tab) == "The plan isn't running. It's waiting for you to press Start."
 }
 
 test "the tab says when a step is waiting for its landing" {
@@ -116,6 +128,40 @@ test "dragging a load and then choosing a cargo is one step" {
   tab.type("What the Foxes bring up", "Coins only")
   tab.click("Plan")
   expect listed(tab) == ["Foxes: a load of 4, bring up coins only"]
+}
+
+test "a change to a crew joins its last step, even one that's impossible" {
+  tab = open_game(after_relay())
+  for button in ["Draft a plan", "Supplies", "Buy ash frames", "Crews"] { tab.click(button) }
+  tab.type("Load of the Foxes", "9")
+  for button in ["Plan", "Remove: Buy ash frames", "Crews"] { tab.click(button) }
+  slide(tab, "Bottom landing of the Foxes", 3)
+  expect tab.texts(css(".crew[data-team=foxes] :is(.holdup, small)"))
+    == ["As planned", "Daylight to Bat Gallery", "8 of 8, trudging"]
+  tab.click("Plan")
+  expect tab.texts(css(".step :is(.what, .caution)"))
+    == ["Foxes: from daylight to the Ossuary, a load of 9", "The packs can't hold a load of 9."]
+}
+
+test "steps that have become impossible say why, and they and gear that's owned cost nothing" {
+  tab = open_game(after_relay())
+  by_hand_too = ["Form a crew at the Ossuary", "Release a porter from the Herons"]
+  tab.click("Draft a plan")
+  for button in by_hand_too { tab.click(button) }
+  tab.click("Supplies")
+  for title in ["Buy clogs", "Buy hobnail boots", "Build a bakehouse"] { buy_supply(tab, title) }
+  tab.click("Draft a plan")
+  buy_supply(tab, "Build a bakehouse")
+  tab.click("Crews")
+  for button in by_hand_too { tab.click(button) }
+  for button in ["Plan", "Remove: Buy clogs"] { tab.click(button) }
+  expect tab.texts(css(".step :is(.caution, .price), .plan .total dd")) == [
+    "The Newts have already been formed.",
+    "The Herons have no porters.",
+    "The hobnail boots need clogs first.",
+    "Owned",
+    "0",
+  ]
 }
 
 test "the keyboard moves and removes steps" {

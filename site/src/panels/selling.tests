@@ -67,6 +67,17 @@ test "a great crane is sold a grade at a time" {
   expect tab.count(css(".hoist")) == 8 and tab.count(css("[data-winch=crane]")) == 8
 }
 
+test "the question names the grade that a sale would leave" {
+  set_time_limit(3m)
+  tab = open_finished_game().0
+  tab.click(sell_crane)
+  expect tab.texts(css("dialog .terms"))
+    == ["You'll get 4,000 crowns, and have a treadwheel there. Building it again costs 8,000."]
+  for button in ["Sell for 4,000", "Sell the treadwheel from the Hoard"] { tab.click(button) }
+  expect tab.texts(css("dialog .terms"))
+    == ["You'll get 750 crowns, and have a windlass there. Building it again costs 1,500."]
+}
+
 test "a sale that's agreed waits for the basket to be emptied, and can be called off until then" {
   set_time_limit(2m)
   tab = open_game(with_busy_windlass())
@@ -207,6 +218,18 @@ test "a sale is dropped if another tab makes it or begins drafting while it's be
   tab.click("Sell for 150")
   tab.click("Plan")
   expect tab.is_visible(dropped) and tab.texts(css(".purse dd, .step")) == [crowns]
+}
+
+test "a sale is made if another tab has sold the hoist and built it again meanwhile" {
+  (tab, other) = (tab_with_windlass(), open_tab("/"))
+  tab.click(sell_windlass)
+  for button in [sell_windlass, "Sell for 150", "Windlass from the Root Cellar"] {
+    other.click(button)
+  }
+
+  expect purse(other) == "1,066"
+  tab.click("Sell for 150")
+  expect purse(tab) == "1,216" and tab.count(css(".hoist, .toast[data-kind=warning]")) == 0
 }
 
 test "two tabs that are both waiting to sell one hoist are paid once" {

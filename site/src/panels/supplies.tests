@@ -1,6 +1,6 @@
 import test_tabs { css }
 import ../helpers { open_game }
-import ../play/ready_made { first_landing_cleared }
+import ../play/ready_made { finished_game, first_landing_cleared }
 
 test "bigger packs are paid for, and raise the crew's load" with test_tabs {
   tab = open_game(first_landing_cleared())
@@ -22,4 +22,16 @@ test "each offer says what it would do" with test_tabs {
     "Each porter can carry 8.",
     "Flights take 15% less time than barefoot.",
   ]
+}
+
+test "by the last coin, there's nobody left to hire and nothing better to buy" with test_tabs {
+  set_time_limit(3m)
+  tab = open_game(finished_game())
+  tab.click("Sit down at last")
+  expect tab.is_visible(
+    "You've hired the whole village. Release a porter to move her to another crew."
+  )
+  tab.click("Supplies")
+  expect tab.texts(css(".supply > :last-child"))
+    == List.filled(3, "There's nothing better to be had.")
 }
