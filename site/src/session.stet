@@ -6,8 +6,8 @@ import ./play/draft { Draft }
 import ./play/forecast { Forecast }
 import ./play/foreman
 import ./play/game { Game, tick_time }
+import ./play/next_minute { NextMinute }
 import ./play/orders { Order }
-import ./play/outlook { Outlook }
 import ./play/plan { Change, most_steps }
 import ./play/step { Step }
 import ./play/timeline { Timeline }
@@ -24,11 +24,12 @@ pub data Sale { depth: Depth, sold: BuiltWinch }
 
 fn Sale.order(self) -> Order { :sell_hoist(@depth, @sold) }
 
-live saved = storage.slot<Timeline?>("all-those-stairs", none, on.outside_change: load())
+live saved =
+  storage.slot<Timeline?>("all-those-stairs", none, on.outside_change: take_up_their_save())
 
 var current = @saved.value else Timeline(Game(), Clock.now())
-pub var forecast = Forecast(@current.game)
-pub var advice = foreman.advise(@current.game, @forecast)
+pub var next_minute = NextMinute(@current.game)
+pub var advice = foreman.advise(@current.game, @next_minute)
 var advice_held_until = Moment.epoch()
 pub var absence: Absence? = none
 
@@ -92,7 +93,7 @@ pub fn change_plan(change: Change) {
   save()
 }
 
-pub fn begin_outlook() -> Outlook { Outlook(@current) }
+pub fn begin_forecast() -> Forecast { Forecast(@current) }
 
 pub fn dismiss_absence() { @absence = none }
 
@@ -115,7 +116,7 @@ pub fn start_over() {
   @current = Timeline(Game(), Clock.now())
   @absence = none
   @interventions += 1
-  look_ahead()
+  ask_foreman()
   @saved.set(@current)
 }
 
@@ -125,7 +126,7 @@ pub fn hold_advice() { @advice_held_until = Clock.now() + 1500ms }
 fn give_by_hand(order: Order, now: Moment) {
   if not @current.give(order, now) { return warn(dropped) }
   @interventions += 1
-  look_ahead()
+  ask_foreman()
   save()
 }
 
@@ -147,13 +148,13 @@ fn settle_sale() {
 
   @sold_since_leaving = sale.sold
   @interventions += 1
-  look_ahead()
+  ask_foreman()
   save()
 }
 
-fn look_ahead() {
-  @forecast = Forecast(@current.game)
-  @advice = foreman.advise(@current.game, @forecast)
+fn ask_foreman() {
+  @next_minute = NextMinute(@current.game)
+  @advice = foreman.advise(@current.game, @next_minute)
   choose_remedies()
 }
 
@@ -172,7 +173,7 @@ fn save() { @saved.set(@current) }
 fn hear_other_tabs() { @saved.read_again() }
 
 // Every tab plays the same game, so each takes up what another has saved.
-fn load() {
+fn take_up_their_save() {
   now = Clock.now()
   keep_up(now)
   ours = copy @current
@@ -185,7 +186,7 @@ fn load() {
   // Most saves bring no news, and then the foreman's buttons can stay still.
   if @current == ours { return }
   @interventions += 1
-  look_ahead()
+  ask_foreman()
 }
 
 // A slider gives many orders as it's dragged, and one warning does for them all.
@@ -215,12 +216,12 @@ task keep_time {
   }
 }
 
-task keep_looking_ahead {
+task keep_asking_foreman {
   // A step changes the advice, just as an order does.
   restart on @plan.done
 
   loop {
-    if Clock.now() >= @advice_held_until { look_ahead() }
+    if Clock.now() >= @advice_held_until { ask_foreman() }
     await sleep(3s)
   }
 }
@@ -256,7 +257,7 @@ fn catch_up() {
     @current.advance(now, sale: @accepted_sale?.order())
     settle_sale()
     @absence = Absence.between(left, @current, now, sold_by_hand: @sold_since_leaving)
-    if @current.ticks_due(now) == 0 { return look_ahead() }
+    if @current.ticks_due(now) == 0 { return ask_foreman() }
     await sleep(1ms)
 
     // The game may have been replaced meanwhile.

@@ -198,7 +198,7 @@ test "nothing on the screen changes when a tab hears an earlier save of its own 
   tab = open_game(Game())
   earlier = saved_text(tab)
 
-  // The forecast is made again every three seconds, and on hearing a save.
+  // The next minute is played again every three seconds, and on hearing a save.
   wait(3s * each(0..=8) + 100ms)
   before = tab.screen()
   write_text(tab, earlier)

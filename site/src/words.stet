@@ -1,6 +1,6 @@
 // How the page words its figures, its places, the things on offer and the steps of a plan.
 import ./play/crew { team_name }
-import ./play/forecast
+import ./play/errands
 import ./play/game { Game }
 import ./play/orders { Order }
 import ./play/plan { Plan }
@@ -158,12 +158,12 @@ pub fn obstacle(it: Obstacle, blocked: Step) -> Text {
 
 // Adds to the news of a sale that's waiting, if the hoist's mule has to be fed first.
 pub fn with_mule(news: Str, game: Game, depth: Depth) -> Text {
-  if forecast.hoist_holdup(game, depth) != :no_food { return news }
+  if errands.hoist_holdup(game, depth) != :no_food { return news }
   "{news} The mule is waiting for food at {place(depth - 1)}."
 }
 
-// Says what holds up the plan's next step. Returns none if it has no steps.
-pub fn holdup(it: Plan, game: Game) -> Text? {
+// Says how the plan's next step stands. Returns none if it has no steps.
+pub fn next_step(it: Plan, game: Game) -> Text? {
   next = try it.items.first()?.step
   title = "“{step_title(next)}”"
   match (it.mode, next.standing(game)) {

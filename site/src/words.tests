@@ -16,7 +16,7 @@ test "a sale that stands still names the landing to feed, and one that's moving 
 
   var timeline = with_running_plan(game, [:sell_hoist(depth, :windlass)], Moment.epoch())
   while timeline.as_of < Moment.epoch() + 30s and not timeline.plan.items.is_empty() {
-    said = holdup(timeline.plan, timeline.game) else ""
+    said = next_step(timeline.plan, timeline.game) else ""
     (before, above) = (copy timeline.game.stair.landings[depth].hoist, depth - 1)
     had_food = timeline.game.stair.landings[above].larder > 0
     timeline.advance(timeline.as_of + 250ms)

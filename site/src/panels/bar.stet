@@ -16,10 +16,10 @@ pub view Bar(on.help) {
         <dd><Icon name={icons.coins}/>{ledger.purse.with_commas()}</dd>
       </div>
       <div class="income">
-        <dt>"Next minute's haul"</dt><dd>"+{session.forecast.earned.with_commas()}"</dd>
+        <dt>"Next minute's haul"</dt><dd>"+{session.next_minute.earned.with_commas()}"</dd>
       </div>
       <div class="food">
-        <dt>"Its food bill"</dt><dd>{words.amount(-session.forecast.food_bill)}</dd>
+        <dt>"Its food bill"</dt><dd>{words.amount(-session.next_minute.food_bill)}</dd>
       </div>
       <div class="debt"><dt>"Owed to the baker"</dt><dd>{ledger.slate.with_commas()}</dd></div>
       <div class="raised">

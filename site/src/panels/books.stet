@@ -1,12 +1,12 @@
 // The accounts: where every crown, every ration and every piece of treasure is.
 import fields
 import extra/data_table
+import ../rules/ledger { savings }
 import ../rules/places { daylight }
 import ../rules/stair { all_treasure }
 import ../rules/treasure { Pile, Treasure }
-import ../rules/ledger { savings }
 import ../session
-import ../words
+import ./entry { Entry }
 
 pub view Books() {
   stair = session.game.stair
@@ -41,12 +41,6 @@ pub view Books() {
       <Inventory raised={stair.landings[daylight].pile}/>
       <p>"Coins are counted by the sack. A sack weighs the same as a ration."</p>
     </article>
-  </div>
-}
-
-pub view Entry(label: Str, amount: Int, is_total: Bool = false) {
-  <div class.total={is_total}>
-    <dt>{label}</dt><dd>{words.amount(amount)}</dd>
   </div>
 }
 

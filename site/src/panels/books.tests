@@ -24,7 +24,7 @@ test "treasure that's still on the stairs isn't in the purse" {
   expect tab.texts(css(".rations dd")) == ["10", "3", "3", "16"]
 }
 
-test "the bar's forecast is just what the next minute brings" {
+test "the bar's figures are just what the next minute brings" {
   var game = played_for(20)
   before = copy game.stair.ledger
   tab = open_game(game)

@@ -44,7 +44,7 @@ table status(holdup: Holdup) -> Str {
 view CrewCard(crew: Crew) {
   name = crew.name()
   headcount = session.company.headcount(crew.team)
-  holdup = session.forecast.holdup(:crew(crew.team))
+  holdup = session.next_minute.holdup(:crew(crew.team))
 
   <article class="crew" data-team={crew.team.name} aria-label={name}>
     <header>

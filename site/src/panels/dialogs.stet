@@ -2,7 +2,7 @@ import widgets/dialog
 import ../play/absence { Absence }
 import ../session
 import ../words
-import ./books { Entry }
+import ./entry { Entry }
 import ./planning { NextStep, StepsDone }
 
 // No order can be given until the time away has been played, so this stays open until then.

@@ -9,7 +9,7 @@ pub view DraftingSwitch() {
   task report_stuck_plan {
     run while session.plan.mode == :stuck and session.absence is none
 
-    if words.holdup(session.plan, session.game) is some(why) {
+    if words.next_step(session.plan, session.game) is some(why) {
       toasts.show(why, kind: :warning, duration: 10s)
     }
   }

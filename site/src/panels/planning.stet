@@ -6,13 +6,13 @@ import ../play/game { Game }
 import ../play/plan { Done, Plan }
 import ../session
 import ../words
-import ./books { Entry }
+import ./entry { Entry }
+import ./forecast_card { ForecastCard, When }
 import ./order_button { Price }
-import ./ten_minutes { TenMinutes, When }
 
 pub view Planning() {
   <div class="stack">
-    <TenMinutes/>
+    <ForecastCard/>
     <article class="book plan" tabindex="-1">
       <header><h3>"Steps"</h3><StartButton/></header>
       if session.plan.items.is_empty() {
@@ -50,9 +50,9 @@ view StartButton() {
 }
 
 pub view NextStep(plan: Plan, game: Game) {
-  holdup = words.holdup(plan, game) else return
+  news = words.next_step(plan, game) else return
 
-  <p class="next" data-mode={plan.mode.name}>{holdup}</p>
+  <p class="next" data-mode={plan.mode.name}>{news}</p>
 }
 
 view Steps() {

@@ -6,7 +6,7 @@ with test_tabs
 
 fn listed(tab: BrowserTab) -> List<Text> { tab.texts(css(".step .what")) }
 
-fn holdup(tab: BrowserTab) -> Text { tab.texts(css(".plan .next")).join("") }
+fn next_step(tab: BrowserTab) -> Text { tab.texts(css(".plan .next")).join("") }
 
 fn draft_clogs_and_porter(tab: BrowserTab) {
   tab.click("Draft a plan")
@@ -39,7 +39,7 @@ test "Start ends drafting, and Pause or drafting again stops the plan" {
   draft_relay(tab)
   start_plan(tab)
   expect not tab.is_checked("Draft a plan") and tab.texts(css(".purse dd")) == ["20"]
-  expect holdup(tab) == "“A porter for the Foxes” is waiting for crowns: 2 more."
+  expect next_step(tab) == "“A porter for the Foxes” is waiting for crowns: 2 more."
   tab.click(each("Pause", "Draft a plan"))
   wait(20s)
   expect listed(tab).size == 5
@@ -56,7 +56,7 @@ test "a double click on Start carries out what it can, and pauses the plan again
   tab.double_click("Start")
   expect tab.count(css(".porter")) == 4 and tab.texts(css(".purse dd")) == ["20"]
   expect tab.is_visible("Plan paused: 1 step left")
-  expect holdup(tab) == "The plan isn't running. It's waiting for you to press Start."
+  expect next_step(tab) == "The plan isn't running. It's waiting for you to press Start."
 }
 
 test "the tab says when a step is waiting for its landing" {
@@ -64,7 +64,7 @@ test "the tab says when a step is waiting for its landing" {
   tab.click("Draft a plan")
   tab.click("Camp at the Bat Gallery")
   start_plan(tab)
-  expect holdup(tab) == "“Camp at the Bat Gallery” is waiting for its landing to be reached."
+  expect next_step(tab) == "“Camp at the Bat Gallery” is waiting for its landing to be reached."
 }
 
 test "gear that was bought by hand is crossed off, and the next grade isn't bought in its place" {
@@ -92,7 +92,7 @@ test "a treadwheel with no windlass pauses the plan, and nothing is spent" {
   tab.click("Plan")
   tab.click("Remove: Windlass from the Root Cellar")
   tab.click("Start")
-  expect holdup(tab)
+  expect next_step(tab)
     == "The plan has paused at “Treadwheel from the Root Cellar”. The treadwheel needs a windlass first."
   expect tab.is_visible("Start") and tab.texts(css(".purse dd")) == purse
 }

@@ -427,10 +427,10 @@ test "a plan whose sale is waiting for a hungry mule says where it needs food" {
   first.close()
   tab = open_tab("/")
   wait(1s)
-  holdup = "“{sell_busy_windlass}” is waiting for its basket to be wound up and emptied."
-  expect tab.texts(css("dialog .next")) == ["{holdup} {mule_is_hungry}"]
+  waiting = "“{sell_busy_windlass}” is waiting for its basket to be wound up and emptied."
+  expect tab.texts(css("dialog .next")) == ["{waiting} {mule_is_hungry}"]
   for button in ["Back to work", "Plan"] { tab.click(button) }
-  expect tab.texts(css(".plan .next")) == ["{holdup} {mule_is_hungry}"]
+  expect tab.texts(css(".plan .next")) == ["{waiting} {mule_is_hungry}"]
   expect purse(tab) == "1,237" and tab.count(css(".step")) == 2
 
   tab.click("Crews")

@@ -7,7 +7,7 @@ import ../play/timeline { Ending }
 import ../rules/places { Depth, daylight }
 import ../session
 import ../words
-import ./books { Entry }
+import ./entry { Entry }
 
 // It stays until the first crown is spent.
 pub view Prologue() {

@@ -1,6 +1,5 @@
 // The tall picture. What moves is in a layer of its own, so the backdrop is only painted once.
 import ../play/errands
-import ../play/forecast
 import ../rules/places { daylight, hoard }
 import ../session
 import ./backdrop { Backdrop }
@@ -42,7 +41,7 @@ view Hoists() {
   for depth in 1..=hoard {
     hoist = session.game.stair.landings[depth].hoist
     if not hoist.is_built() { continue }
-    is_hungry = forecast.hoist_holdup(session.game, depth) == :no_food
+    is_hungry = errands.hoist_holdup(session.game, depth) == :no_food
     <HoistRig depth={depth} hoist={hoist} is_hungry={is_hungry}/>
     if is_hungry { <Hunger x={layout.winch_x + 48} depth={depth - 1}/> }
   }

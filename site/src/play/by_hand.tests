@@ -8,7 +8,7 @@ import ../rules/porter { Team }
 import ./crew { Crew }
 import ./draft { Draft }
 import ./game { Game }
-import ./helpers { one_of, outlook_of, random_crew }
+import ./helpers { forecast_of, one_of, random_crew }
 import ./orders { Order }
 import ./ready_made { tangled_game, with_busy_windlass }
 import ./step { Gear, Step }
@@ -170,17 +170,17 @@ test "left alone, any plan does what its forecast said, at the prices that were 
     _ = timeline.give(random_order(edit rng, timeline.game), timeline.as_of)
   }
 
-  (outlook, draft) = (outlook_of(timeline), Draft(timeline.game, timeline.plan))
+  (forecast, draft) = (forecast_of(timeline), Draft(timeline.game, timeline.plan))
   was = copy timeline.game.stair.ledger
   expect is_under_way or timeline.change_plan(:start, start)
   for _ in 0..2_400 { timeline.advance(timeline.as_of + 250ms) }
 
-  (now, said) = (timeline.game.stair.ledger, outlook.with_plan())
+  (now, said) = (timeline.game.stair.ledger, forecast.with_plan())
   expect (now.earned - was.earned, now.food_bill - was.food_bill) == (said.raised, said.food_bill)
   expect now.purse == said.purse and now.slate == said.owed
   for line in draft.lines {
     done = timeline.plan.done.first_where(past => past.item == line.item)
-    expect done?.tick == outlook.tick_of(line.item)
+    expect done?.tick == forecast.tick_of(line.item)
     if done?.price is some(price) { expect line.quote == :costs(price) }
   }
 }

@@ -1,4 +1,5 @@
-// Where a crew sends its next porter. Nobody sets out, and so nobody eats, unless there's work.
+// Where a crew sends its next porter, and what holds up a crew or a hoist. Nobody sets out, and so
+// nobody eats, unless there's work.
 import ../rules/places { Depth }
 import ../rules/porter { Job }
 import ./crew { Crew }
@@ -10,13 +11,22 @@ data Errand { depth: Depth, rations: Int }
 // This is why a crew or a hoist isn't doing more.
 pub type Holdup = no_work | no_food | no_hands
 
-pub fn holdup(game: Game, crew: Crew) -> Holdup {
+pub fn crew_holdup(game: Game, crew: Crew) -> Holdup {
   errand = next_errand(game, crew) else return :no_work
   if game.stair.landings[crew.top].larder < errand.rations { :no_food } else { :no_hands }
 }
 
+pub fn hoist_holdup(game: Game, depth: Depth) -> Holdup {
+  landing = game.stair.landings[depth]
+  if landing.hoist.needs_feeding() and game.stair.landings[depth - 1].larder == 0 {
+    return :no_food
+  }
+
+  if landing.pile.sacks() >= landing.hoist.winch.limit { :no_hands } else { :no_work }
+}
+
 pub fn is_queuing_for_food(game: Game, crew: Crew) -> Bool {
-  ready_porter(game, crew) is not none and holdup(game, crew) == :no_food
+  ready_porter(game, crew) is not none and crew_holdup(game, crew) == :no_food
 }
 
 pub fn send_next(edit game: Game, crew: Crew) {

@@ -1,54 +1,56 @@
-// What the next minute will bring, found by playing it out on a copy of the game.
-import ../rules/places { Depth, daylight, hoard }
-import ../rules/porter { Team }
-import ./errands { Holdup }
-import ./game { Game, ticks_a_minute }
+// The next ten minutes, with the plan running and without it. They're played on copies, by the code
+// that plays the real game, and a little at a time so that the page can draw meanwhile.
+import ../rules/ledger { Ledger }
+import ../rules/treasure { Count }
+import ./game { Game, tick_time, ticks_a_minute }
+import ./plan { Item }
+import ./timeline { Timeline }
 
-pub type Worker = crew(Team) | hoist(Depth)
+const ticks_ahead = 10 * ticks_a_minute
+
+// The first two are for the ten minutes, and the others are as they stand at the end.
+pub data Outcome { raised: Int, food_bill: Int, purse: Int, owed: Int }
 
 pub type Forecast {
-  pub readonly earned: Int,
-  pub readonly food_bill: Int,
-  pub readonly baked: Int,
-  ticks_held_up: Map<(Worker, Holdup), Int>,
+  pub readonly made_at: Count,
+  opening: Ledger,
+  planned: Timeline,
+  unplanned: Game,
 }
 
-pub fn Forecast.new(game: Game) -> Forecast {
-  var future = copy game
-  var ticks_held_up = Map<(Worker, Holdup), Int>()
-  for _ in 0..ticks_a_minute {
-    future.tick()
-    for crew in future.crews {
-      ticks_held_up.get_or_insert((:crew(crew.team), errands.holdup(future, crew)), 0) += 1
-    }
-
-    for depth in 1..=hoard {
-      if not future.stair.landings[depth].hoist.is_built() { continue }
-      ticks_held_up.get_or_insert((:hoist(depth), hoist_holdup(future, depth)), 0) += 1
-    }
-  }
-
-  Forecast {
-    earned: future.stair.ledger.earned - game.stair.ledger.earned,
-    food_bill: future.stair.ledger.food_bill - game.stair.ledger.food_bill,
-    baked: future.stair.baked - game.stair.baked,
-    ticks_held_up,
-  }
+// If the plan isn't running, this looks at what starting it now would do.
+pub fn Forecast.new(timeline: Timeline) -> Forecast {
+  var planned = copy timeline
+  if timeline.plan.mode != :running { _ = planned.change_plan(:start, timeline.as_of) }
+  game = timeline.game
+  Forecast { made_at: game.ticks, opening: game.stair.ledger, planned, unplanned: game }
 }
 
-// Returns what mainly holds the worker up. Hunger counts for more, since it wastes paid hands.
-pub fn Forecast.holdup(self, worker: Worker) -> Holdup {
-  hungry = @ticks_held_up.get((worker, :no_food)) else 0
-  busy = @ticks_held_up.get((worker, :no_hands)) else 0
-  if hungry * 3 >= ticks_a_minute { return :no_food }
-  if (hungry + busy) * 3 >= ticks_a_minute * 2 { :no_hands } else { :no_work }
+pub fn Forecast.is_finished(self) -> Bool { @ticks_left() == 0 }
+
+// Plays for a few milliseconds. A tick takes longer the more porters there are.
+pub fn Forecast.play_on(edit self) {
+  ticks = min(4000 / (10 + @planned.game.stair.porters.size), @ticks_left())
+  @planned.advance(@planned.as_of + tick_time * ticks)
+  @unplanned.run(ticks)
 }
 
-pub fn hoist_holdup(game: Game, depth: Depth) -> Holdup {
-  landing = game.stair.landings[depth]
-  if landing.hoist.needs_feeding() and game.stair.landings[depth - 1].larder == 0 {
-    return :no_food
-  }
+pub fn Forecast.with_plan(self) -> Outcome { @outcome(@planned.game.stair.ledger) }
 
-  if landing.pile.sacks() >= landing.hoist.winch.limit { :no_hands } else { :no_work }
+pub fn Forecast.without_plan(self) -> Outcome { @outcome(@unplanned.stair.ledger) }
+
+// Returns none if the step wouldn't be carried out in the ten minutes.
+pub fn Forecast.tick_of(self, item: Item) -> Count? {
+  @planned.plan.done.last_where(done => done.item == item)?.tick
+}
+
+fn Forecast.ticks_left(self) -> Int { @made_at + ticks_ahead - @unplanned.ticks }
+
+fn Forecast.outcome(self, closing: Ledger) -> Outcome {
+  Outcome {
+    raised: closing.earned - @opening.earned,
+    food_bill: closing.food_bill - @opening.food_bill,
+    purse: closing.purse,
+    owed: closing.slate,
+  }
 }

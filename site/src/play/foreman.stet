@@ -4,8 +4,8 @@ import ../rules/porter { Team }
 import ../rules/treasure { Pile, Treasure }
 import ./crew { Crew }
 import ./draft { Draft }
-import ./forecast { Forecast }
 import ./game { Game }
+import ./next_minute { NextMinute }
 import ./orders { Order }
 import ./plan { Plan }
 import ./routes
@@ -38,11 +38,11 @@ pub fn Bottleneck.depth(self) -> Depth? {
 // The cheapest remedy comes first. There are none if the plan already sees to the bottleneck.
 pub data Advice { bottleneck: Bottleneck, remedies: List<Order>, is_seen_to: Bool = false }
 
-pub fn advise(game: Game, forecast: Forecast) -> Advice {
+pub fn advise(game: Game, next_minute: NextMinute) -> Advice {
   if game.is_cleared() { return advice_on(game, :nothing_left) }
-  if broken_link(game, forecast) is some(bottleneck) { return advice_on(game, bottleneck) }
+  if broken_link(game, next_minute) is some(bottleneck) { return advice_on(game, bottleneck) }
 
-  slow = advice_on(game, slowest_link(game, forecast))
+  slow = advice_on(game, slowest_link(game, next_minute))
   heavy = advice_on(game, stuck_treasure(game) else return slow)
   if lowest_price(game, heavy) < lowest_price(game, slow) { heavy } else { slow }
 }
@@ -103,7 +103,7 @@ fn lowest_price(game: Game, advice: Advice) -> Int {
   advice.remedies.filter_map(order => orders.price(game, order)).min() else Int.max_value()
 }
 
-fn broken_link(game: Game, forecast: Forecast) -> Bottleneck? {
+fn broken_link(game: Game, next_minute: NextMinute) -> Bottleneck? {
   costs = routes.ration_costs(game)
   for crew in game.crews.sorted_by(crew => crew.top) {
     if costs[crew.top] is none { return :cut_off(crew) }
@@ -119,7 +119,7 @@ fn broken_link(game: Game, forecast: Forecast) -> Bottleneck? {
     if has_way[depth] { in_reach += coins.worth() } else { beyond += coins.worth() }
   }
 
-  if beyond > 0 and 2 * in_reach <= forecast.earned {
+  if beyond > 0 and 2 * in_reach <= next_minute.earned {
     :out_of_reach(try has_way.find(false))
   } else {
     none
@@ -127,17 +127,17 @@ fn broken_link(game: Game, forecast: Forecast) -> Bottleneck? {
 }
 
 // Everything passes through the links above it, so the highest one that's strained is to blame.
-fn slowest_link(game: Game, forecast: Forecast) -> Bottleneck {
+fn slowest_link(game: Game, next_minute: NextMinute) -> Bottleneck {
   for depth in daylight..hoard {
     crews = game.crews.filter(crew => crew.top == depth)
-    hoist = forecast.holdup(:hoist(depth + 1))
-    if hoist == :no_food or crews.any(crew => forecast.holdup(:crew(crew.team)) == :no_food) {
+    hoist = next_minute.holdup(:hoist(depth + 1))
+    if hoist == :no_food or crews.any(crew => next_minute.holdup(:crew(crew.team)) == :no_food) {
       if depth == daylight { return :slow_kitchen }
       return if first_unfed(game) == depth { :unfed_mule(depth) } else { :small_larder(depth) }
     }
 
     for crew in crews {
-      if forecast.holdup(:crew(crew.team)) == :no_hands { return :short_handed(crew) }
+      if next_minute.holdup(:crew(crew.team)) == :no_hands { return :short_handed(crew) }
     }
 
     if hoist == :no_hands { return :slow_hoist(depth + 1) }

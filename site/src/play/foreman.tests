@@ -8,7 +8,7 @@ import ./ready_made { tangled_game, with_crews }
 
 const foxes = Crew { team: :foxes, top: 0, bottom: 2, load: 6 }
 
-fn advice_for(game: Game) -> Advice { advise(game, Forecast(game)) }
+fn advice_for(game: Game) -> Advice { advise(game, NextMinute(game)) }
 
 test "the first bottleneck is hands, and the cheapest remedy is a porter" {
   advice = advice_for(Game())

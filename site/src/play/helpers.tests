@@ -6,8 +6,8 @@ import ./crew { Cargo, Crew, lightest_load }
 import ./forecast { Forecast }
 import ./foreman
 import ./game { Game }
+import ./next_minute { NextMinute }
 import ./orders
-import ./outlook { Outlook }
 import ./plan { Plan }
 import ./step { Settings, Step, Stretch }
 import ./timeline { Timeline }
@@ -38,10 +38,10 @@ pub fn with_running_plan(game: Game, steps: [Step], now: Moment) -> Timeline {
   timeline
 }
 
-pub fn outlook_of(timeline: Timeline) -> Outlook {
-  var outlook = Outlook(timeline)
-  while not outlook.is_finished() { outlook.play_on() }
-  outlook
+pub fn forecast_of(timeline: Timeline) -> Forecast {
+  var forecast = Forecast(timeline)
+  while not forecast.is_finished() { forecast.play_on() }
+  forecast
 }
 
 pub fn plan_of(steps: [Step]) -> Plan {
@@ -53,7 +53,7 @@ pub fn plan_of(steps: [Step]) -> Plan {
 // Plays for a minute, and takes the foreman's cheapest remedy every five seconds.
 pub fn follow_foreman(edit game: Game) {
   for _ in 0..12 {
-    if foreman.advise(game, Forecast(game)).remedies.first() is some(order) {
+    if foreman.advise(game, NextMinute(game)).remedies.first() is some(order) {
       _ = orders.give(edit game, order)
     }
 

@@ -1,9 +1,9 @@
 import json
 import random
 import ../rules/porter { Team }
-import ./forecast { Forecast }
 import ./foreman
 import ./helpers { follow_foreman, foxes_to_bat_gallery, relay_steps, with_plan, with_running_plan }
+import ./next_minute { NextMinute }
 import ./ready_made { tangled_game, with_busy_windlass, with_crews }
 import ./step { Step }
 
@@ -174,7 +174,7 @@ test "a save with any one number changed is refused, or else plays on and everyo
   expect damaged.size > 500 and readable.size < damaged.size
   for timeline in readable {
     var game = copy timeline.game
-    _ = foreman.advise(game, Forecast(game))
+    _ = foreman.advise(game, NextMinute(game))
     for team in Team.all { _ = orders.give(edit game, :disband_crew(team)) }
     game.run(2 * ticks_a_minute)
     expect game.stair.porters.all(porter => porter.at == 0 and porter.weight() == 0)

@@ -2,8 +2,8 @@
 import fields
 import tab
 import extra/data_table
+import ../play/forecast { Forecast, Outcome }
 import ../play/game { tick_time }
-import ../play/outlook { Outcome, Outlook }
 import ../play/plan { Item }
 import ../session
 import ../words
@@ -12,30 +12,30 @@ const renewal_age = 4s
 const old_age = 10s
 
 // It stays until the next replaces it, however long that takes, unless an intervention spoils it.
-var latest: Outlook? = none
+var latest: Forecast? = none
 var interventions_before = 0
 
 live shown = if @interventions_before == session.interventions { @latest } else { none }
-live age = @shown.map(outlook => tick_time * (session.game.ticks - outlook.made_at))
+live age = @shown.map(forecast => tick_time * (session.game.ticks - forecast.made_at))
 
 data Figure { name: Text, planned: Text, unplanned: Text }
 
 pub Figure is fields.Fields
 
-pub view TenMinutes() {
-  task look_ahead {
+pub view ForecastCard() {
+  task keep_forecasting {
     run while tab.visible and session.absence is none
     restart on session.interventions
 
     loop {
       interventions = session.interventions
-      var outlook = session.begin_outlook()
-      while not outlook.is_finished() {
+      var forecast = session.begin_forecast()
+      while not forecast.is_finished() {
         await sleep(1ms)
-        outlook.play_on()
+        forecast.play_on()
       }
 
-      (@latest, @interventions_before) = (outlook, interventions)
+      (@latest, @interventions_before) = (forecast, interventions)
       while @age is some(age) and age < renewal_age { await sleep(tick_time) }
     }
   }
@@ -65,8 +65,8 @@ pub view TenMinutes() {
   </article>
 }
 
-fn figure(name: Str, outlook: Outlook?, amount: fn(Outcome) -> Int) -> Figure {
-  known = outlook else return Figure { name, planned: "…", unplanned: "…" }
+fn figure(name: Str, forecast: Forecast?, amount: fn(Outcome) -> Int) -> Figure {
+  known = forecast else return Figure { name, planned: "…", unplanned: "…" }
   Figure {
     name,
     planned: amount(known.with_plan()).with_commas(),
