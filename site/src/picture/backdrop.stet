@@ -20,7 +20,7 @@ pub view Backdrop() {
     <Paints/>
     <Sky/>
     for depth in 1..=hoard { <Rock depth={depth}/> }
-    <rect x="-900" y={ground} width="2600" height="9" fill="#6f9a45"/>
+    <rect x={layout.land_left} y={ground} width={layout.land_width} height="9" fill="#6f9a45"/>
     <Shafts/>
     for depth in 1..=hoard { <Room depth={depth}/> }
     for depth in 1..=hoard { <Flight depth={depth}/> }
@@ -53,7 +53,7 @@ view Paints() {
 }
 
 view Sky() {
-  <rect x="-900" width="2600" height={ground} fill="url(#sky)"/>
+  <rect x={layout.land_left} width={layout.land_width} height={ground} fill="url(#sky)"/>
   <circle cx="735" cy="62" r="52" fill="#fff6d0" opacity="0.35"/>
   <circle cx="735" cy="62" r="30" fill="#fff6d0"/>
   for cloud in 0..7 {
@@ -64,22 +64,29 @@ view Sky() {
       opacity="0.8"
     />
   }
+
+  // Both ranges of hills are drawn to the width of the land.
   <path
-    d="M-900 270V190l400-60 300 70 160-70 110 40 130-75 120 85 90-45 150 60 140-70 130 55 150-80 220 90 500-50v130z"
+    d="M{layout.land_left} 270V190l400-60 300 70 160-70 110 40 130-75 120 85 90-45 150 60 140-70 130 55 150-80 220 90 500-50v130z"
     fill="#a9c3cf"
   />
-  <path d="M-900 270v-40q500-70 860 0q200-75 420-8q260-55 480 4q300-70 840 0v44z" fill="#9dbb78"/>
+  <path
+    d="M{layout.land_left} 270v-40q500-70 860 0q200-75 420-8q260-55 480 4q300-70 840 0v44z"
+    fill="#9dbb78"
+  />
   <path d="M590 270V170h14v-14h22v14h20v-14h22v14h22l14 26 24 4 12 26 40 10v34z" fill="#a39a8b"/>
   <path d="M590 270V170h100l14 26 24 4 12 26 40 10v34z" fill="url(#bricks)"/>
   <path d="M598 270v-46a32 32 0 0 1 64 0v46z" fill="#4a4048"/>
 }
 
 view Rock(depth: Depth) {
-  swell = "q65 -16 130 0t130 0".repeat(10)
+  swell = "q65 -16 130 0t130 0".repeat(layout.land_width / 260)
 
-  <g transform="translate({scatter(depth, 130) - 900} {floor_y(depth - 1) + 8})">
+  <g transform="translate({scatter(depth, 130) + layout.land_left} {floor_y(depth - 1) + 8})">
     <path d="M0 0{swell}v600H0z" fill={rock_colors[depth - 1]}/>
-    if depth == 1 { <rect width="2600" height="20" fill={rock_colors[0]}/> }
+    if depth == 1 {
+      <rect width={layout.land_width} height="20" fill={rock_colors[0]}/>
+    }
     for stone in 0..26 {
       <ellipse
         cx={500 + stone * 62}

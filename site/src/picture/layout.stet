@@ -8,6 +8,12 @@ pub const ground = 270
 pub const level_height = 220
 pub const height = ground + hoard * level_height + 70
 
+// The sky, the rock and the shadow run on past both sides of the picture, so that they lie behind
+// the plaques and fill a wide window. The `.cutaway` style clips what's left over.
+const overhang = 900
+pub const land_left = -overhang
+pub const land_width = width + 2 * overhang
+
 pub const shaft_middle = 84
 pub const winch_x = 190
 pub const pile_x = 305

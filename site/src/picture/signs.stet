@@ -49,8 +49,8 @@ pub view Hunger(x: Int, depth: Depth) {
 pub view Unexplored(deepest: Depth) {
   <rect
     class="unexplored"
-    x="-900"
-    width="2600"
+    x={layout.land_left}
+    width={layout.land_width}
     height={layout.height}
     style.transform="translateY({if deepest == hoard { layout.height } else { floor_y(deepest) + 11 }}px)"
   />
