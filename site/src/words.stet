@@ -4,7 +4,8 @@ import ./play/errands
 import ./play/game { Game }
 import ./play/orders { Order }
 import ./play/plan { Plan }
-import ./play/step { Gear, Obstacle, Settings, Step }
+import ./play/settings { Settings }
+import ./play/step { Gear, Obstacle, Step }
 import ./rules/gear { Boots, Camp, Kitchen, Pack, Winch }
 import ./rules/places { Depth, daylight }
 import ./rules/treasure { Pile, Treasure }

@@ -9,7 +9,8 @@ import ./game { Game }
 import ./next_minute { NextMinute }
 import ./orders
 import ./plan { Plan }
-import ./step { Settings, Step, Stretch }
+import ./settings { Settings, Stretch }
+import ./step { Step }
 import ./timeline { Timeline }
 
 pub const foxes_to_bat_gallery =

@@ -7,6 +7,7 @@ import ../rules/stair { Stair, as_if_unloaded }
 import ../rules/treasure { Count, weight_of }
 import ./crew { Crew }
 import ./game { Game, first_porters, has_sound_crews, is_sound }
+import ./settings { Settings }
 
 pub const most_porters = 60
 
@@ -190,21 +191,13 @@ pub fn as_meant(order: Order, shown: Game, game: Game) -> Order? {
   claim if identical(shown, game) and price(game, order) is not none { result == order }
 
   meant = if order is :change_crew(wanted) {
-    Order.change_crew(with_changes(try game.crew(wanted.team), try shown.crew(wanted.team), wanted))
+    touched = Settings.between(try shown.crew(wanted.team), wanted)
+    Order.change_crew(touched.applied_to(try game.crew(wanted.team)))
   } else {
     order
   }
 
   if price(game, meant) == price(shown, order) { meant } else { none }
-}
-
-fn with_changes(crew: Crew, from: Crew, to: Crew) -> Crew {
-  stretch = if (to.top, to.bottom) == (from.top, from.bottom) { crew } else { to }
-  Crew {
-    ..stretch,
-    load: if to.load == from.load { crew.load } else { to.load },
-    cargo: if to.cargo == from.cargo { crew.cargo } else { to.cargo },
-  }
 }
 
 // Returns a crew for the flight below `top`, or none if every team is at work.

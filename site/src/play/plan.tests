@@ -1,5 +1,5 @@
 import ./helpers { plan_of }
-import ./step { Settings }
+import ./settings { Settings }
 
 const porter = Step.add_porter(:foxes)
 const release = Step.release_porter(:foxes)

@@ -5,9 +5,10 @@ import ../rules/gear { Boots, BuiltWinch, Camp, Kitchen, Pack, Winch }
 import ../rules/places { Depth, daylight, hoard }
 import ../rules/porter { Team }
 import ../rules/treasure { Count, weight_of }
-import ./crew { Cargo, Crew, Load }
+import ./crew { Crew, Load }
 import ./game { Game }
 import ./orders { Order, most_porters }
+import ./settings { Settings, Stretch, stretch_of }
 
 pub type Underground = Int where daylight < it <= hoard
 
@@ -17,11 +18,6 @@ pub type Gear =
   | kitchen(Kitchen)
   | camp(Underground, Camp)
   | hoist(Underground, Winch)
-
-pub data Stretch { top: Depth, bottom: Depth } where top < bottom
-
-// A setting that's none is left as it is.
-pub data Settings { stretch: Stretch? = none, load: Load? = none, cargo: Cargo? = none }
 
 pub type Step =
   | add_porter(Team)
@@ -34,8 +30,6 @@ pub type Step =
   | sell_hoist(Underground, BuiltWinch)
 
 pub Gear is Json
-pub Stretch is Json
-pub Settings is Json
 pub Step is Json
 
 // No amount of waiting clears one of these.
@@ -66,7 +60,10 @@ pub fn Step.for_order(order: Order, shown: Game) -> Step? {
     :release_porter(team) => :release_porter(team)
     :transfer_porter(from, to) => :transfer_porter(from, to)
     :form_crew(crew) => :form_crew(crew.team, stretch_of(crew))
-    :change_crew(crew) => :change_crew(crew.team, try touched(try shown.crew(crew.team), crew))
+    :change_crew(crew) => {
+      was = try shown.crew(crew.team)
+      if crew == was { none } else { :change_crew(crew.team, Settings.between(was, crew)) }
+    }
     :disband_crew(team) => :disband_crew(team)
     :build_camp(depth) =>
       :buy(:camp(try Underground.of(depth), try shown.stair.landings[depth].camp.next()))
@@ -170,26 +167,6 @@ spec fn does_only_as_told(step: Step, order: Order, game: Game) -> Bool {
   }
 }
 
-// Where both have a setting, the later one wins.
-pub fn Settings.followed_by(self, later: Settings) -> Settings {
-  Settings {
-    stretch: later.stretch else @stretch,
-    load: later.load else @load,
-    cargo: later.cargo else @cargo,
-  }
-}
-
-fn stretch_of(crew: Crew) -> Stretch { Stretch { top: crew.top, bottom: crew.bottom } }
-
-fn touched(from: Crew, to: Crew) -> Settings? {
-  if to == from { return none }
-  Settings {
-    stretch: if stretch_of(to) == stretch_of(from) { none } else { stretch_of(to) },
-    load: if to.load == from.load { none } else { to.load },
-    cargo: if to.cargo == from.cargo { none } else { to.cargo },
-  }
-}
-
 // Returns the order that would do the same by hand, or fails with what's in the way.
 pub fn Step.order(self, game: Game) -> Order {
   match self {
@@ -214,13 +191,10 @@ pub fn Step.order(self, game: Game) -> Order {
       if game.crew(team) is not none { fail Obstacle.crew_exists(team) }
       :form_crew(Crew { team, top, bottom, load: game.stair.pack.limit })
     }
-    :change_crew(team, settings) => {
-      crew = game.crew(team) else fail Obstacle.crew_gone(team)
-      stretch = settings.stretch else stretch_of(crew)
-      load = settings.load else crew.load
-      cargo = settings.cargo else crew.cargo
-      if load > game.stair.pack.limit { fail Obstacle.packs_too_small(load) }
-      :change_crew(Crew { team, top: stretch.top, bottom: stretch.bottom, load, cargo })
+    :change_crew(team, touched) => {
+      crew = touched.applied_to(game.crew(team) else fail Obstacle.crew_gone(team))
+      if crew.load > game.stair.pack.limit { fail Obstacle.packs_too_small(crew.load) }
+      :change_crew(crew)
     }
     :disband_crew(team) => {
       if game.crew(team) is none { fail Obstacle.crew_gone(team) }
