@@ -1,17 +1,15 @@
 // A card for each crew, where its porters, stretch and load are set.
 import icons { Icon }
-import widgets/range_slider { Range }
-import ../play/crew { Cargo, Crew, Load, lightest_load }
+import ../play/crew { Crew }
 import ../play/errands { Holdup }
 import ../play/game { ticks_a_minute }
 import ../play/orders
 import ../play/routes
-import ../rules/gear
-import ../rules/places { daylight, hoard }
+import ../rules/places { daylight }
 import ../session
 import ../words
+import ./crew_settings { CargoMenu, LoadSlider, StretchSlider }
 import ./order_button { OrderButton }
-import ./slider_row { SliderRow }
 
 pub view Crews() {
   crews = session.company.crews
@@ -79,102 +77,11 @@ view CrewCard(crew: Crew) {
         </OrderButton>
       </div>
     </div>
-    <Stretch crew={crew}/>
-    <Loading crew={crew}/>
+    <StretchSlider crew={crew}/>
+    <LoadSlider crew={crew}/>
+    <CargoMenu crew={crew}/>
     <Capacity crew={crew}/>
   </article>
-}
-
-// The order is given when a thumb is let go, so nobody sets off for a landing that it only passed.
-view Stretch(crew: Crew) {
-  var range = Range { low: crew.top, high: crew.bottom }
-
-  task follow_crew {
-    restart on crew.top, crew.bottom
-
-    show_true_stretch()
-  }
-
-  fn show_true_stretch() {
-    latest = session.company.crew(crew.team) else return
-    @range = Range { low: latest.top, high: latest.bottom }
-  }
-
-  fn give_order() {
-    if @range.low == @range.high {
-      // A stretch is at least one flight, so the thumb that was moved pushes the other along.
-      pushed = if @range.low > crew.top { @range.low } else { @range.low - 1 }
-      top = pushed.clamp(daylight, hoard - 1)
-      @range = Range { low: top, high: top + 1 }
-    }
-
-    change_crew(Crew { ..crew, top: @range.low, bottom: @range.high })
-
-    // The thumbs go back if the order was refused.
-    show_true_stretch()
-  }
-
-  <SliderRow class="setting stretch" on.let_go={give_order()} on.stray={show_true_stretch()}>
-    <span>"Stretch" <small>"{places.name(@range.low)} to {places.name(@range.high)}"</small></span>
-    <range_slider.Slider
-      aria-label="Stretch of the {crew.name()}"
-      low_label="Top landing of the {crew.name()}"
-      high_label="Bottom landing of the {crew.name()}"
-      min={daylight}
-      max={hoard}
-      value={edit @range}
-    />
-  </SliderRow>
-}
-
-// A thumb that's let go where it was gives no order.
-fn change_crew(wanted: Crew) {
-  if session.company.crew(wanted.team) != wanted { session.give(:change_crew(wanted)) }
-}
-
-view Loading(crew: Crew) {
-  var load = crew.load
-
-  task follow_crew {
-    restart on crew.load
-
-    show_true_load()
-  }
-
-  fn show_true_load() { @load = session.company.crew(crew.team)?.load else return }
-
-  fn give_order() {
-    change_crew(Crew { ..crew, load: @load })
-    show_true_load()
-  }
-
-  pack = session.company.stair.pack
-
-  <SliderRow
-    class="setting load"
-    on.slide={give_order()}
-    on.let_go={give_order()}
-    on.stray={show_true_load()}
-  >
-    <span>"Load" <small>"{@load} of {pack.limit}, {gear.pace(@load, pack).name}"</small></span>
-    <input
-      type="range"
-      aria-label="Load of the {crew.name()}"
-      min={lightest_load}
-      max={pack.limit}
-      value={edit @load}
-    />
-  </SliderRow>
-  <div class="setting">
-    <span>"Bring up"</span>
-    <select
-      aria-label="What the {crew.name()} bring up"
-      value={crew.cargo}
-      on.change={session.give(:change_crew(Crew { ..crew, cargo: value }))}
-    >
-      for cargo in Cargo.all { <option value={cargo.name}>{cargo.title}</option> }
-    </select>
-  </div>
 }
 
 view Capacity(crew: Crew) {
