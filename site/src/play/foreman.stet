@@ -8,7 +8,7 @@ import ./game { Game }
 import ./next_minute { NextMinute }
 import ./orders { Order }
 import ./plan { Plan }
-import ./routes
+import ./routes { fed_landings, first_out_of_reach, first_unfed }
 import ./step { Step }
 
 pub type Bottleneck =
@@ -87,10 +87,9 @@ fn would_be_lost(game: Game, plan: Plan, company: Game, order: Order) -> Bool {
 fn is_mended(game: Game, bottleneck: Bottleneck) -> Bool {
   match bottleneck {
     :empty_crew(crew) => game.crew(crew.team) is none or game.headcount(crew.team) > 0
-    :cut_off(crew) =>
-      routes.ration_costs(game)[game.crew(crew.team)?.top else return true] is not none
+    :cut_off(crew) => fed_landings(game)[game.crew(crew.team)?.top else return true]
     :out_of_reach(depth) => routes.ways_up(game, :gold)[depth]
-    :unfed_mule(depth) => routes.ration_costs(game)[depth] is not none
+    :unfed_mule(depth) => fed_landings(game)[depth]
     :too_heavy(kind, depth) => game.stair.landings[depth].hoist.winch.limit >= kind.weight
 
     // More would always help.
@@ -104,9 +103,9 @@ fn lowest_price(game: Game, advice: Advice) -> Int {
 }
 
 fn broken_link(game: Game, next_minute: NextMinute) -> Bottleneck? {
-  costs = routes.ration_costs(game)
+  is_fed = fed_landings(game)
   for crew in game.crews.sorted_by(crew => crew.top) {
-    if costs[crew.top] is none { return :cut_off(crew) }
+    if not is_fed[crew.top] { return :cut_off(crew) }
     if game.headcount(crew.team) == 0 { return :empty_crew(crew) }
   }
 
@@ -120,7 +119,7 @@ fn broken_link(game: Game, next_minute: NextMinute) -> Bottleneck? {
   }
 
   if beyond > 0 and 2 * in_reach <= next_minute.earned {
-    :out_of_reach(try has_way.find(false))
+    :out_of_reach(try first_out_of_reach(game))
   } else {
     none
   }
@@ -168,12 +167,6 @@ fn stuck_treasure(game: Game) -> Bottleneck? {
   none
 }
 
-fn first_unfed(game: Game) -> Depth? {
-  try routes.ration_costs(game).find_where(cost => cost is none)
-}
-
-fn first_out_of_reach(game: Game) -> Depth? { try routes.ways_up(game, :gold).find(false) }
-
 // Returns a crew that would take the relay a flight nearer to the bottleneck, if it had a porter.
 // Only a draft has one, since in the real game that crew would be the bottleneck itself.
 fn unstaffed_link(game: Game, bottleneck: Bottleneck) -> Crew? {
@@ -204,7 +197,7 @@ fn remedies(game: Game, bottleneck: Bottleneck) -> List<Order> {
 
 // A crew's last porter is borrowed only if she'd be fed in the new crew, and isn't in her own.
 fn ways_to_staff(game: Game, empty: Crew) -> List<Order> {
-  is_fed = routes.ration_costs(game).map(cost => cost is not none)
+  is_fed = fed_landings(game)
   lenders = game.crews.filter(crew => {
     kept = if is_fed[empty.top] and not is_fed[crew.top] { 0 } else { 1 }
     crew.team != empty.team and game.headcount(crew.team) > kept

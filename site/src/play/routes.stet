@@ -24,9 +24,14 @@ pub fn ration_costs(game: Game) -> List<F64?> {
   costs
 }
 
+// Returns, for each landing, whether any relay gets food to it.
+pub fn fed_landings(game: Game) -> List<Bool> { ration_costs(game).map(cost => cost is not none) }
+
+pub fn first_unfed(game: Game) -> Depth? { try fed_landings(game).find(false) }
+
 // Returns, for each landing, whether that kind of treasure can get from there to daylight.
 pub fn ways_up(game: Game, kind: Treasure) -> List<Bool> {
-  is_fed = ration_costs(game).map(cost => cost is not none)
+  is_fed = fed_landings(game)
   var has_way: List<Bool> = [true]
   for depth in 1..=hoard {
     fits_basket = kind.weight <= game.stair.landings[depth].hoist.winch.limit
@@ -41,6 +46,9 @@ pub fn ways_up(game: Game, kind: Treasure) -> List<Bool> {
 
   has_way
 }
+
+// Returns the highest landing that no coin can come up from.
+pub fn first_out_of_reach(game: Game) -> Depth? { try ways_up(game, :gold).find(false) }
 
 // Returns the ticks in a trip to the end of the crew's reach, with a whole load each way.
 pub fn round_trip_ticks(game: Game, crew: Crew) -> Int {
