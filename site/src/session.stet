@@ -9,6 +9,7 @@ import ./play/game { Game, tick_time }
 import ./play/next_minute { NextMinute }
 import ./play/orders { Order }
 import ./play/plan { Change, most_steps }
+import ./play/revision { Revision }
 import ./play/step { Step }
 import ./play/timeline { Timeline }
 import ./rules/gear { BuiltWinch }
@@ -29,7 +30,8 @@ live saved =
 
 var current = @saved.value else Timeline(Game(), Clock.now())
 pub var next_minute = NextMinute(@current.game)
-pub var advice = foreman.advise(@current.game, @next_minute)
+var advice = foreman.advise(@current.game, @next_minute)
+var revision: Revision? = none
 var advice_held_until = Moment.epoch()
 pub var absence: Absence? = none
 
@@ -39,6 +41,10 @@ var sold_since_leaving: BuiltWinch? = none
 
 // This counts the times that the game wasn't left alone, each of which spoils the plan's forecast.
 pub var interventions = 0
+
+pub live bottleneck = @advice.bottleneck
+pub live remedies = @revision?.remedies else @advice.remedies
+pub live is_seen_to = @revision?.is_seen_to == true
 
 pub live game = @current.game
 pub live ending = @current.new_ending()
@@ -89,7 +95,7 @@ pub fn change_plan(change: Change) {
   }
 
   @interventions += 1
-  choose_remedies()
+  revise_remedies()
   save()
 }
 
@@ -155,15 +161,17 @@ fn settle_sale() {
 fn ask_foreman() {
   @next_minute = NextMinute(@current.game)
   @advice = foreman.advise(@current.game, @next_minute)
-  choose_remedies()
+  @revision = none
+  if @is_drafting { revise_remedies() }
 }
 
-// The bottleneck is the real game's, but its remedies are controls like any other.
-fn choose_remedies() {
-  @advice = if @is_drafting {
-    foreman.advice_on_draft(@game, @plan, @advice.bottleneck)
+// The bottleneck stays as he found it, but its remedies are controls like any other. So they follow
+// the draft, or else the real company, which Start may just have changed.
+fn revise_remedies() {
+  @revision = if @is_drafting {
+    Revision.for_draft(@game, @plan, @bottleneck)
   } else {
-    foreman.advice_on(@game, @advice.bottleneck)
+    Revision.for_company(@game, @bottleneck)
   }
 }
 

@@ -9,12 +9,12 @@ import ./order_button { OrderButton }
 const most_remedies = 3
 
 pub view Foreman() {
-  advice = session.advice
-  (headline, detail) = report(advice.bottleneck)
+  (bottleneck, remedies) = (session.bottleneck, session.remedies)
+  (headline, detail) = report(bottleneck)
 
   <section
     class="foreman"
-    class.finished={advice.bottleneck == :nothing_left}
+    class.finished={bottleneck == :nothing_left}
     aria-label="The bottleneck"
     tabindex="-1"
     on.pointermove={session.hold_advice()}
@@ -22,7 +22,7 @@ pub view Foreman() {
   >
     <header>
       <span>"The bottleneck"</span>
-      if advice.bottleneck.depth() is some(depth) {
+      if bottleneck.depth() is some(depth) {
         <button class="link" on.click={Window.scroll_into_view("landing-{depth}")}>
           <Icon name={icons.map_pin}/>"Show me"
         </button>
@@ -31,10 +31,10 @@ pub view Foreman() {
     <h2>{headline}</h2>
     <p>{detail}</p>
     <div class="remedies">
-      if advice.is_seen_to {
+      if session.is_seen_to {
         <p class="seen-to"><Icon name={icons.check}/>"The plan sees to it."</p>
       }
-      for order in advice.remedies[..min(advice.remedies.size, most_remedies)] key order {
+      for order in remedies[..min(remedies.size, most_remedies)] key order {
         offer = words.offer(session.company, order) else continue
         <OrderButton order={order} aria-label={offer.title} data-tip={offer.effect}>
           {offer.title}

@@ -26,7 +26,7 @@ view Plaque(depth: Depth, landing: Landing, cost: F64?) {
   <section
     id="landing-{depth}"
     class="plaque"
-    class.bottleneck={session.advice.bottleneck.depth() == depth}
+    class.bottleneck={session.bottleneck.depth() == depth}
     class.unreached={depth > session.game.deepest}
     aria-label={places.name(depth)}
     style.top="{100.0 * F64(middle) / F64(layout.height)}%"

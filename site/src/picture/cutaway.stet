@@ -50,7 +50,7 @@ view Hoists() {
 view Stretches() {
   game = session.game
 
-  if session.advice.bottleneck is :short_handed(crew) { <FlatOut crew={crew}/> }
+  if session.bottleneck is :short_handed(crew) { <FlatOut crew={crew}/> }
   for index, crew in game.crews {
     sharing =
       game.crews[..index].count(other => other.top < crew.reach() and crew.top < other.reach())

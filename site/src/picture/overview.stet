@@ -30,7 +30,7 @@ pub view Overview() {
     for depth in daylight..=hoard {
       <button
         class="plain"
-        class.bottleneck={session.advice.bottleneck.depth() == depth}
+        class.bottleneck={session.bottleneck.depth() == depth}
         aria-label="Go to {places.name(depth)}"
         on.click={Window.scroll_into_view("landing-{depth}")}
       >

@@ -3,13 +3,10 @@ import ../rules/places { Depth, daylight, hoard }
 import ../rules/porter { Team }
 import ../rules/treasure { Pile, Treasure }
 import ./crew { Crew }
-import ./draft { Draft }
 import ./game { Game }
 import ./next_minute { NextMinute }
 import ./orders { Order }
-import ./plan { Plan }
 import ./routes { fed_landings, first_out_of_reach, first_unfed }
-import ./step { Step }
 
 pub type Bottleneck =
   | empty_crew(Crew)
@@ -35,8 +32,8 @@ pub fn Bottleneck.depth(self) -> Depth? {
   }
 }
 
-// The cheapest remedy comes first. There are none if the plan already sees to the bottleneck.
-pub data Advice { bottleneck: Bottleneck, remedies: List<Order>, is_seen_to: Bool = false }
+// The cheapest remedy comes first.
+pub data Advice { bottleneck: Bottleneck, remedies: List<Order> }
 
 pub fn advise(game: Game, next_minute: NextMinute) -> Advice {
   if game.is_cleared() { return advice_on(game, :nothing_left) }
@@ -55,47 +52,8 @@ pub fn advice_on(game: Game, bottleneck: Bottleneck) -> Advice {
     if order is :transfer_porter(from, to) { from != to }
   }
 
-  if is_mended(game, bottleneck) { return Advice { bottleneck, remedies: [], is_seen_to: true } }
   possible = remedies(game, bottleneck).filter(order => orders.price(game, order) is not none)
   Advice { bottleneck, remedies: possible.sorted_by(order => orders.price(game, order) else 0) }
-}
-
-// The bottleneck is the real game's, and the remedies are for the company as planned.
-pub fn advice_on_draft(game: Game, plan: Plan, bottleneck: Bottleneck) -> Advice {
-  claim every order in result.remedies { order is not :sell_hoist(_, _) }
-  claim every order in result.remedies {
-    if order is :transfer_porter(from, to) { from != to }
-  }
-
-  company = Draft(game, plan).company
-  advice = advice_on(company, bottleneck)
-  Advice {
-    ..advice,
-    remedies: advice.remedies.filter(order => not would_be_lost(game, plan, company, order)),
-  }
-}
-
-// A change to a crew joins that crew's last step, and comes to nothing if that stays impossible.
-fn would_be_lost(game: Game, plan: Plan, company: Game, order: Order) -> Bool {
-  if order is not :change_crew(_) { return false }
-  step = Step.for_order(order, company) else return true
-  var longer = copy plan
-  longer.apply(:add(step)) and Draft(game, longer).company == company
-}
-
-// This is never so of the game that the bottleneck was found in.
-fn is_mended(game: Game, bottleneck: Bottleneck) -> Bool {
-  match bottleneck {
-    :empty_crew(crew) => game.crew(crew.team) is none or game.headcount(crew.team) > 0
-    :cut_off(crew) => fed_landings(game)[game.crew(crew.team)?.top else return true]
-    :out_of_reach(depth) => routes.ways_up(game, :gold)[depth]
-    :unfed_mule(depth) => fed_landings(game)[depth]
-    :too_heavy(kind, depth) => game.stair.landings[depth].hoist.winch.limit >= kind.weight
-
-    // More would always help.
-    :slow_kitchen | :short_handed(_) | :small_larder(_) | :slow_hoist(_) => false
-    :running_smoothly | :nothing_left => false
-  }
 }
 
 fn lowest_price(game: Game, advice: Advice) -> Int {
@@ -167,26 +125,11 @@ fn stuck_treasure(game: Game) -> Bottleneck? {
   none
 }
 
-// Returns a crew that would take the relay a flight nearer to the bottleneck, if it had a porter.
-// Only a draft has one, since in the real game that crew would be the bottleneck itself.
-fn unstaffed_link(game: Game, bottleneck: Bottleneck) -> Crew? {
-  if bottleneck is not :cut_off(_) | :out_of_reach(_) | :unfed_mule(_) { return none }
-  unfed = first_unfed(game) else hoard
-  empty = game.crews.filter(crew => game.headcount(crew.team) == 0)
-  if bottleneck is :out_of_reach(_) and first_out_of_reach(game) is some(depth) and depth <= unfed {
-    empty.first_where(crew => crew.can_lift(:gold, depth))
-  } else {
-    empty.first_where(crew => crew.can_stock(unfed))
-  }
-}
-
 fn remedies(game: Game, bottleneck: Bottleneck) -> List<Order> {
-  if unstaffed_link(game, bottleneck) is some(crew) { return ways_to_staff(game, crew) }
   match bottleneck {
-    :empty_crew(crew) => ways_to_staff(game, game.crew(crew.team) else crew)
+    :empty_crew(crew) => ways_to_staff(game, crew)
     :cut_off(crew) => ways_to_reach(game, first_unfed(game) else hoard) + [:disband_crew(crew.team)]
-    :out_of_reach(depth) => ways_to_go_deeper(game, first_out_of_reach(game) else depth)
-    :unfed_mule(depth) => ways_to_go_deeper(game, depth)
+    :out_of_reach(depth) | :unfed_mule(depth) => ways_to_go_deeper(game, depth)
     :slow_kitchen => [:buy_kitchen, :buy_packs]
     :short_handed(crew) => ways_to_hurry(game, crew)
     :small_larder(depth) => [:build_camp(depth), :buy_boots]

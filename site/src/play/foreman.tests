@@ -3,8 +3,9 @@ import ../rules/porter { Job }
 import ../rules/stair { all_treasure }
 import ./crew { Cargo }
 import ./game { ticks_a_minute }
-import ./helpers { follow_foreman, one_of, random_crew }
+import ./helpers { follow_foreman, one_of }
 import ./ready_made { tangled_game, with_crews }
+import ./revision { Revision }
 
 const foxes = Crew { team: :foxes, top: 0, bottom: 2, load: 6 }
 
@@ -155,7 +156,7 @@ test "from any muddle, he never goes in a circle, and gets six porters six fligh
 }
 
 // Returns a game, and one of the things that he could complain of in it.
-fn random_complaint(edit rng: random.Rng) -> (Game, Bottleneck) {
+pub fn random_complaint(edit rng: random.Rng) -> (Game, Bottleneck) {
   game = if rng.chance(0.5) { muddled_company(edit rng) } else { tangled_game(edit rng) }
   var complaints = [advice_for(game).bottleneck].list()
   if first_unfed(game) is some(depth) { complaints.push(:unfed_mule(depth)) }
@@ -167,68 +168,6 @@ fn random_complaint(edit rng: random.Rng) -> (Game, Bottleneck) {
   (game, one_of(edit rng, complaints))
 }
 
-// A few steps rearrange the crews. One may be impossible, as if its packs had been struck out.
-fn random_draft(edit rng: random.Rng, game: Game) -> Plan {
-  var plan = Plan()
-  for _ in 0..rng.below(5) {
-    (company, team) = (Draft(game, plan).company, one_of(edit rng, Team.all))
-    crew = random_crew(edit rng, company, team)
-    order: Order = match rng.below(6) {
-      0 => :disband_crew(team)
-      1 => :release_porter(team)
-      2 => :add_porter(team)
-      3 => :change_crew(Crew { ..crew, load: 16 })
-      else => if company.crew(team) is none { :form_crew(crew) } else { :change_crew(crew) }
-    }
-
-    if Step.for_order(order, company) is some(step) { expect plan.apply(:add(step)) }
-  }
-
-  plan
-}
-
-// Returns none for a complaint that more would always help.
-fn is_put_right(complaint: Bottleneck, company: Game) -> Bool? {
-  is_fed = routes.ration_costs(company).map(cost => cost is not none)
-  match complaint {
-    :empty_crew(crew) => company.crew(crew.team) is none or company.headcount(crew.team) > 0
-    :cut_off(crew) => company.crews.all(other => other.team != crew.team or is_fed[other.top])
-    :out_of_reach(depth) => routes.ways_up(company, :gold)[depth]
-    :unfed_mule(depth) => is_fed[depth]
-    :too_heavy(kind, depth) => company.stair.landings[depth].hoist.winch.limit >= kind.weight
-    else => none
-  }
-}
-
-test "in any draft, whichever remedies you press, he never goes in a circle and stops when it's done" (
-  seed: u32,
-) {
-  set_time_limit(2m)
-  var rng = random.new(seed)
-  (game, complaint) = random_complaint(edit rng)
-  for _ in 0..10 {
-    var plan = random_draft(edit rng, game), seen = List<Game>()
-    loop {
-      company = Draft(game, plan).company
-      expect not seen.has(company)
-      seen.push(company)
-
-      advice = advice_on_draft(game, plan, complaint)
-      is_done = is_put_right(complaint, company)
-      expect advice.is_seen_to == (is_done == true)
-      if is_done == true { expect advice.remedies.is_empty() }
-      if advice.remedies.is_empty() {
-        expect is_done != false or company.crews.size == Team.all.size
-        break
-      }
-
-      step =
-        Step.for_order(one_of(edit rng, advice.remedies), company) else panic("it does nothing")
-      expect plan.apply(:add(step))
-    }
-  }
-}
-
 test "by hand too, whichever remedies you press, he never goes in a circle" (seed: u32) {
   set_time_limit(2m)
   var rng = random.new(seed)
@@ -238,7 +177,9 @@ test "by hand too, whichever remedies you press, he never goes in a circle" (see
     seen.push(game)
 
     advice = advice_for(game)
-    expect not advice.is_seen_to
+
+    // He never complains of something that's mended, or that a revision would answer otherwise.
+    expect Revision.for_company(game, advice.bottleneck) == Revision { remedies: advice.remedies }
     affordable = advice.remedies.filter(order => orders.can_give(game, order))
     if affordable.is_empty() { break }
     expect orders.give(edit game, one_of(edit rng, affordable))
