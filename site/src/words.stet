@@ -176,7 +176,7 @@ pub fn next_step(it: Plan, game: Game) -> Text? {
       with_mule("{title} is waiting for its basket to be wound up and emptied.", game, depth)
     }
     (:running, _) => "{title} is next."
-    (:stuck, :impossible(why)) => "The plan has paused at {title}. {obstacle(why, next)}"
+    (:stuck, :no_order(:impossible(why))) => "The plan has paused at {title}. {obstacle(why, next)}"
     else => "The plan isn't running. It's waiting for you to press Start."
   }
 }

@@ -78,7 +78,7 @@ view StepRow(line: Line) {
   <div class="step">
     <div>
       <span class="what">{title}</span>
-      if line.quote is :impossible(obstacle) {
+      if line.quote is :no_order(:impossible(obstacle)) {
         <small class="caution">{words.obstacle(obstacle, line.item.step)}</small>
       } else {
         <When item={line.item}/>
@@ -86,9 +86,9 @@ view StepRow(line: Line) {
     </div>
     match line.quote {
       :costs(crowns) => <Price crowns={crowns}/>
-      :already_owned => <span class="price">"Owned"</span>
-      :nothing_to_sell => <span class="price">"Not there"</span>
-      :impossible(_) => <span></span>
+      :no_order(:already_owned) => <span class="price">"Owned"</span>
+      :no_order(:nothing_to_sell) => <span class="price">"Not there"</span>
+      :no_order(:impossible(_)) => <span></span>
     }
     <button
       id="remove-step-{line.item.id}"

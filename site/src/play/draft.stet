@@ -4,10 +4,10 @@ import ../rules/places { hoard }
 import ./game { Game }
 import ./orders
 import ./plan { Item, Plan }
-import ./step { Obstacle, Step }
+import ./step { NoOrder, Step }
 
 // A sale costs less than nothing.
-pub type Quote = costs(Int) | already_owned | nothing_to_sell | impossible(Obstacle)
+pub type Quote = costs(Int) | no_order(NoOrder)
 
 pub data Line { item: Item, quote: Quote }
 
@@ -25,9 +25,7 @@ pub fn Draft.new(game: Game, plan: Plan) -> Draft {
 
 // A draft pays for nothing and waits for nothing, so the books and the baskets don't come into it.
 fn pencil_in(edit company: Game, step: Step) -> Quote {
-  if step.is_already_owned(company) { return :already_owned }
-  if step.has_nothing_to_sell(company) { return :nothing_to_sell }
-  order = step.order(company) catch obstacle { return :impossible(obstacle) }
+  order = step.order(company) catch why { return :no_order(why) }
   price = orders.price(company, order) else panic("a draft has reached every landing")
   company = orders.as_if_given(company, order)
   :costs(price)

@@ -20,15 +20,19 @@ test "a draft builds where nobody has been, and leaves out what's impossible or 
       :buy(:hoist(9, :windlass)),
     ]),
   )
-  expect quotes(draft)
-    == [:impossible(:needs_first(:hoist(9, :windlass))), :costs(300), :already_owned]
+  expect quotes(draft) == [
+    :no_order(:impossible(:needs_first(:hoist(9, :windlass)))),
+    :costs(300),
+    :no_order(:already_owned),
+  ]
   expect draft.total() == 300 and draft.company.stair.landings[9].hoist.winch == :windlass
 }
 
 test "a draft sells a hoist that it hasn't paid for yet, and its total is its costs less its sales" {
   sale = Step.sell_hoist(9, :windlass)
   draft = Draft(Game(), plan_of([:buy(:hoist(9, :windlass)), sale, sale]))
-  expect quotes(draft) == [:costs(300), :costs(-150), :nothing_to_sell] and draft.total() == 150
+  expect quotes(draft) == [:costs(300), :costs(-150), :no_order(:nothing_to_sell)]
+    and draft.total() == 150
 }
 
 test "a draft doesn't wait for a basket to be emptied" {

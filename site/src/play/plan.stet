@@ -119,7 +119,7 @@ spec fn is_held_up(plan: Plan, game: Game) -> Bool {
   match plan.items.first()?.step.standing(game) {
     some(:waiting_for_crowns(_, _) | :waiting_for_landing(_) | :waiting_for_basket) =>
       plan.mode == :running
-    some(:impossible(_)) => plan.mode == :stuck
+    some(:no_order(:impossible(_))) => plan.mode == :stuck
     else => false
   }
 }
@@ -151,9 +151,9 @@ fn Plan.take_step(edit self, edit game: Game) -> Bool {
       if not orders.give(edit game, order) { panic("an order that's affordable is carried out") }
       crowns
     }
-    :already_owned | :nothing_to_sell => none
+    :no_order(:already_owned | :nothing_to_sell) => none
     :waiting_for_crowns(_, _) | :waiting_for_landing(_) | :waiting_for_basket => return false
-    :impossible(_) => {
+    :no_order(:impossible(_)) => {
       @mode = :stuck
       return false
     }

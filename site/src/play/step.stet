@@ -43,15 +43,16 @@ pub type Obstacle =
   | bigger_hoist(Winch)
   | never_paid_for
 
+// This is why a step gives no order. It's crossed off, unless it's impossible.
+pub type NoOrder = already_owned | nothing_to_sell | impossible(Obstacle)
+
 // This is how a step stands in a game, if it's the next.
 pub type Standing =
   | ready(Order, price: Int)
-  | already_owned
-  | nothing_to_sell
   | waiting_for_crowns(Order, price: Count)
   | waiting_for_landing(Depth)
   | waiting_for_basket
-  | impossible(Obstacle)
+  | no_order(NoOrder)
 
 // Returns the step for an order that's given while looking at `shown`, or none if it does nothing.
 pub fn Step.for_order(order: Order, shown: Game) -> Step? {
@@ -78,13 +79,14 @@ pub fn Step.for_order(order: Order, shown: Game) -> Step? {
 
 pub fn Step.standing(self, game: Game) -> Standing {
   claim never panics
-  claim (result == :already_owned) == (self is :buy(gear) and has_that_or_better(game, gear))
-  claim (result == :nothing_to_sell)
+  claim (result == :no_order(:already_owned))
+    == (self is :buy(gear) and has_that_or_better(game, gear))
+  claim (result == :no_order(:nothing_to_sell))
     == (self is :sell_hoist(depth, sold)
       and game.stair.landings[depth].hoist.winch.limit < sold.limit)
   claim if self is :sell_hoist(depth, sold) {
     there = game.stair.landings[depth].hoist.winch
-    if there.limit > sold.limit { result == :impossible(:bigger_hoist(there)) }
+    if there.limit > sold.limit { result == :no_order(:impossible(:bigger_hoist(there))) }
   }
 
   claim if result is :ready(order, crowns) {
@@ -103,29 +105,19 @@ pub fn Step.standing(self, game: Game) -> Standing {
 
   claim if result is :ready(order, _) { does_only_as_told(self, order, game) }
 
-  if @is_already_owned(game) { return :already_owned }
-  if @has_nothing_to_sell(game) { return :nothing_to_sell }
-  order = @order(game) catch obstacle { return :impossible(obstacle) }
+  order = @order(game) catch why { return :no_order(why) }
   if order is :build_camp(depth) | :build_hoist(depth) and depth > game.deepest {
     return :waiting_for_landing(depth)
   }
 
   price = orders.price(game, order) else panic("an order with no obstacle has a price")
-  if price < -game.stair.ledger.spent { return :impossible(:never_paid_for) }
+  if price < -game.stair.ledger.spent { return :no_order(:impossible(:never_paid_for)) }
   if orders.waits_for_basket(game, order) { return :waiting_for_basket }
   if price <= game.stair.ledger.purse {
     :ready(order, price)
   } else {
     :waiting_for_crowns(order, price)
   }
-}
-
-pub fn Step.is_already_owned(self, game: Game) -> Bool {
-  self is :buy(gear) and gear.grades_ahead(game) <= 0
-}
-
-pub fn Step.has_nothing_to_sell(self, game: Game) -> Bool {
-  self is :sell_hoist(depth, sold) and Gear.hoist(depth, sold).grades_ahead(game) > 0
 }
 
 spec fn has_that_or_better(game: Game, wanted: Gear) -> Bool {
@@ -167,8 +159,18 @@ spec fn does_only_as_told(step: Step, order: Order, game: Game) -> Bool {
   }
 }
 
-// Returns the order that would do the same by hand, or fails with what's in the way.
+// Returns the order that would do the same by hand, however long it had to wait, or fails with
+// why there's none.
 pub fn Step.order(self, game: Game) -> Order {
+  if self is :buy(gear) and gear.grades_ahead(game) <= 0 { fail NoOrder.already_owned }
+  if self is :sell_hoist(depth, sold) and Gear.hoist(depth, sold).grades_ahead(game) > 0 {
+    fail NoOrder.nothing_to_sell
+  }
+
+  @order_if_possible(game) catch obstacle { fail NoOrder.impossible(obstacle) }
+}
+
+fn Step.order_if_possible(self, game: Game) -> Order {
   match self {
     :add_porter(team) => {
       if game.crew(team) is none { fail Obstacle.crew_gone(team) }

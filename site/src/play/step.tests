@@ -20,11 +20,11 @@ test "gear is already owned if you have that or better, and is bought one grade 
   var game = Game()
   game.stair.improve_packs(:frames)
   expect Pack.all.map(pack => Step.buy(:packs(pack)).standing(game)) == [
-    :already_owned,
-    :already_owned,
-    :already_owned,
+    :no_order(:already_owned),
+    :no_order(:already_owned),
+    :no_order(:already_owned),
     :waiting_for_crowns(:buy_packs, 3_500),
-    :impossible(:needs_first(:packs(:yokes))),
+    :no_order(:impossible(:needs_first(:packs(:yokes)))),
   ]
 }
 
@@ -33,7 +33,7 @@ test "a building waits for its landing and then for crowns, unless it's impossib
   camp = Step.buy(:camp(1, :tent))
   expect camp.standing(game) == :waiting_for_landing(1)
   expect Step.buy(:hoist(1, :treadwheel)).standing(game)
-    == :impossible(:needs_first(:hoist(1, :windlass)))
+    == :no_order(:impossible(:needs_first(:hoist(1, :windlass))))
   game.run(20)
   expect camp.standing(game) == :waiting_for_crowns(:build_camp(1), 60)
   game.run(1000)
@@ -79,19 +79,21 @@ test "an impossible step says what's in its way" {
     (:buy(:kitchen(:windmill)), :needs_first(:kitchen(:bakehouse))),
     (:buy(:camp(2, :canteen)), :needs_first(:camp(2, :tent))),
   ]
-  for (step, obstacle) in cases { expect step.standing(game) == :impossible(obstacle) }
+  for (step, obstacle) in cases {
+    expect step.standing(game) == :no_order(:impossible(obstacle))
+  }
 }
 
 test "a sale is crossed off if the hoist is smaller than it names, and impossible if it's bigger" {
   var game = after_relay()
   game.stair.improve_hoist(1, :treadwheel)
   sales = Winch.all[1..].map(sold => Step.sell_hoist(1, sold))
-  expect sales[1].standing(game) == :impossible(:never_paid_for)
+  expect sales[1].standing(game) == :no_order(:impossible(:never_paid_for))
   expect game.stair.spend(1_500)
   expect sales.map(sale => sale.standing(game)) == [
-    :impossible(:bigger_hoist(:treadwheel)),
+    :no_order(:impossible(:bigger_hoist(:treadwheel))),
     :ready(:sell_hoist(1, :treadwheel), -750),
-    :nothing_to_sell,
+    :no_order(:nothing_to_sell),
   ]
-  expect Step.sell_hoist(9, :windlass).standing(game) == :nothing_to_sell
+  expect Step.sell_hoist(9, :windlass).standing(game) == :no_order(:nothing_to_sell)
 }
