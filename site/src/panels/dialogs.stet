@@ -10,13 +10,8 @@ pub view WelcomeBack(absence: Absence) {
   is_played = absence.unplayed == 0s
   time_away = absence.played + absence.unplayed
   ledger = absence.found.game.stair.ledger
-  planned_sales = absence.steps.count(done => done.price is some(price) and price < 0)
-  other_steps = absence.steps.size - planned_sales
-  (sales, whose) = if absence.sold_by_hand is none {
-    (planned_sales, " in the plan")
-  } else {
-    (planned_sales + 1, "")
-  }
+  (sales, other_steps) = (absence.sales, absence.other_steps)
+  whose = if absence.sold_by_hand is none { " in the plan" } else { "" }
 
   <dialog.Dialog
     class="welcome"

@@ -30,7 +30,8 @@ pub view OrderButton(order: Order, children: view(), ...button) {
   </button>
 }
 
-// A price below zero is money that comes in.
-pub view Price(crowns: Int) {
-  <span class="price"><Icon name={icons.coins}/>{crowns.with_commas().replace("-", "+")}</span>
+pub view Price(crowns: Int, is_income: Bool = false) {
+  sign = if is_income { "+" } else { "" }
+
+  <span class="price"><Icon name={icons.coins}/>"{sign}{crowns.with_commas()}"</span>
 }

@@ -4,6 +4,7 @@ import extra/sortable { Sortable }
 import ../play/draft { Line }
 import ../play/game { Game }
 import ../play/plan { Done, Plan }
+import ../play/step { Quote }
 import ../session
 import ../words
 import ./entry { Entry }
@@ -84,12 +85,7 @@ view StepRow(line: Line) {
         <When item={line.item}/>
       }
     </div>
-    match line.quote {
-      :costs(crowns) => <Price crowns={crowns}/>
-      :no_order(:already_owned) => <span class="price">"Owned"</span>
-      :no_order(:nothing_to_sell) => <span class="price">"Not there"</span>
-      :no_order(:impossible(_)) => <span></span>
-    }
+    <StepPrice quote={line.quote} owned="Owned" gone="Not there"/>
     <button
       id="remove-step-{line.item.id}"
       class="ghost icon small"
@@ -114,14 +110,19 @@ pub view StepsDone(steps: List<Done>) {
     for at, done in steps key at {
       <li>
         <span class="what">{words.step_title(done.item.step)}</span>
-        if done.price is some(crowns) {
-          <Price crowns={crowns}/>
-        } else if done.item.step is :sell_hoist(_, _) {
-          <span class="price">"Not there to sell"</span>
-        } else {
-          <span class="price">"Already owned"</span>
-        }
+        <StepPrice quote={done.quote()} owned="Already owned" gone="Not there to sell"/>
       </li>
     }
   </ol>
+}
+
+// `owned` and `gone` are the words for a step that has nothing to buy, or nothing to sell.
+view StepPrice(quote: Quote, owned: Str, gone: Str) {
+  match quote {
+    :costs(crowns) => <Price crowns={crowns}/>
+    :pays(crowns) => <Price crowns={crowns} is_income/>
+    :no_order(:already_owned) => <span class="price">{owned}</span>
+    :no_order(:nothing_to_sell) => <span class="price">{gone}</span>
+    :no_order(:impossible(_)) => <span></span>
+  }
 }

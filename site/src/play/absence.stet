@@ -15,9 +15,12 @@ pub type Absence {
   pub readonly eaten: Count,
   pub readonly paid_for_food: Count,
   pub readonly steps: List<Done>,
+  // These are the steps that sold nothing, and what they cost.
+  pub readonly other_steps: Count,
   pub readonly spent_on_steps: Count,
   // She may have left a sale of her own waiting for its basket. It counts with the plan's sales.
   pub readonly sold_by_hand: BuiltWinch?,
+  pub readonly sales: Count,
   pub readonly from_sales: Count,
   // Orders may have been given in another tab meanwhile. This is their cost, less any sales.
   pub readonly spent_elsewhere: Int,
@@ -42,9 +45,10 @@ pub fn Absence.between(
 
   (was, now) = (left.game.stair, current.game.stair)
   steps = current.plan.done.filter(done => not left.plan.done.has(done))
-  prices = steps.filter_map(done => done.price)
-  spent_on_steps = prices.sum(price => max(price, 0))
-  from_sales = prices.sum(price => max(-price, 0)) + (sold_by_hand.map(sale_sum) else 0)
+  quotes = steps.map(done => done.quote())
+  planned_sales = quotes.count(quote => quote is :pays(_))
+  spent_on_steps = quotes.sum(quote => quote.cost())
+  from_sales = quotes.sum(quote => quote.proceeds()) + (sold_by_hand.map(sale_sum) else 0)
   billed = now.ledger.food_bill - was.ledger.food_bill
   Absence {
     left,
@@ -55,8 +59,10 @@ pub fn Absence.between(
     eaten: try Count.of(now.eaten - was.eaten),
     paid_for_food: try Count.of(was.ledger.slate + billed - now.ledger.slate),
     steps,
+    other_steps: steps.size - planned_sales,
     spent_on_steps,
     sold_by_hand,
+    sales: planned_sales + if sold_by_hand is none { 0 } else { 1 },
     from_sales,
     spent_elsewhere: now.ledger.spent - was.ledger.spent - spent_on_steps + from_sales,
     change_in_purse: now.ledger.purse - was.ledger.purse,

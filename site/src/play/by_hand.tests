@@ -181,7 +181,7 @@ test "left alone, any plan does what its forecast said, at the prices that were 
   for line in draft.lines {
     done = timeline.plan.done.first_where(past => past.item == line.item)
     expect done?.tick == forecast.tick_of(line.item)
-    if done?.price is some(price) { expect line.quote == :costs(price) }
+    if done is some(past) { expect line.quote == past.quote() }
   }
 }
 
@@ -196,7 +196,7 @@ test "random plans come to every kind of end" {
     if timeline.plan.items.is_empty() and timeline.plan.done.size > 3 { finished += 1 }
     if timeline.plan.mode == :running { waiting += 1 }
     if timeline.plan.mode == :stuck { stuck += 1 }
-    if timeline.plan.done.any(done => done.price == -150) { with_sales += 1 }
+    if timeline.plan.done.any(done => done.quote() == :pays(150)) { with_sales += 1 }
   }
 
   expect finished > 0 and waiting > 0 and stuck > 0 and with_sales > 0

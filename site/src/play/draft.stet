@@ -1,13 +1,11 @@
 // What a plan's steps would cost, and the company as they'd leave it, however long they had to
 // wait.
+import ../rules/gear { sale_sum }
 import ../rules/places { hoard }
 import ./game { Game }
 import ./orders
 import ./plan { Item, Plan }
-import ./step { NoOrder, Step }
-
-// A sale costs less than nothing.
-pub type Quote = costs(Int) | no_order(NoOrder)
+import ./step { Quote, Step }
 
 pub data Line { item: Item, quote: Quote }
 
@@ -28,9 +26,9 @@ fn pencil_in(edit company: Game, step: Step) -> Quote {
   order = step.order(company) catch why { return :no_order(why) }
   price = orders.price(company, order) else panic("a draft has reached every landing")
   company = orders.as_if_given(company, order)
-  :costs(price)
+  if order is :sell_hoist(_, sold) { :pays(sale_sum(sold)) } else { :costs(price) }
 }
 
 pub fn Draft.total(self) -> Int {
-  @lines.sum(line => if line.quote is :costs(price) { price } else { 0 })
+  @lines.sum(line => line.quote.cost() - line.quote.proceeds())
 }

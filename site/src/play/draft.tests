@@ -31,11 +31,11 @@ test "a draft builds where nobody has been, and leaves out what's impossible or 
 test "a draft sells a hoist that it hasn't paid for yet, and its total is its costs less its sales" {
   sale = Step.sell_hoist(9, :windlass)
   draft = Draft(Game(), plan_of([:buy(:hoist(9, :windlass)), sale, sale]))
-  expect quotes(draft) == [:costs(300), :costs(-150), :no_order(:nothing_to_sell)]
+  expect quotes(draft) == [:costs(300), :pays(150), :no_order(:nothing_to_sell)]
     and draft.total() == 150
 }
 
 test "a draft doesn't wait for a basket to be emptied" {
   plan = plan_of([:sell_hoist(4, :windlass), :buy(:hoist(4, :windlass))])
-  expect quotes(Draft(with_busy_windlass(), plan)) == [:costs(-150), :costs(300)]
+  expect quotes(Draft(with_busy_windlass(), plan)) == [:pays(150), :costs(300)]
 }

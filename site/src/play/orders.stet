@@ -172,7 +172,12 @@ pub fn give(edit game: Game, order: Order) -> Bool {
 
   crowns = price(game, order) else return false
   if not can_give(game, order) { return false }
-  if crowns < 0 { game.stair.refund(-crowns) } else { _ = game.stair.spend(crowns) }
+  if order is :sell_hoist(_, sold) {
+    game.stair.refund(sale_sum(sold))
+  } else {
+    _ = game.stair.spend(crowns)
+  }
+
   carry_out(edit game, order)
   true
 }

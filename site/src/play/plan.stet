@@ -3,16 +3,23 @@ import json { Json }
 import ../rules/treasure { Count }
 import ./game { Game, is_sound }
 import ./orders { Order }
-import ./step { Step }
+import ./step { Quote, Step }
 
 pub const most_steps = 100
 
 // Two steps may be alike, and the list shifts as it runs, so each is known by an id.
 pub data Item { id: Int, step: Step }
 
-// The price is below zero for a sale. It's none if the step was crossed off because its gear was
-// already owned, or wasn't there to sell.
-pub data Done { item: Item, tick: Count, price: Int? }
+pub type Done { pub readonly item: Item, pub readonly tick: Count, price: Int? }
+
+// Saves hold just what left the purse, or none if the step was crossed off, and only this reads it.
+pub fn Done.quote(self) -> Quote {
+  match (@price, @item.step) {
+    (some(crowns), _) => if crowns < 0 { :pays(-crowns) } else { :costs(crowns) }
+    (none, :sell_hoist(_, _)) => :no_order(:nothing_to_sell)
+    (none, _) => :no_order(:already_owned)
+  }
+}
 
 // A plan that's stuck has paused itself, at a step that was impossible.
 pub type Mode = paused | drafting | running | stuck

@@ -46,6 +46,17 @@ pub type Obstacle =
 // This is why a step gives no order. It's crossed off, unless it's impossible.
 pub type NoOrder = already_owned | nothing_to_sell | impossible(Obstacle)
 
+// This is what a step would do to the purse, or has done. Only a sale pays.
+pub type Quote = costs(Count) | pays(Count) | no_order(NoOrder)
+
+pub fn Quote.cost(self) -> Count {
+  if self is :costs(crowns) { crowns } else { 0 }
+}
+
+pub fn Quote.proceeds(self) -> Count {
+  if self is :pays(crowns) { crowns } else { 0 }
+}
+
 // This is how a step stands in a game, if it's the next.
 pub type Standing =
   | ready(Order, price: Int)

@@ -5,7 +5,7 @@ import ./foreman
 import ./helpers { follow_foreman, foxes_to_bat_gallery, relay_steps, with_plan, with_running_plan }
 import ./next_minute { NextMinute }
 import ./ready_made { tangled_game, with_busy_windlass, with_crews }
-import ./step { Step }
+import ./step { Quote, Step }
 
 const start = Moment.epoch() + 1000h
 
@@ -185,11 +185,15 @@ fn times_done(timeline: Timeline) -> List<Duration> {
   timeline.plan.done.map(done => 250ms * done.tick)
 }
 
+fn quotes_done(timeline: Timeline) -> List<Quote> { timeline.plan.done.map(done => done.quote()) }
+
+fn costing(prices: [Int]) -> List<Quote> { prices.map(price => Quote.costs(price)) }
+
 test "each step is carried out on the first tick that it can be" {
   timeline = reopened(reopened(with_running_plan(Game(), relay_steps, start), 30s), 10m)
   stair = timeline.game.stair
   expect times_done(timeline) == [0s, 12.25s, 12.25s, 74.5s, 74.5s, 75.5s]
-  expect timeline.plan.done.filter_map(done => done.price) == [20, 22, 0, 180, 0, 24]
+  expect quotes_done(timeline) == costing([20, 22, 0, 180, 0, 24])
   expect (stair.porters.size, stair.ledger.purse, stair.ledger.slate) == (6, 1_516, 54)
 }
 
@@ -207,7 +211,7 @@ test "a camp waits for its landing to be reached" {
 
   reached = reopened(with_running_plan(Game(), [foxes_to_bat_gallery] + steps, start), 1h)
   expect times_done(reached) == [0s, 86.5s, 86.5s]
-  expect reached.plan.done.filter_map(done => done.price) == [0, 90, 20]
+  expect quotes_done(reached) == costing([0, 90, 20])
 }
 
 test "a sale waits for the basket to be emptied, and nothing overtakes it" {
@@ -215,8 +219,8 @@ test "a sale waits for the basket to be emptied, and nothing overtakes it" {
   steps: List<Step> = [:sell_hoist(4, :windlass), :add_porter(:foxes)]
   timeline = reopened(with_running_plan(game, steps, start), 1h)
   while not game.stair.landings[4].hoist.basket.is_empty() { game.tick() }
-  expect timeline.plan.done.map(done => (done.tick, done.price))
-    == [(game.ticks, some(-150)), (game.ticks, some(26))]
+  expect timeline.plan.done.map(done => (done.tick, done.quote()))
+    == [(game.ticks, :pays(150)), (game.ticks, :costs(26))]
 }
 
 test "a plan that's waiting doesn't make ten years away take longer" {
@@ -246,10 +250,25 @@ const save_before_sales: [u8] = embed "golden/before_sales.json"
 
 test "a plan that was saved before there were sales is read, and its hoist can be sold" {
   var timeline = json.decode<Timeline>(save_before_sales)
-  expect timeline.plan.done.map(done => done.price) == [20, 22, 0, 180, 0, 24, none, 300]
+  expect quotes_done(timeline)
+    == costing([20, 22, 0, 180, 0, 24]) + [:no_order(:already_owned), :costs(300)]
   expect timeline.plan.items.map(item => item.step) == [:buy(:hoist(1, :treadwheel))]
   expect timeline.give(:sell_hoist(1, :windlass), timeline.as_of)
   expect timeline.game.stair.ledger.purse == 1_366
+}
+
+const save_with_sales: [u8] = embed "golden/with_sales.json"
+
+test "a save keeps its sales and its crossed-off steps apart, and is written back as it was" {
+  timeline = json.decode<Timeline>(save_with_sales)
+  expect quotes_done(timeline) == [
+    :costs(300),
+    :pays(150),
+    :no_order(:nothing_to_sell),
+    :no_order(:already_owned),
+    :costs(900),
+  ]
+  expect json.encode(timeline) == save_with_sales.utf8_lossy().trim()
 }
 
 test "a save isn't read if a sale in its plan names no hoist, or one from daylight" {
