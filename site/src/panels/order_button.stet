@@ -3,8 +3,7 @@ import ../play/orders { Order }
 import ../session
 
 // A button that gives an order. It shows the price, and fills up as the purse gets closer to it.
-// It's never `disabled`, since the keyboard would then have no way to its tooltip.
-pub view OrderButton(order: Order, children: view(), ...button) {
+pub view OrderButton(order: Order, children: view(), ...GoldButton) {
   live is_offered = if session.is_drafting {
     orders.price(session.company, order) is not none
   } else {
@@ -17,16 +16,24 @@ pub view OrderButton(order: Order, children: view(), ...button) {
     min(100 * session.game.stair.ledger.purse / @price, 100)
   }
 
-  <button
-    type="button"
-    class="order"
-    aria-disabled={not @is_offered}
+  <GoldButton
+    is_offered={@is_offered}
+    price={@price}
     style.background-size="{@percent_saved}% 100%"
     on.click={if @is_offered { session.give(order) }}
     ...
   >
+    children()
+  </GoldButton>
+}
+
+// This is how any order's button looks. It's never `disabled`, since the keyboard would then have
+// no way to its tooltip. It says `aria-disabled` even when that's false, as the styles select on
+// both.
+pub view GoldButton(is_offered: Bool = true, price: Int = 0, children: view(), ...button) {
+  <button type="button" class="order" aria-disabled={not is_offered} ...>
     <span class="what">children()</span>
-    if @price > 0 { <Price crowns={@price}/> }
+    if price > 0 { <Price crowns={price}/> }
   </button>
 }
 

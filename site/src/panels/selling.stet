@@ -5,6 +5,7 @@ import ../rules/gear { BuiltWinch, left_by_sale, sale_sum }
 import ../rules/places { Depth }
 import ../session { Sale }
 import ../words
+import ./order_button { GoldButton }
 
 // The question stays about the hoist that it named, whatever another tab or the plan does
 // meanwhile.
@@ -22,25 +23,21 @@ pub view SellButton(depth: Depth, sold: BuiltWinch) {
   // With no better hoist on offer beside it, the button has to show what it sells.
   is_best = sold.next() is none
 
-  <button
-    type="button"
-    class="order sell"
+  <GoldButton
+    class="sell"
     class.short={not is_best}
-    aria-disabled={false}
     aria-label={words.sale(depth, sold)}
     data-tip="Sells the {sold.title.lower_ascii()} for {sale_sum(sold).with_commas()} crowns."
     on.click={sell()}
   >
-    <span class="what">
-      if is_best { <Icon name={icons.arrow_up_from_line}/> }
-      <span>
-        "Sell"
-        if is_best {
-          <span class="wide-only">" the {sold.title.lower_ascii()}"</span>
-        }
-      </span>
+    if is_best { <Icon name={icons.arrow_up_from_line}/> }
+    <span>
+      "Sell"
+      if is_best {
+        <span class="wide-only">" the {sold.title.lower_ascii()}"</span>
+      }
     </span>
-  </button>
+  </GoldButton>
 }
 
 pub view SaleQuestion(depth: Depth, sold: BuiltWinch) {
