@@ -29,8 +29,8 @@ view Page() {
       <Help on.close={@shows_help = false}/>
     } else if session.absence is some(absence) {
       <WelcomeBack absence={absence}/>
-    } else if selling.asked is some(sale) {
-      <SaleQuestion depth={sale.depth} sold={sale.sold}/>
+    } else if session.sale_in_question is some(sale) {
+      <SaleQuestion sale={sale}/>
     } else if session.ending is some(ending) {
       <Celebration ending={ending}/>
     }

@@ -10,20 +10,15 @@ import ./play/next_minute { NextMinute }
 import ./play/orders { Order }
 import ./play/plan { Change, most_steps }
 import ./play/revision { Revision }
+import ./play/sale { Sale }
 import ./play/step { Step }
 import ./play/timeline { Timeline }
-import ./rules/gear { BuiltWinch }
-import ./rules/places { Depth }
 
 // A hidden tab may be woken only once a minute, which doesn't count as being away.
 const shortest_absence = 2m
 
 const dropped = "That wasn't done, since the game had moved on from what this tab was showing."
 const plan_full = "A plan holds {most_steps} steps, so that one wasn't added."
-
-pub data Sale { depth: Depth, sold: BuiltWinch }
-
-fn Sale.order(self) -> Order { :sell_hoist(@depth, @sold) }
 
 live saved =
   storage.slot<Timeline?>("all-those-stairs", none, on.outside_change: take_up_their_save())
@@ -35,9 +30,22 @@ var revision: Revision? = none
 var advice_held_until = Moment.epoch()
 pub var absence: Absence? = none
 
-// A sale is here for as long as it waits for its basket. It isn't saved, so a reload calls it off.
-pub var accepted_sale: Sale? = none
-var sold_since_leaving: BuiltWinch? = none
+// A sale is asked about, waits for its basket once it's accepted, and is then kept for the welcome
+// back to count. It stays about the hoist that it named, whatever another tab or the plan does.
+type SaleStage = asked(Sale) | accepted(Sale) | made(Sale)
+
+// It isn't saved, so a reload calls it off.
+var sale_stage: SaleStage? = none
+
+// The question stays open while the sale waits.
+pub live sale_in_question = if @sale_stage is some(:asked(sale) | :accepted(sale)) {
+  sale
+} else {
+  none
+}
+
+pub live waiting_sale = if @sale_stage is some(:accepted(sale)) { sale } else { none }
+live made_sale = if @sale_stage is some(:made(sale)) { sale } else { none }
 
 // This counts the times that the game wasn't left alone, each of which spoils the plan's forecast.
 pub var interventions = 0
@@ -69,8 +77,12 @@ pub fn give(order: Order) {
   give_by_hand(meant, now)
 }
 
+pub fn ask_about_sale(sale: Sale) { @sale_stage = :asked(sale) }
+
 // The sale never becomes a step, even if another tab has begun drafting.
-pub fn accept_sale(sale: Sale) {
+pub fn accept_sale() {
+  some(:asked(sale)) = @sale_stage else return
+  @sale_stage = none
   hear_other_tabs()
   now = Clock.now()
   keep_up(now)
@@ -78,11 +90,15 @@ pub fn accept_sale(sale: Sale) {
 
   // Then no tab has an earlier game to hand back, in which the sale would come too soon.
   save()
-  @accepted_sale = sale
+  @sale_stage = :accepted(sale)
   settle_sale()
 }
 
-pub fn call_off_sale() { @accepted_sale = none }
+pub fn call_off_sale() { @sale_stage = none }
+
+fn forget_made_sale() {
+  if @made_sale is not none { @sale_stage = none }
+}
 
 pub fn change_plan(change: Change) {
   shown = copy @current.plan
@@ -138,21 +154,21 @@ fn give_by_hand(order: Order, now: Moment) {
 
 // The game stops on the tick that an accepted sale is due, until this has made it or dropped it.
 fn settle_sale() {
-  sale = @accepted_sale else return
-  if not @current.is_due(sale.order()) { return }
+  sale = @waiting_sale else return
+  if not sale.is_due(@game) { return }
 
   // Another tab may have played past that tick already.
   hear_other_tabs()
-  if not @current.is_due(sale.order()) { return }
+  if not sale.is_due(@game) { return }
 
-  @accepted_sale = none
+  @sale_stage = none
   is_made = @current.give(sale.order(), @current.as_of)
   keep_up(Clock.now())
 
   // She may not be looking, so this stays until it's dismissed.
   if not is_made { return toasts.show(dropped, kind: :warning, duration: 0s) }
 
-  @sold_since_leaving = sale.sold
+  @sale_stage = :made(sale)
   @interventions += 1
   ask_foreman()
   save()
@@ -250,7 +266,7 @@ fn has_been_away(now: Moment) -> Bool { now - @current.as_of >= shortest_absence
 
 // An absence is left for `catch_up`, since it may take minutes to play.
 fn keep_up(now: Moment) {
-  if not has_been_away(now) { @current.advance(now, sale: @accepted_sale?.order()) }
+  if not has_been_away(now) { @current.advance(now, sale: @waiting_sale) }
 }
 
 fn catch_up() {
@@ -259,12 +275,12 @@ fn catch_up() {
 
   // If the last welcome is still open, this is more of the same absence.
   left = copy (@absence?.left else @current)
-  if @absence is none { @sold_since_leaving = none }
+  if @absence is none { forget_made_sale() }
   loop {
     now = Clock.now()
-    @current.advance(now, sale: @accepted_sale?.order())
+    @current.advance(now, sale: @waiting_sale)
     settle_sale()
-    @absence = Absence.between(left, @current, now, sold_by_hand: @sold_since_leaving)
+    @absence = Absence.between(left, @current, now, sold_by_hand: @made_sale)
     if @current.ticks_due(now) == 0 { return ask_foreman() }
     await sleep(1ms)
 

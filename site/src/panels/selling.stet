@@ -1,23 +1,17 @@
 // The button that sells a hoist, and the question that it asks first.
 import icons { Icon }
 import widgets/dialog
+import ../play/sale { Sale }
 import ../rules/gear { BuiltWinch, left_by_sale, sale_sum }
 import ../rules/places { Depth }
-import ../session { Sale }
+import ../session
 import ../words
 import ./order_button { GoldButton }
 
-// The question stays about the hoist that it named, whatever another tab or the plan does
-// meanwhile.
-var unanswered: Sale? = none
-
-// It stays open while a sale that she has accepted is waiting.
-pub live asked = session.accepted_sale else @unanswered
-
 pub view SellButton(depth: Depth, sold: BuiltWinch) {
   fn sell() {
-    if session.is_drafting { return session.give(:sell_hoist(depth, sold)) }
-    @unanswered = Sale { depth, sold }
+    sale = Sale { depth, sold }
+    if session.is_drafting { session.give(sale.order()) } else { session.ask_about_sale(sale) }
   }
 
   // With no better hoist on offer beside it, the button has to show what it sells.
@@ -40,21 +34,15 @@ pub view SellButton(depth: Depth, sold: BuiltWinch) {
   </GoldButton>
 }
 
-pub view SaleQuestion(depth: Depth, sold: BuiltWinch) {
-  live is_waiting = session.accepted_sale is not none
+pub view SaleQuestion(sale: Sale) {
+  live is_waiting = session.waiting_sale is not none
 
-  fn accept() { session.accept_sale(@unanswered.take() else return) }
-
-  fn keep() {
-    @unanswered = none
-    session.call_off_sale()
-  }
-
+  Sale { depth, sold } = sale
   title = "{words.sale(depth, sold)}?"
-  crowns = sale_sum(sold).with_commas()
+  crowns = sale.sum().with_commas()
   left = if sold == :windlass { "no hoist" } else { "a {left_by_sale(sold).title.lower_ascii()}" }
 
-  <dialog.AlertDialog class="sale" aria-label={title} on.close={keep()}>
+  <dialog.AlertDialog class="sale" aria-label={title} on.close={session.call_off_sale()}>
     <h2>{title}</h2>
     <p class="terms">
       "You'll get {crowns} crowns, and have {left} there. "
@@ -64,8 +52,8 @@ pub view SaleQuestion(depth: Depth, sold: BuiltWinch) {
       if @is_waiting { {delay(depth)} }
     </p>
     <footer>
-      <button autofocus on.click={keep()}>"Keep it"</button>
-      <button class="primary" aria-disabled={@is_waiting} on.click={accept()}>
+      <button autofocus on.click={session.call_off_sale()}>"Keep it"</button>
+      <button class="primary" aria-disabled={@is_waiting} on.click={session.accept_sale()}>
         if @is_waiting { "Waiting…" } else { "Sell for {crowns}" }
       </button>
     </footer>

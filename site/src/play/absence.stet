@@ -1,8 +1,8 @@
 // What the company has done while the player was away.
-import ../rules/gear { BuiltWinch, sale_sum }
 import ../rules/treasure { Count }
 import ./game { tick_time }
 import ./plan { Done }
+import ./sale { Sale }
 import ./timeline { Timeline }
 
 pub type Absence {
@@ -19,7 +19,7 @@ pub type Absence {
   pub readonly other_steps: Count,
   pub readonly spent_on_steps: Count,
   // She may have left a sale of her own waiting for its basket. It counts with the plan's sales.
-  pub readonly sold_by_hand: BuiltWinch?,
+  pub readonly sold_by_hand: Sale?,
   pub readonly sales: Count,
   pub readonly from_sales: Count,
   // Orders may have been given in another tab meanwhile. This is their cost, less any sales.
@@ -34,7 +34,7 @@ pub fn Absence.between(
   left: Timeline,
   current: Timeline,
   time: Moment,
-  sold_by_hand: BuiltWinch? = none,
+  sold_by_hand: Sale? = none,
 ) -> Absence? {
   claim if result is some(absence) {
     absence.change_in_purse == current.game.stair.ledger.purse - left.game.stair.ledger.purse
@@ -48,7 +48,7 @@ pub fn Absence.between(
   quotes = steps.map(done => done.quote())
   planned_sales = quotes.count(quote => quote is :pays(_))
   spent_on_steps = quotes.sum(quote => quote.cost())
-  from_sales = quotes.sum(quote => quote.proceeds()) + (sold_by_hand.map(sale_sum) else 0)
+  from_sales = quotes.sum(quote => quote.proceeds()) + (sold_by_hand?.sum() else 0)
   billed = now.ledger.food_bill - was.ledger.food_bill
   Absence {
     left,

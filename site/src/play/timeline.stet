@@ -3,6 +3,7 @@ import json { Json }
 import ./game { Game, is_sound, tick_time, ticks_a_minute }
 import ./orders { Order }
 import ./plan { Change, Plan }
+import ./sale { Sale }
 
 // A long absence is played in slices of this many ticks, so that the page can draw between them.
 const slice = 5 * ticks_a_minute
@@ -66,16 +67,11 @@ pub fn Timeline.mark_seen(edit self, ending: Ending) {
 
 pub fn Timeline.ticks_due(self, now: Moment) -> Int { (now - @as_of).ms() / tick_time.ms() }
 
-// Says whether a sale that's been accepted has to be made or dropped now. It waits only for its
-// basket, and there's no use in waiting for a hoist that's gone.
-pub fn Timeline.is_due(self, sale: Order?) -> Bool {
-  order = sale else return false
-  orders.price(@game, order) is none or not orders.waits_for_basket(@game, order)
-}
+fn Timeline.is_due(self, sale: Sale?) -> Bool { sale is some(waiting) and waiting.is_due(@game) }
 
 // Plays up to `now`, or for one slice if that's less. A busy basket is only empty for a moment, so
 // this stops on the tick that `sale` is due.
-pub fn Timeline.advance(edit self, now: Moment, sale: Order? = none) {
+pub fn Timeline.advance(edit self, now: Moment, sale: Sale? = none) {
   claim if (old self).is_due(sale) { identical(@game, old @game) }
 
   // If the clock was put back, the game carries on and doesn't wait for it.
@@ -102,7 +98,7 @@ pub fn Timeline.skip_to(edit self, now: Moment) {
   @as_of += tick_time * due
 }
 
-fn Timeline.play(edit self, ticks: Int, sale: Order?) {
+fn Timeline.play(edit self, ticks: Int, sale: Sale?) {
   var played = 0
   while played < ticks and not @is_due(sale) {
     @game.tick()
