@@ -70,11 +70,10 @@ pub fn give(order: Order) {
   }
 
   shown = copy @current.game
-  hear_other_tabs()
-  now = Clock.now()
-  keep_up(now)
+  now = bring_up_to_date()
   meant = orders.as_meant(order, shown, @current.game) else return warn(dropped)
-  give_by_hand(meant, now)
+  if not @current.give(meant, now) { return warn(dropped) }
+  intervene(:order)
 }
 
 pub fn ask_about_sale(sale: Sale) { @sale_stage = :asked(sale) }
@@ -83,9 +82,7 @@ pub fn ask_about_sale(sale: Sale) { @sale_stage = :asked(sale) }
 pub fn accept_sale() {
   some(:asked(sale)) = @sale_stage else return
   @sale_stage = none
-  hear_other_tabs()
-  now = Clock.now()
-  keep_up(now)
+  now = bring_up_to_date()
   if has_been_away(now) { return warn(dropped) }
 
   // Then no tab has an earlier game to hand back, in which the sale would come too soon.
@@ -102,17 +99,13 @@ fn forget_made_sale() {
 
 pub fn change_plan(change: Change) {
   shown = copy @current.plan
-  hear_other_tabs()
-  now = Clock.now()
-  keep_up(now)
+  now = bring_up_to_date()
   if not change.is_as_meant(shown, @current.plan) or has_been_away(now) { return warn(dropped) }
   if not @current.change_plan(change, now) {
     return warn(if change is :add(_) { plan_full } else { dropped })
   }
 
-  @interventions += 1
-  revise_remedies()
-  save()
+  intervene(:plan_change)
 }
 
 pub fn begin_forecast() -> Forecast { Forecast(@current) }
@@ -122,8 +115,7 @@ pub fn dismiss_absence() { @absence = none }
 pub fn skip_rest_of_absence() {
   hear_other_tabs()
   @current.skip_to(Clock.now())
-  @interventions += 1
-  save()
+  intervene(:skipped_time)
 }
 
 pub fn dismiss_ending() {
@@ -137,19 +129,43 @@ pub fn dismiss_ending() {
 pub fn start_over() {
   @current = Timeline(Game(), Clock.now())
   @absence = none
-  @interventions += 1
-  ask_foreman()
   @saved.set(@current)
+  intervene(:new_game)
 }
 
 // Keeps the foreman's buttons from changing just as someone reaches for one.
 pub fn hold_advice() { @advice_held_until = Clock.now() + 1500ms }
 
-fn give_by_hand(order: Order, now: Moment) {
-  if not @current.give(order, now) { return warn(dropped) }
+// A tab that was frozen has to do this before it acts for the player. Returns the time to act at.
+fn bring_up_to_date() -> Moment {
+  hear_other_tabs()
+  now = Clock.now()
+  keep_up(now)
+  now
+}
+
+// This is all that can happen to the game, besides time passing and the plan running.
+type Intervention = order | plan_change | skipped_time | new_game | their_save
+
+// Follows up a change to `current`.
+fn intervene(what: Intervention) {
   @interventions += 1
-  ask_foreman()
-  save()
+  match what {
+    :order | :new_game | :their_save => ask_foreman()
+
+    // The bottleneck leaves the plan out.
+    :plan_change => revise_remedies()
+
+    // No work was done, and he's asked anyway as the time away ends.
+    :skipped_time => {}
+  }
+
+  match what {
+    :order | :plan_change | :skipped_time => save()
+
+    // Each of these is in the save already.
+    :new_game | :their_save => {}
+  }
 }
 
 // The game stops on the tick that an accepted sale is due, until this has made it or dropped it.
@@ -169,9 +185,7 @@ fn settle_sale() {
   if not is_made { return toasts.show(dropped, kind: :warning, duration: 0s) }
 
   @sale_stage = :made(sale)
-  @interventions += 1
-  ask_foreman()
-  save()
+  intervene(:order)
 }
 
 fn ask_foreman() {
@@ -208,9 +222,7 @@ fn take_up_their_save() {
   }
 
   // Most saves bring no news, and then the foreman's buttons can stay still.
-  if @current == ours { return }
-  @interventions += 1
-  ask_foreman()
+  if @current != ours { intervene(:their_save) }
 }
 
 // A slider gives many orders as it's dragged, and one warning does for them all.
