@@ -1,4 +1,4 @@
-import test_tabs { css, open_blank_tab, open_tab, wait }
+import test_tabs { css, open_tab, wait }
 import ./helpers { buy_supply, draft_relay, open_game, open_text, saved_text, start_plan }
 import ./play/ready_made { played_for }
 

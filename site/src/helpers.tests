@@ -80,3 +80,5 @@ pub fn start_plan(tab: BrowserTab) {
   tab.click("Plan")
   tab.click("Start")
 }
+
+pub fn purse(tab: BrowserTab) -> Text { tab.texts(css(".purse dd")).join("") }

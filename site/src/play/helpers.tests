@@ -1,7 +1,7 @@
 // What the tests do to a game or a plan. The games to start from are in ready_made.tests.
 import random { Rng }
-import ../rules/places { Depth, daylight, hoard }
-import ../rules/porter { Job, Team }
+import ../rules/places { daylight, hoard }
+import ../rules/porter { Team }
 import ./crew { Cargo, Crew, lightest_load }
 import ./forecast { Forecast }
 import ./foreman

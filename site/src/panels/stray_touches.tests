@@ -1,3 +1,4 @@
+// No scroll or interrupted touch may change anything, whichever control it starts on.
 import random { Rng }
 import test_tabs { BrowserTab, css }
 import ../helpers { open_game, saved_in }
