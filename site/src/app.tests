@@ -1,5 +1,5 @@
 import test_tabs { css, open_tab, wait }
-import ./helpers { buy_supply, draft_relay, open_game, open_text, saved_text, start_plan }
+import ./helpers { buy_supply, draft_relay, open_game, open_text, purse, saved_text, start_plan }
 import ./play/ready_made { played_for }
 
 with test_tabs
@@ -10,6 +10,34 @@ test "three porters go down with bread, and come up with copper" {
   expect tab.count(css(".porter.walking .loaf")) == 3
   wait(6s)
   expect tab.count(css(".porter.walking .sack")) == 3
+}
+
+// The oven bakes once a second, so Start can fall on any of four ticks between loaves.
+test "the first game in README.md goes as shown, whenever Start is pressed" {
+  set_time_limit(3m)
+  tab = open_tab("/")
+  wait(2m)
+  expect tab.texts(css(".purse dd, .foreman h2"))
+    == ["208", "Nothing comes up from the Bat Gallery"]
+  tab.click("Supplies")
+  buy_supply(tab, "Buy wicker baskets")
+  expect purse(tab) == "28"
+
+  for button in ["Draft a plan", "Send the Foxes to the Bat Gallery", "Crews"] { tab.click(button) }
+  tab.click("Form a crew at the Bat Gallery")
+  for _ in 0..2 { tab.click("Add a porter to the Herons") }
+  expect tab.is_visible("Drafting: 4 steps, 42 crowns")
+  tab.click("Plan")
+  wait(1s + 250ms * each(0..4))
+  expect tab.texts(css(".ten-minutes tr:nth-child(3) td")) == ["Purse at the end", "1,566", "28"]
+
+  tab.click("Start")
+  expect purse(tab) == "8"
+  expect tab.is_visible("“A porter for the Herons” is waiting for crowns: 14 more.")
+  tab.click("Books")
+  wait(10m)
+  expect tab.texts(css(".crowns dd")) == ["40", "3,020", "−1,272", "−222", "1,566", "0"]
+  expect tab.is_visible("Nothing comes up from the Glowcap Grotto")
 }
 
 test "the porters work on while the page is closed" {
